@@ -25,7 +25,8 @@ fn ledge_for(mark: u8) -> Ledge {
 
 pub data Place { floor: Int, bay: Int }
 
-pub data Building { floors: List<Floor> } where floors.size >= 2
+pub data Building { floors: List<Floor> }
+  where floors.size >= 2 and every floor in floors { floor.ledges.size == floors[0].ledges.size }
 
 // Takes the floors as they'd be drawn, with the roof first.
 pub fn Building.new(roof_first: [Floor]) -> Building { Building { floors: roof_first.reversed() } }

@@ -20,13 +20,13 @@ pub fn stance_count(building: Building) -> Int {
   building.floors.size * building.paces() * last_notch
 }
 
-// A shortest run of stances that begins with `start`, and ends with the hook over one of `goals`.
-pub fn find(start: Stance, goals: [Place], building: Building, load: Thing?) -> List<Stance>? {
+// A shortest run of stances that begins with `start`, and ends with the hook over `goal`.
+pub fn find(start: Stance, goal: Place, building: Building, load: Thing?) -> List<Stance>? {
   var came_from: List<Stance?> = List.filled(stance_count(building), none)
   var queue = Deque<Stance>()
   queue.push_back(start)
   while queue.pop_front() is some(stance) {
-    if goals.has(stance.under_hook()) { return trace_back(stance, came_from, building) }
+    if stance.under_hook() == goal { return trace_back(stance, came_from, building) }
     for next in next_stances(stance, building, load) {
       number = stance_number(next, building)
       if next == start or came_from[number] is not none { continue }

@@ -1,0 +1,147 @@
+// One attempt at a plate: where the crane is, what it carries, and what has got home.
+import ./balance { End }
+import ./building { Place }
+import ./crane { Stance, Step }
+import ./plate { Errand, Plate }
+import ./routes
+import ./things { Thing }
+
+// Errands are named by their positions in the plate's list.
+pub type Game {
+  pub readonly plate: Plate,
+  pub readonly stance: Stance,
+  pub readonly carried: Int?,
+  pub readonly is_home: List<Bool>,
+  pub readonly favors: Int,
+}
+  claim 0 <= @stance.floor <= @plate.building.roof()
+  claim 0 <= @stance.pace < @plate.building.paces()
+  claim @is_home.size == @plate.errands.size
+  // What has been given away is never on the hook.
+  claim if @carried is some(errand) { 0 <= errand < @is_home.size and is_ready(@is_home, errand) }
+  // The last errand is the last one home, and it leaves the crane on the roof.
+  claim if @is_home[@is_home.size - 1] {
+    @stance.floor == @plate.building.roof() and every i in 0..@is_home.size { @is_home[i] }
+  }
+
+// What comes of lowering the hook. A `favor` is a thing that the neighbors pass to the crane.
+pub type Catch = lifted(Int) | favor(Int) | delivered(Int) | nothing
+
+pub fn Game.new(take plate: Plate) -> Game {
+  is_home = List.filled(plate.errands.size, false)
+  Game { plate, stance: Stance { floor: 0, pace: 0, notch: 4 }, carried: none, is_home, favors: 0 }
+}
+
+// Whether an errand is still to do, and may be begun. The last stays under a dust sheet until the
+// others are home, or the crane could give away its only way back to the roof.
+fn is_ready(is_home: [Bool], errand: Int) -> Bool {
+  not is_home[errand] and (errand < is_home.size - 1 or is_home[..errand].all(is_done => is_done))
+}
+
+pub fn Game.is_finished(self) -> Bool {
+  claim result == every i in 0..@is_home.size { @is_home[i] }
+  claim if result { @stance.floor == @plate.building.roof() }
+
+  @is_home[@is_home.size - 1]
+}
+
+pub fn Game.home_count(self) -> Int { @is_home.count(is_done => is_done) }
+pub fn Game.load(self) -> Thing? { @plate.errands[try @carried].thing }
+
+pub fn Game.is_sheeted(self, errand: Int) -> Bool {
+  not @is_home[errand] and not is_ready(@is_home, errand)
+}
+
+// The first errand that may be begun. With a `place`, it's the first that waits there.
+fn Game.first_ready(self, place: Place? = none) -> Int? {
+  claim if result is some(errand) { 0 <= errand < @is_home.size and is_ready(@is_home, errand) }
+  claim if result is none and place is none {
+    every i in 0..@is_home.size { not is_ready(@is_home, i) }
+  }
+
+  for i, errand in @plate.errands {
+    if is_ready(@is_home, i) and (place is none or place == errand.start) { return i }
+  }
+
+  none
+}
+
+// The way to the load's window, or with a bare hook, to the first thing that can be reached.
+pub fn Game.route(self) -> List<Stance>? {
+  if @carried is some(errand) { return @route_to(@plate.errands[errand].home) }
+  for i, errand in @plate.errands {
+    if is_ready(@is_home, i) and @route_to(errand.start) is some(route) { return route }
+  }
+
+  none
+}
+
+fn Game.route_to(self, place: Place) -> List<Stance>? {
+  routes.find(@stance, place, @plate.building, @load())
+}
+
+// A bare hook can't climb, so a crane may be left with nothing that it can reach.
+pub fn Game.is_stranded(self) -> Bool {
+  @carried is none and not @is_finished() and @route() is none
+}
+
+pub fn Game.next_step(self) -> Step {
+  if @is_finished() { :rest } else { @stance.next_step(@plate.building, @load()) }
+}
+
+pub fn Game.step(edit self) {
+  claim identical(self, Game { ..old self, stance: @stance })
+  claim if not @is_finished() { @stance == old @stance.stepped(@plate.building, @load()) }
+
+  if not @is_finished() { @stance = @stance.stepped(@plate.building, @load()) }
+}
+
+// Returns false if the hook couldn't move.
+pub fn Game.slide(edit self, toward: End) -> Bool {
+  claim identical(self, Game { ..old self, stance: @stance })
+  claim @stance.floor == old @stance.floor and @stance.pace == old @stance.pace
+
+  @stance = @stance.slid(toward, @plate.building, @load()) else return false
+  true
+}
+
+// What would come of lowering the hook now.
+pub fn Game.next_catch(self) -> Catch {
+  place = @stance.under_hook()
+  if @carried is some(errand) {
+    return if @plate.errands[errand].home == place { :delivered(errand) } else { :nothing }
+  }
+
+  if @first_ready(place: place) is some(errand) { return :lifted(errand) }
+  if @is_stranded() and @first_ready() is some(errand) { return :favor(errand) }
+  :nothing
+}
+
+pub fn Game.lower(edit self) {
+  claim @stance == old @stance and @plate == old @plate
+
+  // A window lights exactly when its own thing is lowered to it, and never goes dark again.
+  claim every i in 0..@is_home.size {
+    @is_home[i]
+      == (old @is_home[i] or (old @carried == i and @plate.errands[i].home == @stance.under_hook()))
+  }
+
+  // Nothing is lost: a load leaves the hook only by getting home.
+  claim if old @carried is some(errand) { @carried == errand or @is_home[errand] }
+
+  // A stranded crane is never refused.
+  claim if old @is_stranded() { @carried is not none }
+
+  match @next_catch() {
+    :lifted(errand) => @carried = errand
+    :favor(errand) => {
+      @carried = errand
+      @favors += 1
+    }
+    :delivered(errand) => {
+      @carried = none
+      @is_home[errand] = true
+    }
+    :nothing => {}
+  }
+}

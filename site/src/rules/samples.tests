@@ -1,0 +1,27 @@
+// A small plate for the tests of the rules, which won't change when the real ones do.
+import ./building { Building, Floor, Place }
+import ./plate { Errand, Plate }
+import ./things { Thing }
+
+fn errand(thing: Thing, start: (Int, Int), home: (Int, Int)) -> Errand {
+  Errand {
+    thing,
+    owner: "Ada",
+    start: Place { floor: start.0, bay: start.1 },
+    home: Place { floor: home.0, bay: home.1 },
+    homecoming: "The {thing.label} is home.",
+  }
+}
+
+pub fn cottage() -> Plate {
+  Plate {
+    title: "A cottage",
+    habit: "",
+    ending: "All are home.",
+    building: Building([Floor("..=="), Floor("===."), Floor("====", scaffolds: [2])]),
+    errands: [
+      errand(:bathtub, (0, 0), (1, 0)), errand(:clock, (1, 1), (1, 1)),
+      errand(:crib, (0, 1), (2, 3)),
+    ],
+  }
+}
