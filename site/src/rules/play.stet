@@ -1,0 +1,185 @@
+// Sets a game in time. This decides only when each move happens: what it does is up to the game.
+import ./balance { End, Notch, plumb_line }
+import ./crane { Mishap, Step }
+import ./game { Catch, Game }
+import ./plate { Plate }
+
+// All times are in seconds. A sigh and a teeter are both long enough to be interrupted.
+pub const sigh_time = 0.9
+pub const teeter_time = 0.9
+const slide_time = 0.045
+const first_repeat_time = 0.2
+const repeat_time = 0.075
+const longest_tick = 0.02
+const time_to_full_speed = 1.4
+
+pub type Activity = free | rising | falling(from_pace: F64) | lowering(Catch) | raising(Catch)
+
+table duration(activity: Activity) -> F64 {
+  :free                    => 1.0
+  :rising                  => 1.2
+  :falling(_)              => 1.6
+  :lowering(:delivered(_)) => 0.8
+  :lowering(:favor(_))     => 1.6
+  :lowering(_)             => 0.3
+  :raising(:delivered(_))  => 0.8
+  :raising(_)              => 0.4
+}
+
+// Something that the page may want to mark with a sound or a caption.
+pub type Happening =
+  | slid
+  | snagged
+  | stepped
+  | sighed
+  | rose
+  | teetered
+  | slipped(Mishap)
+  | caught(Catch)
+
+pub type Play {
+  pub readonly game: Game,
+  // The notch that the hook is sliding to.
+  pub readonly aim: Notch,
+  pub readonly activity: Activity = :free,
+  // The step that the crane is working up to, while it's free.
+  pub readonly pending: Step = :lean,
+  // The time spent on the activity, or on the pending step.
+  pub readonly elapsed: F64 = 0.0,
+  // How far the crane is from the middle of its pace, up to half a pace either way.
+  drift: F64 = 0.0,
+  // The share of its full speed that the crane has gathered since it was last busy.
+  momentum: F64 = 0.0,
+  held: End? = none,
+  until_repeat: F64 = 0.0,
+  until_slide: F64 = 0.0,
+  wants_to_lower: Bool = false,
+  happenings: List<Happening> = [],
+}
+
+pub fn Play.new(take plate: Plate) -> Play {
+  game = Game(plate)
+  Play { aim: game.stance.notch, game }
+}
+
+pub fn Play.pace(self) -> F64 { F64(@game.stance.pace) + @drift }
+
+// How much of the activity is done, from 0 to 1.
+pub fn Play.progress(self) -> F64 { min(@elapsed / duration(@activity), 1.0) }
+
+pub fn Play.aim_at(edit self, notch: Notch) { @aim = notch }
+
+// Slides the hook one notch at once, and then on and on until `release`.
+pub fn Play.hold(edit self, toward: End) {
+  @held = toward
+  @until_repeat = first_repeat_time
+  @nudge(toward)
+}
+
+pub fn Play.release(edit self, toward: End) {
+  if @held == toward { @held = none }
+}
+
+fn Play.nudge(edit self, toward: End) { @aim = Notch.of(@aim + toward.direction) else @aim }
+
+// The hook goes down as soon as it has stopped sliding and the crane is on its feet.
+pub fn Play.ask_to_lower(edit self) {
+  if @activity is not (:lowering(_) | :raising(_)) { @wants_to_lower = true }
+}
+
+// Time passes in short ticks, so that a slow screen plays the same game as a fast one.
+pub fn Play.advance(edit self, seconds: F64) -> List<Happening> {
+  ticks = (seconds / longest_tick).ceil().to_int_clamped(1, 1000)
+  for _ in 0..ticks { @tick(seconds / F64(ticks)) }
+  replace(edit @happenings, [])
+}
+
+fn Play.tick(edit self, seconds: F64) {
+  if @activity is not :lowering(_) { @slide_hook(seconds) }
+  @elapsed += seconds
+  if @activity == :free { @act_freely(seconds) } else if @progress() >= 1.0 { @finish_activity() }
+}
+
+fn Play.slide_hook(edit self, seconds: F64) {
+  @until_repeat -= seconds
+  @until_slide -= seconds
+  if @held is some(toward) and @until_repeat <= 0.0 {
+    @until_repeat = repeat_time
+    @nudge(toward)
+  }
+
+  if @aim == @game.stance.notch or @until_slide > 0.0 { return }
+  @until_slide = slide_time
+  if @game.slide(if @aim > @game.stance.notch { :arm } else { :tail }) {
+    @happenings.push(:slid)
+  } else {
+    @aim = @game.stance.notch
+    @held = none
+    @happenings.push(:snagged)
+  }
+}
+
+fn Play.begin(edit self, activity: Activity) {
+  @activity = activity
+  @pending = :rest
+  @elapsed = 0.0
+  @momentum = 0.0
+}
+
+fn Play.finish_activity(edit self) {
+  :lowering(catch_made) = @activity else return @begin(:free)
+  @game.lower()
+  @happenings.push(:caught(catch_made))
+  @begin(:raising(catch_made))
+}
+
+fn Play.act_freely(edit self, seconds: F64) {
+  if @wants_to_lower and @aim == @game.stance.notch {
+    @wants_to_lower = false
+    return @begin(:lowering(@game.next_catch()))
+  }
+
+  @work_up_to(@game.next_step())
+  match @pending {
+    :shuffle(end) => @shuffle(end, seconds)
+    :rise if @elapsed >= sigh_time => {
+      @game.step()
+      @happenings.push(:rose)
+      @begin(:rising)
+    }
+    :slip(mishap) if @elapsed >= teeter_time => {
+      @begin(:falling(@pace()))
+      @game.step()
+      @happenings.push(:slipped(mishap))
+    }
+    else => {}
+  }
+}
+
+fn Play.work_up_to(edit self, step: Step) {
+  if step == @pending { return }
+  @pending = step
+  @elapsed = 0.0
+  match step {
+    :rise => @happenings.push(:sighed)
+    :slip(_) => @happenings.push(:teetered)
+    :tug => @happenings.push(:snagged)
+    :rest | :lean | :shuffle(_) => {}
+  }
+}
+
+fn Play.shuffle(edit self, toward: End, seconds: F64) {
+  direction = F64(toward.direction)
+  @momentum = min(@momentum + seconds / time_to_full_speed, 1.0)
+  @drift += direction * @momentum * @paces_a_second() * seconds
+  if @drift * direction <= 0.5 { return }
+  @drift -= direction
+  @game.step()
+  @happenings.push(:stepped)
+}
+
+// The further it is from level, the faster it goes.
+fn Play.paces_a_second(self) -> F64 {
+  notches_off = F64(plumb_line(@game.load(), @game.stance.notch).abs()) / 4.0
+  min(2.6 * notches_off, 5.5)
+}
