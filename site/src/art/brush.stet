@@ -1,7 +1,7 @@
 // Ink and watercolor. These strokes are slow, so they're painted once, on sheets.
 import browser
 import random { Rng }
-import ./shapes { Point, bounds, by_hand, line, mix, parse_path }
+import ./shapes { Point, Rect, bounds, by_hand, line, mix, oval, parse_path }
 
 pub table Pigment | rgb: Str {
   paper           | "250 244 229"
@@ -106,6 +106,22 @@ fn Brush.mottle(edit self, shape: [Point], pigment: Pigment, strength: F64) {
   }
 }
 
+// The faint tide marks that are left where a large wash has dried unevenly.
+pub fn Brush.puddles(edit self, area: Rect, pigment: Pigment) {
+  for _ in 0..(area.width * area.height / 14000.0).to_int_clamped() {
+    (radius_x, radius_y) = (@between(30, 90), @between(16, 44))
+    x = area.x + @between(radius_x, area.width - radius_x)
+    y = area.y + @between(radius_y, area.height - radius_y)
+    is_lifted = @chance(0.4)
+    @wash(
+      oval(x, y, radius_x, radius_y),
+      if is_lifted { :paper } else { pigment },
+      strength: if is_lifted { 0.16 } else { 0.055 },
+      bleed: 16,
+    )
+  }
+}
+
 // A drop of color on wet paper.
 pub fn Brush.bloom(self, center: Point, radius: F64, pigment: Pigment, opacity: F64) {
   fade = @pen.create_radial_gradient(center.x, center.y, 0, center.x, center.y, radius)
@@ -153,4 +169,18 @@ pub fn Brush.washes(edit self, path: Str, pigment: Pigment, strength: F64 = 0.7)
 
 pub fn Brush.solids(edit self, path: Str, pigment: Pigment, strength: F64 = 0.85) {
   for shape in parse_path(path) { @solid(shape, pigment, strength: strength) }
+}
+
+pub fn letter(
+  pen: CanvasRenderingContext2D,
+  text: Str,
+  middle: Point,
+  style: Str,
+  pigment: Pigment = :ink,
+) {
+  pen.font =
+    "{style} 'Iowan Old Style', 'Palatino Linotype', Palatino, Georgia, 'Liberation Serif', serif"
+  pen.text_align = :center
+  pen.fill_style = pigment.css()
+  pen.fill_text(text, middle.x, middle.y)
 }

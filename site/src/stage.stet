@@ -1,0 +1,72 @@
+// The canvas, and the loop that moves the game on and draws it.
+import browser
+import ./art/camera { Camera, Screen, close_zoom, following, overview }
+import ./art/pose { Pose }
+import ./art/scene { Scene }
+import ./session
+
+// A hidden tab gets no frames, and the game mustn't leap ahead when it's shown again.
+const longest_frame = 0.25
+
+pub view Stage() {
+  <canvas
+    id="stage"
+    key={session.chapter}
+    role="img"
+    aria-label={session.game.plate.title}
+    on.mount={await animate(element)}
+  ></canvas>
+}
+
+fn animate(canvas: HTMLCanvasElement) {
+  pen = canvas.get_context("2d") else return
+  var last_frame = await Window.next_frame()
+  var scene = Scene(session.chapter, sharpness_for(fit(canvas)))
+  var pose = Pose(session.play)
+  var camera = wanted_camera(pose, fit(canvas))
+  loop {
+    now = await Window.next_frame()
+    seconds = ((now - last_frame) / 1000.0).clamp(0.0, longest_frame)
+    last_frame = now
+    session.advance(seconds)
+
+    screen = fit(canvas)
+    if scene.sharpness < sharpness_for(screen) {
+      scene = Scene(session.chapter, sharpness_for(screen))
+    }
+
+    pose.follow(session.play, seconds)
+    camera = camera.toward(wanted_camera(pose, screen), 1.0 - (-3.0 * seconds).exp())
+    scene.draw(pen, session.play, pose, camera, screen)
+  }
+}
+
+fn wanted_camera(pose: Pose, screen: Screen) -> Camera {
+  building = session.game.plate.building
+  if session.has_begun and not session.game.is_finished() {
+    following(pose.feet, building, screen)
+  } else {
+    overview(building, screen)
+  }
+}
+
+// Gives the canvas one pixel for each of the screen's.
+fn fit(canvas: HTMLCanvasElement) -> Screen {
+  screen = Screen {
+    width: F64(max(canvas.client_width, 1)),
+    height: F64(max(canvas.client_height, 1)),
+    pixel_ratio: window.device_pixel_ratio,
+  }
+
+  width = (screen.width * screen.pixel_ratio).to_int_clamped()
+  height = (screen.height * screen.pixel_ratio).to_int_clamped()
+  if canvas.width != width { canvas.width = width }
+  if canvas.height != height { canvas.height = height }
+  screen
+}
+
+// This goes by halves, so that resizing a window seldom means painting again. The limit keeps the
+// tallest building's sheet within what a phone allows a canvas.
+fn sharpness_for(screen: Screen) -> F64 {
+  ((close_zoom(screen) * screen.pixel_ratio * 2.0).ceil() / 2.0).clamp(1.5, 2.0)
+}
