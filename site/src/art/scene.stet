@@ -8,7 +8,8 @@ import ./facade
 import ./layout { plate_area }
 import ../rules/play { Play }
 import ./pose { Pose }
-import ./specimen { Specimen, raised_hook }
+import ./specimen { Specimen }
+import ./cargo { Cargo, hook_point }
 import ./shapes { Point }
 import ./sheet { Sheet, add_grain }
 
@@ -18,6 +19,7 @@ pub type Scene {
   evening: Sheet,
   building: Sheet,
   specimen: Specimen,
+  cargo: Cargo,
 }
 
 pub fn Scene.new(chapter: Chapter, sharpness: F64) -> Scene {
@@ -26,6 +28,7 @@ pub fn Scene.new(chapter: Chapter, sharpness: F64) -> Scene {
   Scene {
     sharpness,
     specimen: Specimen(sharpness * 1.5),
+    cargo: Cargo(chapter.plate(), sharpness * 1.5),
     day: Sheet(area, 1, (edit brush) => {
       backdrop.paint_day(edit brush, building)
       add_grain(brush.pen, area)
@@ -58,5 +61,8 @@ pub fn Scene.draw(
   pen.scale(camera.zoom, camera.zoom)
   @day.stamp(pen)
   @building.stamp(pen)
-  @specimen.draw(pen, pose, raised_hook(pose))
+  hook = hook_point(play, pose)
+  @cargo.draw_waiting(pen, play, hook, @specimen.umbrella)
+  @specimen.draw(pen, pose, hook)
+  @cargo.draw_carried(pen, play, pose, hook)
 }
