@@ -1,6 +1,7 @@
 // The canvas, and the loop that moves the game on and draws it.
 import browser
 import ./art/camera { Camera, Screen, close_zoom, following, overview }
+import ./art/lamps { Lamps }
 import ./art/pose { Pose }
 import ./art/scene { Scene }
 import ./session
@@ -22,7 +23,7 @@ fn animate(canvas: HTMLCanvasElement) {
   pen = canvas.get_context("2d") else return
   var last_frame = await Window.next_frame()
   var scene = Scene(session.chapter, sharpness_for(fit(canvas)))
-  var pose = Pose(session.play)
+  var pose = Pose(session.play), lamps = Lamps(session.game)
   var camera = wanted_camera(pose, fit(canvas))
   loop {
     now = await Window.next_frame()
@@ -36,8 +37,9 @@ fn animate(canvas: HTMLCanvasElement) {
     }
 
     pose.follow(session.play, seconds)
+    lamps.follow(session.game, seconds)
     camera = camera.toward(wanted_camera(pose, screen), 1.0 - (-3.0 * seconds).exp())
-    scene.draw(pen, session.play, pose, camera, screen)
+    scene.draw(pen, session.play, pose, lamps, camera, screen)
   }
 }
 

@@ -178,9 +178,12 @@ pub fn letter(
   style: Str,
   pigment: Pigment = :ink,
 ) {
-  pen.font =
-    "{style} 'Iowan Old Style', 'Palatino Linotype', Palatino, Georgia, 'Liberation Serif', serif"
+  pen.font = font(style)
   pen.text_align = :center
   pen.fill_style = pigment.css()
   pen.fill_text(text, middle.x, middle.y)
+}
+
+pub fn font(style: Str) -> Text {
+  "{style} 'Iowan Old Style', 'Palatino Linotype', Palatino, Georgia, 'Liberation Serif', serif"
 }

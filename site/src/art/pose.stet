@@ -31,9 +31,12 @@ pub fn Pose.new(play: Play) -> Pose {
 
 pub fn Pose.pivot(self) -> Point { @feet.moved(0, -@height) }
 
+// The readings that are marked on the plumb line's scale.
+pub const scale_ticks = [-48, -24, -12, -8, -4, 0, 4, 8, 12, 24, 48]
+
 // The angle at which a reading of the plumb line is drawn. The scale is widest near the mark,
 // where a notch matters most.
-pub fn scale_angle(reading: Int) -> F64 { 0.3 * (F64(reading) / 6.0).asinh() }
+pub fn scale_angle(reading: Int) -> F64 { 0.26 * (F64(reading) / 6.0).asinh() }
 
 pub fn Pose.follow(edit self, play: Play, seconds: F64) {
   hook_before = @feet.x + pace_x(@reach)

@@ -1,17 +1,20 @@
 // Puts each frame together, from back to front.
 import browser
 import ../rules/book { Chapter }
-import ./backdrop
-import ./brush { Pigment }
-import ./camera { Camera, Screen }
-import ./facade
-import ./layout { plate_area }
 import ../rules/play { Play }
-import ./pose { Pose }
-import ./specimen { Specimen }
+import ./backdrop
+import ./brush { Brush, Pigment }
+import ./camera { Camera, Screen }
 import ./cargo { Cargo, hook_point }
-import ./shapes { Point }
+import ./facade
+import ./homes { Homes }
+import ./lamps { Lamps }
+import ./layout { plate_area, wall_area }
+import ./pose { Pose }
+import ./quick { fill }
+import ./shapes { Point, Rect, box }
 import ./sheet { Sheet, add_grain }
+import ./specimen { Specimen }
 
 pub type Scene {
   pub readonly sharpness: F64,
@@ -20,29 +23,31 @@ pub type Scene {
   building: Sheet,
   specimen: Specimen,
   cargo: Cargo,
+  homes: Homes,
 }
 
 pub fn Scene.new(chapter: Chapter, sharpness: F64) -> Scene {
-  building = chapter.plate().building
-  area = plate_area(building)
+  plate = chapter.plate()
+  area = plate_area(plate.building)
   Scene {
     sharpness,
-    specimen: Specimen(sharpness * 1.5),
-    cargo: Cargo(chapter.plate(), sharpness * 1.5),
-    day: Sheet(area, 1, (edit brush) => {
-      backdrop.paint_day(edit brush, building)
-      add_grain(brush.pen, area)
+    day: grainy_sheet(area, 1, (edit it) => backdrop.paint_day(edit it, plate.building)),
+    evening: grainy_sheet(area, 1, (edit it) => backdrop.paint_evening(edit it, plate.building)),
+    building: grainy_sheet(area, sharpness, (edit it) => {
+      backdrop.paint_street(edit it, plate.building)
+      facade.paint(edit it, chapter)
     }),
-    evening: Sheet(area, 1, (edit brush) => {
-      backdrop.paint_evening(edit brush, building)
-      add_grain(brush.pen, area)
-    }),
-    building: Sheet(area, sharpness, (edit brush) => {
-      backdrop.paint_street(edit brush, building)
-      facade.paint(edit brush, chapter)
-      add_grain(brush.pen, area)
-    }),
+    specimen: Specimen(sharpness * 1.25),
+    cargo: Cargo(plate, sharpness * 1.25),
+    homes: Homes(sharpness),
   }
+}
+
+fn grainy_sheet(area: Rect, sharpness: F64, paint: fn(edit Brush)) -> Sheet {
+  Sheet(area, sharpness, (edit it) => {
+    paint(edit it)
+    add_grain(it.pen, area)
+  })
 }
 
 pub fn Scene.draw(
@@ -50,19 +55,33 @@ pub fn Scene.draw(
   pen: CanvasRenderingContext2D,
   play: Play,
   pose: Pose,
+  lamps: Lamps,
   camera: Camera,
   screen: Screen,
 ) {
-  pen.set_transform(screen.pixel_ratio, 0, 0, screen.pixel_ratio, 0, 0)
-  pen.fill_style = Pigment.paper.css()
-  pen.fill_rect(0, 0, screen.width, screen.height)
-  origin = camera.on_screen(Point(0, 0), screen)
-  pen.translate(origin.x, origin.y)
-  pen.scale(camera.zoom, camera.zoom)
-  @day.stamp(pen)
-  @building.stamp(pen)
+  begin_frame(pen, camera, screen)
+  @draw_setting(pen, wall_area(play.game.plate.building), lamps.dusk())
+  @homes.draw(pen, play.game, lamps, @cargo.pictures, pose.age)
+
   hook = hook_point(play, pose)
   @cargo.draw_waiting(pen, play, hook, @specimen.umbrella)
   @specimen.draw(pen, pose, hook)
   @cargo.draw_carried(pen, play, pose, hook)
+}
+
+fn begin_frame(pen: CanvasRenderingContext2D, camera: Camera, screen: Screen) {
+  pen.set_transform(screen.pixel_ratio, 0, 0, screen.pixel_ratio, 0, 0)
+  pen.fill_style = Pigment.paper.css()
+  pen.fill_rect(0, 0, screen.width, screen.height)
+  pen.line_join = :round
+  origin = camera.on_screen(Point(0, 0), screen)
+  pen.translate(origin.x, origin.y)
+  pen.scale(camera.zoom, camera.zoom)
+}
+
+fn Scene.draw_setting(self, pen: CanvasRenderingContext2D, wall: Rect, dusk: F64) {
+  @day.stamp(pen)
+  @evening.stamp(pen, opacity: dusk)
+  @building.stamp(pen)
+  fill(pen, box(wall.x, wall.y, wall.width, wall.height), :indigo, opacity: 0.3 * dusk)
 }

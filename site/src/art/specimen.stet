@@ -4,7 +4,7 @@ import math { pi }
 import ./anatomy { arm_joint }
 import ./brush { letter }
 import ./layout { pace_width }
-import ./pose { Pose, scale_angle }
+import ./pose { Pose, scale_angle, scale_ticks }
 import ./quick { fill, stroke }
 import ./shapes { Point, Rect, box, line, oval }
 import ./sheet { Sheet }
@@ -115,7 +115,7 @@ fn draw_eye(pen: CanvasRenderingContext2D, pose: Pose) {
 }
 
 fn draw_plumb_line(pen: CanvasRenderingContext2D, angle: F64) {
-  scale = List.filled_by(9, i => Point(0, 44).turned(scale_angle(4 * (i - 4))))
+  scale = scale_ticks.map(reading => Point(0, 44).turned(scale_angle(reading)))
   stroke(pen, [Point(0, 0)] + scale + [Point(0, 0)], width: 0.4, pigment: :umber)
   stroke(pen, scale, width: 7.4)
   stroke(pen, scale, width: 6, pigment: :paper)

@@ -47,7 +47,7 @@ const cottage = Plate {
     Errand {
       thing: :armchair,
       owner: "Mrs. Adeyemi",
-      start: at(1, 5),
+      start: at(1, 4),
       home: at(2, 5),
       homecoming: "The armchair still has the dent of Mr. Adeyemi in it. She gives it the window.",
     },
