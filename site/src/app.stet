@@ -1,14 +1,39 @@
+import ./captions
+import ./controls { Controls }
+import ./notes { FieldNotes }
 import ./rules/balance { End }
 import ./session
 import ./stage { Stage }
 
 view Page() {
   <main
+    class="spread light"
     on.keydown={press(event)}
     on.keyup={if end_for(event) is some(end) { session.release(end) }}
   >
-    <Stage/>
+    <header class="title">
+      <h1>"The Lesser Climbing Crane"</h1>
+      <p>"Grus turrita minor, drawn from life"</p>
+    </header>
+    <section class="plate">
+      <h2>"Plate {session.chapter.numeral} · {session.game.plate.title}"</h2>
+      <Stage/>
+      <Legend/>
+    </section>
+    <aside class="notes">
+      <FieldNotes/>
+    </aside>
   </main>
+}
+
+view Legend() {
+  <div class="legend">
+    <div class="captions">
+      <p class="remark" role="status">{session.remark}</p>
+      <p class="advice">{captions.advice(session.game, session.route)}</p>
+    </div>
+    <Controls/>
+  </div>
 }
 
 fn end_for(event: KeyEvent) -> End? {

@@ -1,8 +1,77 @@
-import test_tabs { css, open_tab, wait }
+import test_tabs { css, wait }
+import ./player {
+  deliver_the_bathtub, lift_the_bathtub, open_game, reading, remark, slide_to, wait_for,
+}
 
-test "a building is painted on bare paper" with test_tabs {
-  tab = open_tab("/")
-  wait(100ms)
-  expect tab.color_at(css("canvas"), 2, 2).g == 244
-  expect tab.color_at(css("canvas"), 600, 400).g < 235
+with test_tabs
+
+test "the list follows a thing from the street to its window" {
+  tab = open_game()
+  expect tab.texts(css(".errands li")) == [
+    "The bathtub, 88 kg for Mr. Oddie waiting",
+    "The armchair, 28 kg for Mrs. Adeyemi waiting",
+    "The crib, 4 kg for the Linnets goes last",
+  ]
+  expect tab.texts(css(".tally")) == ["0 of 3 home"]
+  deliver_the_bathtub(tab)
+  expect tab.texts(css(".whereabouts")) == ["home", "waiting", "goes last"]
+  expect tab.texts(css(".tally")) == ["1 of 3 home"]
+}
+
+test "the plumb line hangs toward the heavier end, and says how far off the hook is" {
+  tab = open_game()
+  lift_the_bathtub(tab)
+  expect tab.texts(css(".whereabouts")) == ["aloft", "waiting", "goes last"]
+  for (notch, words, side) in [
+    (6, "3 notches too far out", 1.0),
+    (2, "1 notch too close in", -1.0),
+    (3, "Level", 0.0),
+  ] {
+    slide_to(tab, notch)
+    wait(600ms)
+    (bob, mark) = (tab.bounding_box(css(".bob path")), tab.bounding_box(css(".scale")))
+    offset = bob.x + bob.width / 2.0 - mark.x - mark.width / 2.0
+    expect reading(tab) == words and offset.round().clamp(-1.0, 1.0) == side
+  }
+}
+
+test "a load that's lowered in the wrong place stays on the hook" {
+  tab = open_game()
+  lift_the_bathtub(tab)
+  wait(500ms)
+  tab.click("Lower the hook")
+  wait(1s)
+  expect remark(tab) == "It will let go only from above the right window."
+  expect tab.texts(css(".whereabouts"))[0] == "aloft"
+}
+
+test "a crane that slips with a bare hook is helped by the neighbors" {
+  tab = open_game()
+  deliver_the_bathtub(tab)
+  slide_to(tab, 14)
+  wait_for(tab, "It runs out of ledge.")
+  wait_for(tab, "Nothing is within reach.")
+  tab.press("down")
+  wait_for(tab, "The neighbors float the armchair over")
+  wait_for(tab, "Take it 2 floors up.")
+  expect tab.texts(css(".whereabouts")) == ["home", "aloft", "goes last"]
+}
+
+test "a held key slides the hook until it's let go, and the browser keeps its own shortcuts" {
+  tab = open_game()
+  tab.key_down("right")
+  wait(1500ms)
+  tab.key_up("right")
+  tab.press("a")
+  tab.press("ctrl+left")
+  wait(1s)
+  expect tab.value("Slide the hook") == "13"
+}
+
+test "the plate and its controls fit a phone" {
+  tab = open_game()
+  tab.resize(360, 640)
+  wait(300ms)
+  button = tab.bounding_box("Lower the hook")
+  expect not tab.overflows_horizontally(css("html")) and button.y + button.height <= 640.0
 }

@@ -1,0 +1,91 @@
+// What the naturalist says about the game.
+import ./rules/balance { plumb_line }
+import ./rules/crane { Stance }
+import ./rules/game { Catch, Game }
+import ./rules/plate { Errand }
+import ./rules/play { Happening }
+
+pub const opening = "A juvenile, at the foot of a building, wondering."
+
+// The fond caption for something that has just happened, if it deserves one.
+pub fn remark(happening: Happening, game: Game) -> Text? {
+  match happening {
+    :caught(outcome) => remark_on_catch(outcome, game)
+    :rose => "It goes still, sighs, and draws itself up."
+    :snagged => "The bent arm snags on the scaffolding. It pretends to have been resting there."
+    :slipped(:edge) => "It runs out of ledge. No crane has ever been hurt in this way."
+    :slipped(:awning) => "The awning declines the weight, and the crane takes the hint."
+    :slipped(:snag) => "It tugs at the scaffolding once too often, and is let gently down."
+    :slid | :stepped | :sighed | :teetered => none
+  }
+}
+
+fn remark_on_catch(outcome: Catch, game: Game) -> Text {
+  errands = game.plate.errands
+  match outcome {
+    :lifted(i) =>
+      "It takes up the {errands[i].thing.label} for {errands[i].owner}, and is fond of it at once."
+    :favor(i) =>
+      "The neighbors float the {errands[i].thing.label} over, and never mention it again."
+    :delivered(i) => errands[i].homecoming
+    :nothing if game.carried is not none => "It will let go only from above the right window."
+    :nothing if errands[errands.size - 1].start == game.stance.under_hook() =>
+      "That one stays under its dust sheet until the others are home."
+    :nothing => "It dabbles, and finds nothing."
+  }
+}
+
+// The plumb line, in words.
+pub fn reading(game: Game) -> Text {
+  quarters = plumb_line(game.load(), game.stance.notch)
+  if quarters == 0 {
+    return if game.stance.has_grip(game.plate.building) {
+      "Level"
+    } else {
+      "Level, but nothing to grip"
+    }
+  }
+
+  if game.carried is none {
+    return if quarters > 0 { "Arm heavier, no load" } else { "Tail heavier, no load" }
+  }
+
+  notches = (quarters.abs() / 4).with_noun("notch", "notches")
+  if quarters > 0 { "{notches} too far out" } else { "{notches} too close in" }
+}
+
+// What to do next. `route` is the game's own, which is passed in since it's slow to find.
+pub fn advice(game: Game, route: List<Stance>?) -> Text {
+  if game.is_finished() { return "Everything is home." }
+  if game.carried is some(errand) {
+    return delivery_advice(game.plate.errands[errand], game.stance)
+  }
+
+  goal = route?.last()?.under_hook()
+  errand = game.plate.errands.first_where(it => goal == it.start)
+    else return "Nothing is within reach. Lower the hook, and the neighbors will help."
+  if goal == game.stance.under_hook() {
+    return "Lower the hook now, to lift the {errand.thing.label}."
+  }
+
+  "Slide the hook over the {errand.thing.label}. Near the tip, it walks the crane to the right."
+}
+
+fn delivery_advice(errand: Errand, stance: Stance) -> Text {
+  floors_up = errand.home.floor - stance.floor
+  distance = floors_up.abs().with_noun("floor", "floors")
+  if floors_up > 0 {
+    return "Take it {distance} up. To climb, bring the plumb line to its mark beneath a stone ledge."
+  }
+
+  if floors_up < 0 {
+    return "Take it {distance} down. To descend, walk off an edge."
+  }
+
+  if errand.home == stance.under_hook() {
+    return "Lower the hook now, to give it to {errand.owner}."
+  }
+
+  side = if errand.home.bay > stance.under_hook().bay { "right" } else { "left" }
+  "Bring the hook above {errand.owner}, to the {side}."
+}

@@ -1,0 +1,55 @@
+// The strip beneath the plate: the plumb line, the arm to slide the hook along, and a button to
+// lower it.
+import ./art/pose { scale_angle, scale_ticks }
+import ./captions
+import ./rules/balance { Notch, last_notch, plumb_line }
+import ./session
+
+pub view Controls() {
+  live aim = Int(session.play.aim)
+
+  <div class="controls">
+    <PlumbLine/>
+    <label class="arm">
+      <span>
+        "Slide the hook" <span class="keys" aria-hidden="true"><kbd>"←"</kbd><kbd>"→"</kbd></span>
+      </span>
+      <input
+        type="range"
+        aria-label="Slide the hook"
+        min="1"
+        max={last_notch}
+        value={@aim}
+        on.input={if Notch.of(value) is some(notch) { session.aim_at(notch) }}
+      />
+    </label>
+    <button class="primary lower" aria-label="Lower the hook" on.click={session.lower()}>
+      "Lower" <span class="keys"><kbd>"Space"</kbd></span>
+    </button>
+  </div>
+}
+
+view PlumbLine() {
+  <div class="plumb-line">
+    <svg viewBox="-50 -3 100 74" aria-hidden="true">
+      <path class="scale" d="M -42.2 48.2 A 64 64 0 0 0 42.2 48.2"/>
+      for tick in scale_ticks {
+        <line class.mark={tick == 0} y1="60" y2="69" style.rotate="{degrees(tick)}deg"/>
+      }
+      <g
+        class="bob"
+        style.rotate="{degrees(plumb_line(session.game.load(), session.game.stance.notch))}deg"
+      >
+        <line y2="42"/>
+        <path d="M 0 40 L 6 46 0 60 -6 46 Z"/>
+      </g>
+      <circle r="2"/>
+    </svg>
+    <p>
+      <small>"The plumb line"</small><span class="reading">{captions.reading(session.game)}</span>
+    </p>
+  </div>
+}
+
+// CSS turns clockwise, which would swing a hanging line toward the tail.
+fn degrees(reading: Int) -> F64 { -scale_angle(reading).to_degrees() }

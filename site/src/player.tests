@@ -1,0 +1,37 @@
+// Plays the page as a person would, by what it says.
+import test_tabs { BrowserTab, becomes_true, css, open_tab, wait }
+
+pub fn open_game() -> BrowserTab {
+  tab = open_tab("/")
+  tab.set_frame_rate(8)
+  wait(300ms)
+  tab
+}
+
+pub fn reading(tab: BrowserTab) -> Text { tab.texts(css(".reading"))[0] }
+pub fn remark(tab: BrowserTab) -> Text { tab.texts(css(".remark"))[0] }
+pub fn slide_to(tab: BrowserTab, notch: Int) { tab.type("Slide the hook", "{notch}") }
+
+pub fn wait_for(tab: BrowserTab, words: Str) {
+  expect becomes_true(20s, () => tab.has_text(css(".legend"), words))
+}
+
+// Carries on until the page says to lower the hook, and then waits for what should come of that.
+pub fn lower_when_told(tab: BrowserTab, outcome: Str) {
+  wait_for(tab, "Lower the hook now")
+  tab.press("space")
+  wait_for(tab, outcome)
+}
+
+pub fn lift_the_bathtub(tab: BrowserTab) {
+  tab.press("right")
+  lower_when_told(tab, "It takes up the bathtub for Mr. Oddie")
+}
+
+pub fn deliver_the_bathtub(tab: BrowserTab) {
+  lift_the_bathtub(tab)
+  slide_to(tab, 3)
+  wait_for(tab, "Bring the hook above Mr. Oddie, to the right.")
+  slide_to(tab, 5)
+  lower_when_told(tab, "Mr. Oddie has got in with his hat on.")
+}
