@@ -26,7 +26,7 @@ button:not(.primary):hover, button[aria-pressed="true"] { background: rgb(232 16
 
 .spread {
   display: grid;
-  grid-template: "plate title" auto "plate notes" minmax(0, 1fr) / minmax(0, 1fr) 20rem;
+  grid-template: "plate title" auto "plate notes" minmax(0, 1fr) "plate toolbar" auto / minmax(0, 1fr) 20rem;
   gap: 1rem 2rem;
   height: 100dvh;
   min-height: 34rem;
@@ -47,6 +47,9 @@ button:not(.primary):hover, button[aria-pressed="true"] { background: rgb(232 16
   line-height: 1.4;
 }
 
+.toolbar { grid-area: toolbar; display: flex; flex-wrap: wrap; gap: 0.4rem; padding-block: 0.5rem }
+.toolbar button { flex: 1 0 30%; padding-inline: 0.4rem }
+
 .plate {
   grid-area: plate;
   display: grid;
@@ -56,10 +59,10 @@ button:not(.primary):hover, button[aria-pressed="true"] { background: rgb(232 16
 
 .plate > h2 { text-align: center }
 
+#stage > * { position: absolute; inset: 0; width: 100%; height: 100% }
+
 #stage {
-  display: block;
-  width: 100%;
-  height: 100%;
+  position: relative;
   outline: none;
   box-shadow: 0 0 0 1px var(--ink), 0 0 0 4px var(--paper), 0 0 0 5px var(--rule);
 }
@@ -72,7 +75,7 @@ button:not(.primary):hover, button[aria-pressed="true"] { background: rgb(232 16
 
 @media (max-width: 1000px) {
   .spread {
-    grid-template: "title" auto "plate" max(100svh - 3.5rem, 24rem) "notes" auto / minmax(0, 1fr);
+    grid-template: "title" auto "plate" max(100svh - 3.5rem, 24rem) "toolbar" auto "notes" auto / minmax(0, 1fr);
     gap: 0.5rem;
     height: auto;
     padding: 0.6rem 0.9rem 2rem;

@@ -4,6 +4,7 @@ import ./notes { FieldNotes }
 import ./rules/balance { End }
 import ./session
 import ./stage { Stage }
+import ./toolbar { Toolbar }
 
 view Page() {
   <main
@@ -21,8 +22,9 @@ view Page() {
       <Legend/>
     </section>
     <aside class="notes">
-      <FieldNotes/>
+      <FieldNotes key={session.chapter}/>
     </aside>
+    <Toolbar/>
   </main>
 }
 
@@ -45,12 +47,14 @@ fn end_for(event: KeyEvent) -> End? {
 }
 
 fn press(event: KeyEvent) {
-  if event.ctrl or event.alt or event.meta { return }
+  if event.ctrl or event.alt or event.meta or session.is_over { return }
   if end_for(event) is some(end) {
     event.prevent_default()
     if not event.repeat { session.hold(end) }
   } else if event.code is "Space" | "ArrowDown" | "KeyS" {
     event.prevent_default()
     if not event.repeat { session.lower() }
+  } else if event.code == "KeyP" and not event.repeat {
+    session.toggle_standing_back()
   }
 }

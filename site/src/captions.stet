@@ -56,7 +56,7 @@ pub fn reading(game: Game) -> Text {
 
 // What to do next. `route` is the game's own, which is passed in since it's slow to find.
 pub fn advice(game: Game, route: List<Stance>?) -> Text {
-  if game.is_finished() { return "Everything is home." }
+  if game.is_finished() { return game.plate.ending }
   if game.carried is some(errand) {
     return delivery_advice(game.plate.errands[errand], game.stance)
   }

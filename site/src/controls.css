@@ -15,7 +15,7 @@
 .arm { gap: 0; font-weight: normal; font-style: italic; color: var(--faded-ink) }
 .keys { margin-left: 0.4rem; font-style: normal }
 .keys kbd { margin-left: 0.2rem; background: none; color: inherit; border: 1px solid; opacity: 0.8 }
-.lower { min-height: 3rem; padding-inline: 1.25rem; font-size: 1.1rem }
+.large { min-height: 3rem; padding-inline: 1.25rem; font-size: 1.1rem }
 
 /* The slider is drawn as the crane's arm, with one bay of lattice to a notch. */
 .arm input {

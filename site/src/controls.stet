@@ -6,27 +6,47 @@ import ./rules/balance { Notch, last_notch, plumb_line }
 import ./session
 
 pub view Controls() {
-  live aim = Int(session.play.aim)
-
   <div class="controls">
     <PlumbLine/>
-    <label class="arm">
-      <span>
-        "Slide the hook" <span class="keys" aria-hidden="true"><kbd>"←"</kbd><kbd>"→"</kbd></span>
-      </span>
-      <input
-        type="range"
-        aria-label="Slide the hook"
-        min="1"
-        max={last_notch}
-        value={@aim}
-        on.input={if Notch.of(value) is some(notch) { session.aim_at(notch) }}
-      />
-    </label>
-    <button class="primary lower" aria-label="Lower the hook" on.click={session.lower()}>
-      "Lower" <span class="keys"><kbd>"Space"</kbd></span>
-    </button>
+    if session.is_over { <PageTurn/> } else { <Hook/> }
   </div>
+}
+
+view PageTurn() {
+  favors = session.game.favors
+  next = session.chapter.next()
+
+  <p class="outcome">
+    if favors == 0 {
+      "Everything is home, and it did it unaided."
+    } else {
+      "Everything is home, with {favors.with_noun("favor", "favors")} from the neighbors."
+    }
+  </p>
+  <button class="primary large" autofocus on.click={session.turn_to(next else :cottage)}>
+    if next is some(chapter) { "Turn to Plate {chapter.numeral}" } else { "Finis. Begin again" }
+  </button>
+}
+
+view Hook() {
+  live aim = Int(session.play.aim)
+
+  <label class="arm">
+    <span>
+      "Slide the hook" <span class="keys" aria-hidden="true"><kbd>"←"</kbd><kbd>"→"</kbd></span>
+    </span>
+    <input
+      type="range"
+      aria-label="Slide the hook"
+      min="1"
+      max={last_notch}
+      value={@aim}
+      on.input={if Notch.of(value) is some(notch) { session.aim_at(notch) }}
+    />
+  </label>
+  <button class="primary large" aria-label="Lower the hook" on.click={session.lower()}>
+    "Lower" <span class="keys"><kbd>"Space"</kbd></span>
+  </button>
 }
 
 view PlumbLine() {

@@ -28,7 +28,9 @@ pub view FieldNotes() {
           ></canvas>
           <div>
             "The {errand.thing.label}, {errand.thing.kilograms} kg"
-            <small>"for {errand.owner}"</small>
+            <small>
+              if game.is_home[i] { {errand.homecoming} } else { "for {errand.owner}" }
+            </small>
           </div>
           <div class="whereabouts">{whereabouts(game, i)}</div>
         </li>

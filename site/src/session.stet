@@ -1,48 +1,91 @@
 // The game that's being played, and all the ways that the page can change it.
+import storage
 import ./captions
+import ./journal { Journal }
 import ./rules/balance { End, Notch }
 import ./rules/book { Chapter }
-import ./rules/play { Play }
+import ./rules/play { Happening, Play }
+
+live saved = storage.slot("journal", Journal {})
+pub live journal = @saved.value
 
 pub var chapter = Chapter.cottage
 pub var play = Play(Chapter.cottage.plate())
-
-// Until the hook is first touched, the page shows the whole plate.
-pub var has_begun = false
-
 pub var remark: Text = captions.opening
+
+// Counts the times that a plate has been opened, so that the views know to start afresh.
+pub var attempt = 0
+
+// While the player stands back, time stops and the whole plate shows. Touching the hook ends that.
+pub var is_standing_back = true
 
 pub live game = @play.game
 pub live route = @game.route()
+pub live is_over = @game.is_finished() and @play.activity == :free
+
+task open_at_bookmark { open(@journal.bookmark) }
+
+fn open(opened: Chapter) {
+  @chapter = opened
+  @play = Play(opened.plate())
+  @remark = captions.opening
+  @attempt += 1
+  @is_standing_back = true
+}
+
+pub fn turn_to(opened: Chapter) {
+  open(opened)
+  @saved.change(it => it.bookmark = opened)
+}
+
+pub fn stand_back() {
+  @is_standing_back = not @game.is_finished()
+
+  // A key that's let go in a dialog or in another window is never reported.
+  for end in End.all { release(end) }
+}
+
+pub fn toggle_standing_back() {
+  if @is_standing_back { resume() } else { stand_back() }
+}
+
+fn resume() { @is_standing_back = false }
 
 pub fn aim_at(notch: Notch) {
-  @has_begun = true
+  resume()
   @play.aim_at(notch)
 }
 
 pub fn hold(toward: End) {
-  @has_begun = true
+  resume()
   @play.hold(toward)
 }
 
 pub fn release(toward: End) { @play.release(toward) }
 
 pub fn lower() {
-  @has_begun = true
+  resume()
   @play.ask_to_lower()
 }
 
 pub fn advance(seconds: F64) {
+  if @is_standing_back { return }
   happenings = @play.advance(seconds)
-  for happening in happenings {
-    if captions.remark(happening, @game) is some(words) { @remark = words }
+  for happening in happenings { note(happening) }
+}
+
+fn note(happening: Happening) {
+  if captions.remark(happening, @game) is some(words) { @remark = words }
+  if happening is :caught(:delivered(_)) and @game.is_finished() {
+    (finished, favors) = (@chapter, @game.favors)
+    @saved.change(it => it.record(finished, favors))
   }
 }
 
-// A key that's let go in another window is never reported.
-task release_keys {
+// The crane never stands still by itself, so it mustn't wander off while the player is elsewhere.
+task stand_back_when_away {
   loop {
     await Window.wait_for(["blur"])
-    for end in End.all { release(end) }
+    stand_back()
   }
 }

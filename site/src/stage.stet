@@ -10,13 +10,15 @@ import ./session
 const longest_frame = 0.25
 
 pub view Stage() {
-  <canvas
-    id="stage"
-    key={session.chapter}
-    role="img"
-    aria-label={session.game.plate.title}
-    on.mount={await animate(element)}
-  ></canvas>
+  <div id="stage" tabindex="-1">
+    <canvas
+      class="scene"
+      key={session.attempt}
+      role="img"
+      aria-label="The crane, on floor {session.game.stance.floor} of {session.game.plate.building.roof()}"
+      on.mount={await animate(element)}
+    ></canvas>
+  </div>
 }
 
 fn animate(canvas: HTMLCanvasElement) {
@@ -45,11 +47,8 @@ fn animate(canvas: HTMLCanvasElement) {
 
 fn wanted_camera(pose: Pose, screen: Screen) -> Camera {
   building = session.game.plate.building
-  if session.has_begun and not session.game.is_finished() {
-    following(pose.feet, building, screen)
-  } else {
-    overview(building, screen)
-  }
+  if session.is_standing_back or session.is_over { return overview(building, screen) }
+  following(pose.feet, building, screen)
 }
 
 // Gives the canvas one pixel for each of the screen's.

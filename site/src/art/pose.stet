@@ -7,6 +7,10 @@ import ./layout { floor_y, pace_x, story_height }
 import ./shapes { Point, ease, mix }
 
 const standing_height = 120.0
+const leg_length = 36.0
+
+// With nothing left to carry, the crane folds its legs and goes to sleep.
+const roosting_drop = 28.0
 
 pub data Pose {
   feet: Point,
@@ -18,10 +22,11 @@ pub data Pose {
   plumb_angle: F64 = 0.0,
   // How far the hook trails to one side of its trolley.
   swing: F64 = 0.0,
-  // These three are shares, from 0 to 1.
+  // These four are shares, from 0 to 1.
   stride: F64 = 0.0,
   sigh: F64 = 0.0,
   umbrella: F64 = 0.0,
+  roost: F64 = 0.0,
   age: F64 = 0.0,
 }
 
@@ -29,6 +34,7 @@ pub fn Pose.new(play: Play) -> Pose {
   Pose { feet: Point(pace_x(play.pace()), 0), reach: F64(play.game.stance.notch) }
 }
 
+pub fn Pose.hips(self) -> Point { @feet.moved(0, roosting_drop * ease(@roost) - leg_length) }
 pub fn Pose.pivot(self) -> Point { @feet.moved(0, -@height) }
 
 // The readings that are marked on the plumb line's scale.
@@ -42,6 +48,7 @@ pub fn Pose.follow(edit self, play: Play, seconds: F64) {
   hook_before = @feet.x + pace_x(@reach)
   @age += seconds
   @sigh = if play.pending == :rise { min(play.elapsed / sigh_time, 1.0) } else { 0.0 }
+  if play.game.is_finished() and play.activity == :free { @roost = min(@roost + seconds, 1.0) }
   @place_feet(play)
   @lean(play, 1.0 - (-12.0 * seconds).exp())
   @reach = mix(@reach, F64(play.game.stance.notch), 1.0 - (-24.0 * seconds).exp())
@@ -54,6 +61,7 @@ fn Pose.place_feet(edit self, play: Play) {
   progress = play.progress()
   @feet = Point(pace_x(play.pace()), floor_y(play.game.stance.floor))
   @height = standing_height + 0.8 * (@age * 2.0).sin() - 8.0 * (@sigh * pi).sin()
+  @height -= roosting_drop * ease(@roost)
   @umbrella = 0.0
   match play.activity {
     // It stretches its mast up first, and then draws its feet up after it.

@@ -9,8 +9,6 @@ import ./quick { fill, stroke }
 import ./shapes { Point, Rect, box, line, oval }
 import ./sheet { Sheet }
 
-const hip_height = 36.0
-
 pub type Specimen {
   mast: Sheet,
   top: Sheet,
@@ -52,12 +50,7 @@ pub fn Specimen.draw(self, pen: CanvasRenderingContext2D, pose: Pose, hook: Poin
 
   for side in [-1.0, 1.0] { draw_leg(pen, pose, side) }
   @draw_mast(pen, pose)
-  @body.stamp(
-    pen,
-    x: pose.feet.x,
-    y: pose.feet.y - hip_height,
-    angle: 0.07 * pose.stride * gait(pose).sin(),
-  )
+  @body.stamp(pen, x: pose.feet.x, y: pose.hips().y, angle: 0.07 * pose.stride * gait(pose).sin())
   @draw_top(pen, pose)
   @draw_hook(pen, trolley(pose), hook)
   draw_sigh(pen, pose)
@@ -69,9 +62,9 @@ fn gait(pose: Pose) -> F64 { pose.feet.x * pi / pace_width }
 fn draw_leg(pen: CanvasRenderingContext2D, pose: Pose, side: F64) {
   lift = 6.0 * pose.stride * max(side * gait(pose).cos(), 0.0)
   spread = side * (8.0 * (1.0 - pose.stride) + 9.0 * pose.stride * gait(pose).sin())
-  hip = pose.feet.moved(4.0 * side, -hip_height)
+  hip = pose.hips().moved(4.0 * side, 0)
   foot = pose.feet.moved(spread, -2.0 - lift)
-  knee = hip.toward(foot, 0.5).moved(-6.0 - lift * 0.6, 0)
+  knee = hip.toward(foot, 0.5).moved(-6.0 - lift * 0.6 - 12.0 * pose.roost, 0)
   stroke(pen, [hip, knee, foot], width: 3.4)
   stroke(pen, [hip, knee, foot], width: 1.5, pigment: :ochre)
   stroke(
@@ -86,7 +79,7 @@ fn Specimen.draw_mast(self, pen: CanvasRenderingContext2D, pose: Pose) {
   pivot = pose.pivot()
   pen.save()
   pen.begin_path()
-  pen.rect(pivot.x - 12.0, pivot.y, 24, pose.height - hip_height - 20.0)
+  pen.rect(pivot.x - 12.0, pivot.y, 24, pose.hips().y - pivot.y - 20.0)
   pen.clip()
   @mast.stamp(pen, x: pivot.x, y: pivot.y)
   pen.restore()
@@ -106,7 +99,10 @@ fn Specimen.draw_top(self, pen: CanvasRenderingContext2D, pose: Pose) {
 
 fn draw_eye(pen: CanvasRenderingContext2D, pose: Pose) {
   is_blinking = pose.age.floor_mod(4.3) > 4.15
-  if is_blinking or pose.sigh > 0.0 { return stroke(pen, oval(8, -11, 6, 4)[..13], width: 1.4) }
+  if is_blinking or pose.sigh > 0.0 or pose.roost >= 1.0 {
+    return stroke(pen, oval(8, -11, 6, 4)[..13], width: 1.4)
+  }
+
   fill(pen, oval(8, -10, 7, 7), :lamplight)
   stroke(pen, oval(8, -10, 7, 7))
   gaze = 8.0 + 2.4 * pose.plumb_angle

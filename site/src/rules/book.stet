@@ -1,4 +1,5 @@
 // The six plates. Each lists its errands in an order that needs no favor from the neighbors.
+import json { Json }
 import ./building { Building, Floor, Place }
 import ./plate { Errand, Plate }
 
@@ -10,6 +11,8 @@ pub table Chapter | numeral: Str {
   warehouse       | "V"
   observatory     | "VI"
 }
+
+Chapter is Json
 
 pub fn Chapter.plate(self) -> Plate {
   match self {

@@ -82,9 +82,14 @@ pub fn Play.release(edit self, toward: End) {
 
 fn Play.nudge(edit self, toward: End) { @aim = Notch.of(@aim + toward.direction) else @aim }
 
-// The hook goes down as soon as it has stopped sliding and the crane is on its feet.
+// The hook goes down once the crane is on its feet. If it's sliding, it goes down at the first
+// thing that it can catch, or else where it stops.
 pub fn Play.ask_to_lower(edit self) {
-  if @activity is not (:lowering(_) | :raising(_)) { @wants_to_lower = true }
+  if @game.is_finished() or @activity is :lowering(_) { return }
+
+  // A press while the hook is coming up is taken for a stutter, unless there's something to catch.
+  if @activity is :raising(_) and @game.next_catch() == :nothing { return }
+  @wants_to_lower = true
 }
 
 // Time passes in short ticks, so that a slow screen plays the same game as a fast one.
@@ -127,16 +132,20 @@ fn Play.begin(edit self, activity: Activity) {
 }
 
 fn Play.finish_activity(edit self) {
-  :lowering(catch_made) = @activity else return @begin(:free)
+  :lowering(outcome) = @activity else return @begin(:free)
   @game.lower()
-  @happenings.push(:caught(catch_made))
-  @begin(:raising(catch_made))
+  @happenings.push(:caught(outcome))
+  @begin(:raising(outcome))
 }
 
 fn Play.act_freely(edit self, seconds: F64) {
-  if @wants_to_lower and @aim == @game.stance.notch {
-    @wants_to_lower = false
-    return @begin(:lowering(@game.next_catch()))
+  if @wants_to_lower {
+    outcome = @game.next_catch()
+    if outcome != :nothing or @aim == @game.stance.notch {
+      @wants_to_lower = false
+      @aim = @game.stance.notch
+      return @begin(:lowering(outcome))
+    }
   }
 
   @work_up_to(@game.next_step())

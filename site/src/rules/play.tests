@@ -61,14 +61,26 @@ test "a crane that teeters can be saved" {
   expect play.game.stance.floor == (if is_saved { 1 } else { 0 })
 }
 
-test "the hook finishes sliding before it's lowered, and a second press adds nothing" {
+test "a sliding hook catches what it passes over, and a second press adds nothing" {
   var play = Play(Chapter.cottage.plate())
-  play.aim_at(8)
+  play.aim_at(each(8, 14))
   play.ask_to_lower()
   _ = play.advance(0.3)
   play.ask_to_lower()
   happenings = play.advance(3.0)
   expect happenings.filter(it => it is :caught(_)) == [:caught(:lifted(0))]
+}
+
+test "a press while the hook is coming up counts, if there's something to catch" {
+  var play = Play(Chapter.cottage.plate())
+  play.ask_to_lower()
+  _ = play.advance(0.4)
+  play.aim_at(5)
+  _ = play.advance(0.1)
+  expect play.activity == :raising(:nothing)
+  play.ask_to_lower()
+  _ = play.advance(1.0)
+  expect play.game.load() == :bathtub
 }
 
 // Does what the route says to do next, as a player with quick hands would.

@@ -1,0 +1,27 @@
+// What's remembered from one visit to the next.
+import json { Json }
+import ./rules/book { Chapter }
+
+// `favors` is the fewest that the plate has been finished with.
+pub data Sighting { chapter: Chapter, favors: Size }
+Sighting is Json
+
+pub data Journal { bookmark: Chapter = :cottage, sightings: List<Sighting> = [] }
+Journal is Json
+
+pub fn Journal.fewest_favors(self, chapter: Chapter) -> Size? {
+  @sightings.first_where(it => it.chapter == chapter)?.favors
+}
+
+pub fn Journal.record(edit self, chapter: Chapter, favors: Size) {
+  fewest = min(favors, @fewest_favors(chapter) else favors)
+  @sightings.retain(it => it.chapter != chapter)
+  @sightings.push(Sighting { chapter, favors: fewest })
+  @bookmark = chapter.next() else chapter
+}
+
+test "a worse finish doesn't replace a better one" {
+  var journal = Journal {}
+  for favors in [3, 1, 2] { journal.record(:terrace, favors) }
+  expect journal.fewest_favors(:terrace) == 1 and journal.fewest_favors(:cottage) is none
+}

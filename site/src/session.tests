@@ -1,0 +1,96 @@
+import test_tabs { BrowserTab, css, open_blank_tab, wait }
+import ./player {
+  deliver_the_bathtub, lift_the_bathtub, lower_when_told, open_game, slide_to, wait_for,
+}
+
+with test_tabs
+
+fn heading(tab: BrowserTab) -> Text { tab.texts(css(".plate > h2"))[0] }
+fn position(tab: BrowserTab) -> Text { tab.name_of(css(".scene")) }
+
+fn deliver_the_armchair(tab: BrowserTab) {
+  slide_to(tab, 13)
+  lower_when_told(tab, "It takes up the armchair")
+  slide_to(tab, 8)
+  wait(3s)
+  slide_to(tab, 6)
+  wait_for(tab, "draws itself up")
+  slide_to(tab, 7)
+  lower_when_told(tab, "She gives it the window.")
+}
+
+fn deliver_the_crib(tab: BrowserTab) {
+  slide_to(tab, 12)
+  wait(1s)
+  lower_when_told(tab, "It takes up the crib")
+  slide_to(tab, 10)
+  wait_for(tab, "Bring the hook above the Linnets, to the left.")
+  slide_to(tab, 8)
+  lower_when_told(tab, "The crane lets go very slowly.")
+}
+
+test "finishing a plate ends on the roof, is remembered, and leads to the next" {
+  set_time_limit(180s)
+  tab = open_game()
+  deliver_the_bathtub(tab)
+  deliver_the_armchair(tab)
+  expect tab.texts(css(".whereabouts")) == ["home", "home", "waiting"]
+  deliver_the_crib(tab)
+  tab.press("space")
+  wait(2s)
+  expect position(tab) == "The crane, on floor 3 of 3"
+  expect tab.texts(css(".outcome")) == ["Everything is home, and it did it unaided."]
+
+  tab.press("enter")
+  expect heading(tab) == "Plate II · Bellwether Terrace"
+  expect tab.texts(css(".tally")) == ["0 of 4 home"]
+  tab.reload()
+  expect heading(tab) == "Plate II · Bellwether Terrace"
+  tab.click("Plates")
+  expect tab.texts(css(".record"))[..2] == ["climbed unaided", "not yet climbed"]
+}
+
+test "after choosing a plate or starting over, Space lowers the hook" {
+  tab = open_game()
+  tab.click("Plates")
+  tab.click(css(".contents button", showing: "Tallow Wharf"))
+  tab.press("space")
+  wait_for(tab, "It dabbles")
+  expect heading(tab) == "Plate V · Tallow Wharf"
+
+  tab.click("Start over")
+  wait_for(tab, "A juvenile")
+  tab.press("space")
+  wait_for(tab, "It dabbles")
+}
+
+test "starting over in the middle of a climb puts everything back" {
+  tab = open_game()
+  lift_the_bathtub(tab)
+  slide_to(tab, 3)
+  wait_for(tab, "draws itself up")
+  tab.click("Start over")
+  wait(2s)
+  expect position(tab) == "The crane, on floor 0 of 3" and tab.value("Slide the hook") == "4"
+  expect tab.texts(css(".whereabouts")) == ["waiting", "waiting", "goes last"]
+}
+
+test "time stops while the player stands back or reads the list of plates" {
+  tab = open_game()
+  lift_the_bathtub(tab)
+  slide_to(tab, 3)
+  tab.click(each("Stand back", "Plates"))
+  wait(3s)
+  expect position(tab) == "The crane, on floor 0 of 3"
+  tab.press("escape")
+  tab.press("p")
+  wait(3s)
+  expect position(tab) == "The crane, on floor 1 of 3"
+}
+
+test "a journal that can't be read opens the book at its first plate" {
+  tab = open_blank_tab()
+  tab.store(:local, "journal", `{"bookmark": "lighthouse"}`)
+  tab.visit("/")
+  expect heading(tab) == "Plate I · Pudding Lane"
+}
