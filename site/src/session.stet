@@ -19,6 +19,8 @@ pub var attempt = 0
 // While the player stands back, time stops and the whole plate shows. Touching the hook ends that.
 pub var is_standing_back = true
 
+pub var shows_way = false
+
 pub live game = @play.game
 pub live route = @game.route()
 pub live is_over = @game.is_finished() and @play.activity == :free
@@ -48,6 +50,8 @@ pub fn stand_back() {
 pub fn toggle_standing_back() {
   if @is_standing_back { resume() } else { stand_back() }
 }
+
+pub fn toggle_way() { @shows_way = not @shows_way }
 
 fn resume() { @is_standing_back = false }
 

@@ -2,6 +2,7 @@
 import browser
 import ./art/camera { Camera, Screen, close_zoom, following, overview }
 import ./art/lamps { Lamps }
+import ./art/pencil
 import ./art/pose { Pose }
 import ./art/scene { Scene }
 import ./session
@@ -42,7 +43,16 @@ fn animate(canvas: HTMLCanvasElement) {
     lamps.follow(session.game, seconds)
     camera = camera.toward(wanted_camera(pose, screen), 1.0 - (-3.0 * seconds).exp())
     scene.draw(pen, session.play, pose, lamps, camera, screen)
+    annotate(pen, camera, screen)
   }
+}
+
+fn annotate(pen: CanvasRenderingContext2D, camera: Camera, screen: Screen) {
+  route = session.route else return
+  goal = pencil.goal_point(session.game, route)
+  if session.shows_way { pencil.trace_route(pen, route, goal) }
+  if route.size == 1 { pencil.ring(pen, goal) }
+  pencil.point_beyond(pen, goal, camera, screen)
 }
 
 fn wanted_camera(pose: Pose, screen: Screen) -> Camera {

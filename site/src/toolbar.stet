@@ -5,40 +5,37 @@ import ./session
 pub view Toolbar() {
   var shows_contents = false
 
-  // A focused button keeps Space for itself, so each of these hands the focus back to the plate.
-  <div class="toolbar" on.keydown.space={event.stop_propagation()}>
-    <button
-      aria-pressed={session.is_standing_back}
-      on.click={
-        session.toggle_standing_back()
-        Window.focus("stage")
-      }
-    >
-      "Stand back"
-    </button>
-    <button
-      on.click={
-        session.turn_to(session.chapter)
-        Window.focus("stage")
-      }
-    >
-      "Start over"
-    </button>
-    <button
-      on.click={
-        session.stand_back()
-        @shows_contents = true
-      }
-    >
-      "Plates"
-    </button>
-  </div>
-  if @shows_contents {
-    <Contents
-      on.close={
-        @shows_contents = false
-        Window.focus("stage")
-      }
-    />
+  fn open_contents() {
+    session.stand_back()
+    @shows_contents = true
   }
+
+  fn close_contents() {
+    @shows_contents = false
+    Window.focus("stage")
+  }
+
+  <div class="toolbar" on.keydown.space={event.stop_propagation()}>
+    <Tool is_on={session.shows_way} on.use={session.toggle_way()}>"Show the way"</Tool>
+    <Tool is_on={session.is_standing_back} on.use={session.toggle_standing_back()}>
+      "Stand back"
+    </Tool>
+    <Tool on.use={session.turn_to(session.chapter)}>"Start over"</Tool>
+    <button on.click={open_contents()}>"Plates"</button>
+  </div>
+  if @shows_contents { <Contents on.close={close_contents()}/> }
+}
+
+// A focused button keeps Space for itself, so this one hands the focus back to the plate.
+view Tool(is_on: Bool? = none, children: view(), on.use) {
+  <button
+    type="button"
+    aria-pressed={is_on}
+    on.click={
+      on.use()
+      Window.focus("stage")
+    }
+  >
+    children()
+  </button>
 }

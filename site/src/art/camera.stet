@@ -46,3 +46,12 @@ pub fn Camera.on_screen(self, point: Point, screen: Screen) -> Point {
     (point.y - @center.y) * @zoom + screen.height / 2.0,
   )
 }
+
+pub fn Camera.nearest_in_view(self, point: Point, screen: Screen, margin: F64) -> Point {
+  reach_x = max(screen.width / 2.0 / @zoom - margin, 0.0)
+  reach_y = max(screen.height / 2.0 / @zoom - margin, 0.0)
+  Point(
+    point.x.clamp(@center.x - reach_x, @center.x + reach_x),
+    point.y.clamp(@center.y - reach_y, @center.y + reach_y),
+  )
+}

@@ -1,0 +1,77 @@
+import test_tabs { BrowserTab, TestColor, css, wait }
+import ./art/shapes { Point }
+import ./player { deliver_the_bathtub, lift_the_bathtub, open_game, slide_to, wait_for }
+import ./rules/book { Chapter }
+
+with test_tabs
+
+fn stand_back(tab: BrowserTab) {
+  tab.click("Stand back")
+  wait(2500ms)
+}
+
+// The color at a point of the first plate, while all of it shows. A bay is 90 wide, and a story is
+// 180 high.
+fn color(tab: BrowserTab, x: F64, y: F64) -> TestColor {
+  area = tab.bounding_box(css(".scene"))
+  screen = Screen { width: area.width, height: area.height, pixel_ratio: 1 }
+  point = overview(Chapter.cottage.plate().building, screen).on_screen(Point(x, y), screen)
+  tab.color_at(css(".scene"), point.x, point.y)
+}
+
+fn is_yellow(it: TestColor) -> Bool { it.g - it.b > 50 }
+fn is_green(it: TestColor) -> Bool { it.g - it.r > 15 }
+fn is_dark(it: TestColor) -> Bool { it.r < 190 }
+
+test "a ledge is painted just where the crane can stand" {
+  tab = open_game()
+  for (y, plan) in [(-532.0, "=====.."), (-352.0, "...===="), (-172.0, "======.")] {
+    painted = List.filled_by(7, bay => if is_dark(color(tab, F64(bay) * 90.0 + 45.0, y)) {
+      "="
+    } else {
+      "."
+    })
+
+    expect painted.join("") == plan
+  }
+}
+
+test "the bathtub leaves the street for its window, which lights while the others stay dark" {
+  set_time_limit(120s)
+  tab = open_game()
+  expect is_green(color(tab, 135, -18)) and not is_yellow(color(tab, 300, -97))
+  deliver_the_bathtub(tab)
+  wait(1s)
+  stand_back(tab)
+  expect not is_green(color(tab, 135, -18)) and is_green(color(tab, 315, -79))
+  expect is_yellow(color(tab, 300, -97))
+  expect not is_yellow(color(tab, 480, -277)) and not is_yellow(color(tab, 210, -457))
+}
+
+test "the crane is drawn a floor higher once it has risen" {
+  set_time_limit(120s)
+  tab = open_game()
+  expect is_yellow(color(tab, 22, -56)) and not is_yellow(color(tab, 22, -236))
+  lift_the_bathtub(tab)
+  slide_to(tab, 3)
+  wait(3s)
+  stand_back(tab)
+  expect is_yellow(color(tab, 22, -236)) and not is_yellow(color(tab, 22, -56))
+}
+
+fn has_pencil_line_down(tab: BrowserTab, x: F64) -> Bool {
+  List.filled_by(12, i => color(tab, x, F64(i) - 230.0)).any(it => it.r - it.g > 90)
+}
+
+test "the way is penciled in only when it's asked for" {
+  set_time_limit(120s)
+  tab = open_game()
+  lift_the_bathtub(tab)
+  slide_to(tab, 3)
+  wait(3s)
+  stand_back(tab)
+  expect not has_pencil_line_down(tab, 315)
+  tab.click("Show the way")
+  wait(300ms)
+  expect has_pencil_line_down(tab, 315) and not has_pencil_line_down(tab, 225)
+}
