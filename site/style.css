@@ -61,6 +61,8 @@ button:not(.primary):hover, button[aria-pressed="true"] { background: rgb(232 16
 
 #stage > * { position: absolute; inset: 0; width: 100%; height: 100% }
 
+.scene { cursor: ew-resize; touch-action: pan-y }
+
 #stage {
   position: relative;
   outline: none;

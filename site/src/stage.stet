@@ -5,6 +5,7 @@ import ./art/lamps { Lamps }
 import ./art/pencil
 import ./art/pose { Pose }
 import ./art/scene { Scene }
+import ./dragging
 import ./session
 
 // A hidden tab gets no frames, and the game mustn't leap ahead when it's shown again.
@@ -18,6 +19,10 @@ pub view Stage() {
       role="img"
       aria-label="The crane, on floor {session.game.stance.floor} of {session.game.plate.building.roof()}"
       on.mount={await animate(element)}
+      on.pointerdown={dragging.press(event)}
+      on.pointermove={dragging.move(event)}
+      on.pointerup={dragging.lift(event)}
+      on.pointercancel={dragging.cancel(event)}
     ></canvas>
   </div>
 }

@@ -75,3 +75,27 @@ test "the way is penciled in only when it's asked for" {
   wait(300ms)
   expect has_pencil_line_down(tab, 315) and not has_pencil_line_down(tab, 225)
 }
+
+test "a drag slides the hook without lowering it, and a click lowers it" {
+  tab = open_game()
+  tab.point_at(css(".scene"), 400, 300)
+  tab.pointer_down()
+  tab.point_at(css(".scene"), 466, 310)
+  tab.pointer_up()
+  tab.point_at(css(".scene"), 700, 300)
+  wait(1s)
+  expect tab.value("Slide the hook") == "7" and tab.texts(css(".whereabouts"))[0] == "waiting"
+  tab.click(css(".scene"))
+  wait_for(tab, "It takes up the bathtub")
+}
+
+test "a touch that's interrupted lowers nothing, and the next one works" {
+  tab = open_game()
+  tab.press("right")
+  tab.finger_down(css(".scene"), 400, 300)
+  tab.cancel_touch()
+  wait(1s)
+  expect tab.texts(css(".whereabouts"))[0] == "waiting"
+  tab.tap(css(".scene"))
+  wait_for(tab, "It takes up the bathtub")
+}
