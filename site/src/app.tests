@@ -1,4 +1,4 @@
-import test_tabs { css, wait }
+import test_tabs { css, open_tab, wait }
 import ./player {
   deliver_the_bathtub, lift_the_bathtub, open_game, reading, remark, slide_to, wait_for,
 }
@@ -74,4 +74,11 @@ test "the plate and its controls fit a phone" {
   wait(300ms)
   button = tab.bounding_box("Lower the hook")
   expect not tab.overflows_horizontally(css("html")) and button.y + button.height <= 640.0
+}
+
+test "the frontispiece is turned by its button's keys, or by touching the hook" {
+  tab = open_tab("/")
+  expect tab.is_visible("Begin observing")
+  tab.press(each("enter", "space", "right"))
+  expect not tab.is_visible("Begin observing")
 }

@@ -4,6 +4,7 @@ import test_tabs { BrowserTab, becomes_true, css, open_tab, wait }
 pub fn open_game() -> BrowserTab {
   tab = open_tab("/")
   tab.set_frame_rate(8)
+  tab.click("Begin observing")
   wait(300ms)
   tab
 }

@@ -19,6 +19,7 @@ pub var attempt = 0
 // While the player stands back, time stops and the whole plate shows. Touching the hook ends that.
 pub var is_standing_back = true
 
+pub var shows_frontispiece = true
 pub var shows_way = false
 
 pub live game = @play.game
@@ -36,6 +37,7 @@ fn open(opened: Chapter) {
 }
 
 pub fn turn_to(opened: Chapter) {
+  turn_frontispiece()
   open(opened)
   @saved.change(it => it.bookmark = opened)
 }
@@ -53,7 +55,12 @@ pub fn toggle_standing_back() {
 
 pub fn toggle_way() { @shows_way = not @shows_way }
 
-fn resume() { @is_standing_back = false }
+pub fn turn_frontispiece() { @shows_frontispiece = false }
+
+fn resume() {
+  turn_frontispiece()
+  @is_standing_back = false
+}
 
 pub fn aim_at(notch: Notch) {
   resume()

@@ -6,6 +6,7 @@ import ./art/pencil
 import ./art/pose { Pose }
 import ./art/scene { Scene }
 import ./dragging
+import ./frontispiece { Frontispiece }
 import ./session
 
 // A hidden tab gets no frames, and the game mustn't leap ahead when it's shown again.
@@ -24,6 +25,7 @@ pub view Stage() {
       on.pointerup={dragging.lift(event)}
       on.pointercancel={dragging.cancel(event)}
     ></canvas>
+    if session.shows_frontispiece { <Frontispiece/> }
   </div>
 }
 

@@ -1,0 +1,33 @@
+// The first thing that a visitor sees. It lies over the plate until it's turned.
+import browser
+import ./art/portrait { portrait_area }
+import ./session
+
+const sharpness = 3.5
+
+pub view Frontispiece() {
+  <div class="frontispiece">
+    <canvas
+      width={(portrait_area.width * sharpness).to_int_clamped()}
+      height={(portrait_area.height * sharpness).to_int_clamped()}
+      role="img"
+      aria-label="A young tower crane on a bird's legs. A bathtub balances close in, and a crib far out."
+      on.mount={if element.get_context("2d") is some(pen) { portrait.paint(pen, sharpness) }}
+    ></canvas>
+    <p>
+      "It shuffles toward its heavier end, and climbs only when perfectly level. "
+      "You may move nothing but its hook."
+    </p>
+    <button
+      class="primary"
+      autofocus
+      on.keydown.space={event.stop_propagation()}
+      on.click={
+        session.turn_frontispiece()
+        Window.focus("stage")
+      }
+    >
+      "Begin observing"
+    </button>
+  </div>
+}
