@@ -6,7 +6,12 @@ import ./rules/book { Chapter }
 pub data Sighting { chapter: Chapter, favors: Size }
 Sighting is Json
 
-pub data Journal { bookmark: Chapter = :cottage, sightings: List<Sighting> = [] }
+pub data Journal {
+  bookmark: Chapter = :cottage,
+  sightings: List<Sighting> = [],
+  is_muted: Bool = false,
+}
+
 Journal is Json
 
 pub fn Journal.fewest_favors(self, chapter: Chapter) -> Size? {

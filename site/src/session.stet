@@ -5,6 +5,7 @@ import ./journal { Journal }
 import ./rules/balance { End, Notch }
 import ./rules/book { Chapter }
 import ./rules/play { Happening, Play }
+import ./sound
 
 live saved = storage.slot("journal", Journal {})
 pub live journal = @saved.value
@@ -53,6 +54,7 @@ pub fn toggle_standing_back() {
   if @is_standing_back { resume() } else { stand_back() }
 }
 
+pub fn toggle_sound() { @saved.change(it => it.is_muted = not it.is_muted) }
 pub fn toggle_way() { @shows_way = not @shows_way }
 
 pub fn turn_frontispiece() { @shows_frontispiece = false }
@@ -87,6 +89,7 @@ pub fn advance(seconds: F64) {
 
 fn note(happening: Happening) {
   if captions.remark(happening, @game) is some(words) { @remark = words }
+  if not @journal.is_muted { sound.announce(happening, @game) }
   if happening is :caught(:delivered(_)) and @game.is_finished() {
     (finished, favors) = (@chapter, @game.favors)
     @saved.change(it => it.record(finished, favors))

@@ -94,3 +94,11 @@ test "a journal that can't be read opens the book at its first plate" {
   tab.visit("/")
   expect heading(tab) == "Plate I · Pudding Lane"
 }
+
+test "the sound stays off once it's turned off" {
+  tab = open_game()
+  expect tab.attribute("Sound", "aria-pressed") == "true"
+  tab.click("Sound")
+  tab.reload()
+  expect tab.attribute("Sound", "aria-pressed") == "false"
+}

@@ -20,6 +20,7 @@ pub view Toolbar() {
     <Tool is_on={session.is_standing_back} on.use={session.toggle_standing_back()}>
       "Stand back"
     </Tool>
+    <Tool is_on={not session.journal.is_muted} on.use={session.toggle_sound()}>"Sound"</Tool>
     <Tool on.use={session.turn_to(session.chapter)}>"Start over"</Tool>
     <button on.click={open_contents()}>"Plates"</button>
   </div>

@@ -7,6 +7,7 @@ import ./plate { Plate }
 // All times are in seconds. A sigh and a teeter are both long enough to be interrupted.
 pub const sigh_time = 0.9
 pub const teeter_time = 0.9
+const stillness_time = 0.15
 const slide_time = 0.045
 const first_repeat_time = 0.2
 const repeat_time = 0.075
@@ -54,6 +55,7 @@ pub type Play {
   until_repeat: F64 = 0.0,
   until_slide: F64 = 0.0,
   wants_to_lower: Bool = false,
+  has_sighed: Bool = false,
   happenings: List<Happening> = [],
 }
 
@@ -156,6 +158,10 @@ fn Play.act_freely(edit self, seconds: F64) {
       @happenings.push(:rose)
       @begin(:rising)
     }
+    :rise if @elapsed >= stillness_time and not @has_sighed => {
+      @has_sighed = true
+      @happenings.push(:sighed)
+    }
     :slip(mishap) if @elapsed >= teeter_time => {
       @begin(:falling(@pace()))
       @game.step()
@@ -168,12 +174,12 @@ fn Play.act_freely(edit self, seconds: F64) {
 fn Play.work_up_to(edit self, step: Step) {
   if step == @pending { return }
   @pending = step
+  @has_sighed = false
   @elapsed = 0.0
   match step {
-    :rise => @happenings.push(:sighed)
     :slip(_) => @happenings.push(:teetered)
     :tug => @happenings.push(:snagged)
-    :rest | :lean | :shuffle(_) => {}
+    :rise | :rest | :lean | :shuffle(_) => {}
   }
 }
 

@@ -37,15 +37,15 @@ test "a level crane goes still, sighs and then rises" {
   pace = play.pace()
   meanwhile = play.advance(0.7)
   at_last = play.advance(0.2)
-  expect at_first == [:slid, :sighed] and meanwhile.is_empty() and at_last == [:rose]
+  expect at_first == [:slid] and meanwhile == [:sighed] and at_last == [:rose]
   expect play.game.stance.floor == 1 and play.pace() == pace
 }
 
 test "a hook that only passes the point of balance doesn't raise the crane" {
   var play = holding_bathtub()
   play.aim_at(1)
-  _ = play.advance(5.0)
-  expect play.game.stance.floor == 0
+  happenings = play.advance(5.0)
+  expect play.game.stance.floor == 0 and not happenings.has(:sighed)
 }
 
 test "a crane that teeters can be saved" {
