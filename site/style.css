@@ -21,7 +21,8 @@ p, h1, h2 { margin: 0 }
 h1 { font-size: 2rem; font-weight: normal; line-height: 1.05; letter-spacing: 0 }
 h2 { font-size: 0.85rem; font-weight: normal; letter-spacing: 0.16em; text-transform: uppercase }
 button { touch-action: manipulation; font-weight: normal }
-button:not(.primary) { background: none; border-color: var(--rule); box-shadow: none }
+button:not(.primary) { background: none; color: inherit; box-shadow: none }
+button:not(.primary, .plain) { border: 1px solid var(--rule) }
 button:not(.primary):hover, button[aria-pressed="true"] { background: rgb(232 168 38 / 0.22) }
 
 .spread {
@@ -48,7 +49,7 @@ button:not(.primary):hover, button[aria-pressed="true"] { background: rgb(232 16
 }
 
 .toolbar { grid-area: toolbar; display: flex; flex-wrap: wrap; gap: 0.4rem; padding-block: 0.5rem }
-.toolbar button { flex: 1 0 30%; padding-inline: 0.4rem }
+.toolbar button { flex: 1 0 30%; padding-inline: 0.3rem; font-size: 0.95rem }
 
 .plate {
   grid-area: plate;
@@ -57,7 +58,7 @@ button:not(.primary):hover, button[aria-pressed="true"] { background: rgb(232 16
   gap: 0.5rem;
 }
 
-.plate > h2 { text-align: center }
+.plate > h2 { margin-bottom: 0.25rem; text-align: center }
 
 #stage > * { position: absolute; inset: 0; width: 100%; height: 100% }
 
@@ -72,6 +73,7 @@ button:not(.primary):hover, button[aria-pressed="true"] { background: rgb(232 16
 /* This has a fixed height, so that a long caption never moves a control from under a finger. */
 .legend { display: grid; grid-template-rows: minmax(0, 1fr) auto }
 .captions { align-self: center; text-align: center; line-height: 1.25 }
+.plate:has(.frontispiece) .captions { visibility: hidden }
 .remark { font-size: 1.15rem; font-style: italic }
 .advice { margin-top: 0.15rem; color: var(--madder) }
 

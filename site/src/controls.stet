@@ -18,7 +18,7 @@ view PageTurn() {
 
   <p class="outcome">
     if favors == 0 {
-      "Everything is home, and it did it unaided."
+      "Everything is home, without a single favor."
     } else {
       "Everything is home, with {favors.with_noun("favor", "favors")} from the neighbors."
     }
@@ -50,6 +50,14 @@ view Hook() {
 }
 
 view PlumbLine() {
+  // The game is already a floor up while the rise is being shown, and may have nothing more to
+  // grip.
+  live reading: Text = if session.play.activity == :rising {
+    "Level, and rising"
+  } else {
+    captions.reading(session.game)
+  }
+
   <div class="plumb-line">
     <svg viewBox="-50 -3 100 74" aria-hidden="true">
       <path class="scale" d="M -42.2 48.2 A 64 64 0 0 0 42.2 48.2"/>
@@ -66,7 +74,7 @@ view PlumbLine() {
       <circle r="2"/>
     </svg>
     <p>
-      <small>"The plumb line"</small><span class="reading">{captions.reading(session.game)}</span>
+      <small>"The plumb line"</small><span class="reading">{@reading}</span>
     </p>
   </div>
 }

@@ -39,7 +39,7 @@ test "finishing a plate ends on the roof, is remembered, and leads to the next" 
   tab.press("space")
   wait(2s)
   expect position(tab) == "The crane, on floor 3 of 3"
-  expect tab.texts(css(".outcome")) == ["Everything is home, and it did it unaided."]
+  expect tab.texts(css(".outcome")) == ["Everything is home, without a single favor."]
 
   tab.press("enter")
   expect heading(tab) == "Plate II · Bellwether Terrace"

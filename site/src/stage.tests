@@ -99,3 +99,15 @@ test "a touch that's interrupted lowers nothing, and the next one works" {
   tab.tap(css(".scene"))
   wait_for(tab, "It takes up the bathtub")
 }
+
+test "on the tallest plate, a load that hangs far out snags on the scaffolding" {
+  set_time_limit(120s)
+  tab = open_game()
+  tab.click("Plates")
+  tab.click(css(".contents button", showing: "The Old Observatory"))
+  slide_to(tab, 13)
+  tab.press("space")
+  wait_for(tab, "It takes up the gramophone")
+  slide_to(tab, 14)
+  wait_for(tab, "The bent arm snags on the scaffolding.")
+}

@@ -2,7 +2,7 @@
 import browser
 import ../rules/building { Place }
 import ../rules/game { Game }
-import ../rules/plate { Plate }
+import ../rules/plate { Likeness, Plate }
 import ./brush { Brush, Pigment }
 import ./cargo { indoor_size }
 import ./facade { front_door, window_path }
@@ -15,14 +15,17 @@ import ./sheet { Sheet }
 const hat = "M -10 -25 L -6 -27 Q 0 -38 6 -27 L 10 -25 Z"
 const bun = "M -7 -22 Q -8 -29 -3 -30 Q 0 -39 3 -30 Q 8 -29 7 -22 Q 0 -30 -7 -22"
 const bob = "M -8 -16 Q -10 -31 0 -31 Q 10 -31 8 -16 L 5 -25 -5 -26 Z"
+const curls = "M -7 -21 Q -12 -27 -6 -29 Q -4 -35 0 -32 Q 4 -35 6 -29 Q 12 -27 7 -21 Q 0 -31 -7 -21"
 
-// The painter has a few sitters, who take turns to pose as the owners.
-table Sitter | coat: Pigment | complexion: F64 | crown: Str | crown_color: Pigment {
-  gentleman  | :madder       | 0.3             | hat        | :umber
-  widow      | :sap          | 1.1             | bun        | :paper
-  student    | :ochre        | 0.5             | bob        | :ink
-  sailor     | :cerulean     | 0.9             | hat        | :paper
-  aunt       | :rose         | 0.4             | bun        | :sienna
+type Sitter { coat: Pigment, complexion: F64, crown: Text, crown_color: Pigment }
+
+table sitter_for(likeness: Likeness) -> Sitter {
+  :hat       => Sitter { coat: :madder, complexion: 0.3, crown: hat, crown_color: :umber }
+  :cap       => Sitter { coat: :cerulean, complexion: 0.7, crown: hat, crown_color: :paper }
+  :bob       => Sitter { coat: :ochre, complexion: 0.4, crown: bob, crown_color: :ink }
+  :curls     => Sitter { coat: :lamplight, complexion: 1.2, crown: curls, crown_color: :ink }
+  :red_bun   => Sitter { coat: :rose, complexion: 0.3, crown: bun, crown_color: :sienna }
+  :white_bun => Sitter { coat: :sap, complexion: 1.0, crown: bun, crown_color: :paper }
 }
 
 pub type Homes { waiting: Sheet, lit: Sheet, owners: List<Sheet> }
@@ -33,8 +36,12 @@ pub fn Homes.new(sharpness: F64) -> Homes {
   Homes {
     waiting: Sheet(area, sharpness, (edit it) => it.solids(window_path, :indigo, strength: 0.75)),
     lit: Sheet(area, sharpness, paint_lit_window),
-    owners: Sitter.all.map(
-      sitter => Sheet(Rect(-14, -36, 28, 38), sharpness, (edit it) => paint_owner(edit it, sitter))
+    owners: Likeness.all.map(
+      likeness => Sheet(
+        Rect(-14, -36, 28, 38),
+        sharpness,
+        (edit it) => paint_owner(edit it, sitter_for(likeness)),
+      )
     ),
   }
 }
@@ -78,7 +85,7 @@ pub fn Homes.draw(
       pictures[i].stamp(pen, x: sill.x, y: sill.y, size: indoor_size)
     } else {
       if game.carried == i { draw_wave(pen, sill, age) }
-      @owners[i % @owners.size].stamp(pen, x: sill.x, y: sill.y, size: 1.25)
+      @owners[Int(errand.likeness)].stamp(pen, x: sill.x, y: sill.y, size: 1.25)
     }
 
     label(pen, errand.owner, sill.moved(0, -84), if game.carried == i { :madder } else { :ink })

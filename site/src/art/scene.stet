@@ -1,15 +1,15 @@
-// Puts each frame together, from back to front.
+// Puts each frame together.
 import browser
 import ../rules/book { Chapter }
 import ../rules/play { Play }
 import ./backdrop
-import ./brush { Brush, Pigment }
+import ./brush { Brush }
 import ./camera { Camera, Screen }
 import ./cargo { Cargo, hook_point }
 import ./facade
 import ./homes { Homes }
 import ./lamps { Lamps }
-import ./layout { plate_area, wall_area }
+import ./layout { plate_area }
 import ./pose { Pose }
 import ./quick { fill }
 import ./shapes { Point, Rect, box }
@@ -60,7 +60,7 @@ pub fn Scene.draw(
   screen: Screen,
 ) {
   begin_frame(pen, camera, screen)
-  @draw_setting(pen, wall_area(play.game.plate.building), lamps.dusk())
+  @draw_setting(pen, plate_area(play.game.plate.building), lamps.dusk())
   @homes.draw(pen, play.game, lamps, @cargo.pictures, pose.age)
 
   hook = hook_point(play, pose)
@@ -71,17 +71,22 @@ pub fn Scene.draw(
 
 fn begin_frame(pen: CanvasRenderingContext2D, camera: Camera, screen: Screen) {
   pen.set_transform(screen.pixel_ratio, 0, 0, screen.pixel_ratio, 0, 0)
-  pen.fill_style = Pigment.paper.css()
-  pen.fill_rect(0, 0, screen.width, screen.height)
+  pen.clear_rect(0, 0, screen.width, screen.height)
   pen.line_join = :round
+  pen.image_smoothing_quality = :medium
   origin = camera.on_screen(Point(0, 0), screen)
   pen.translate(origin.x, origin.y)
   pen.scale(camera.zoom, camera.zoom)
 }
 
-fn Scene.draw_setting(self, pen: CanvasRenderingContext2D, wall: Rect, dusk: F64) {
-  @day.stamp(pen)
-  @evening.stamp(pen, opacity: dusk)
+// The building goes first, so that dusk can be glazed over it alone. The sky is slipped in behind.
+fn Scene.draw_setting(self, pen: CanvasRenderingContext2D, area: Rect, dusk: F64) {
+  pen.save()
   @building.stamp(pen)
-  fill(pen, box(wall.x, wall.y, wall.width, wall.height), :indigo, opacity: 0.3 * dusk)
+  pen.global_composite_operation = :source_atop
+  fill(pen, box(area.x, area.y, area.width, area.height), :indigo, opacity: 0.34 * dusk)
+  pen.global_composite_operation = :destination_over
+  @evening.stamp(pen, opacity: 0.9 * dusk)
+  @day.stamp(pen)
+  pen.restore()
 }

@@ -43,6 +43,7 @@ const cottage = Plate {
     Errand {
       thing: :bathtub,
       owner: "Mr. Oddie",
+      likeness: :hat,
       start: at(0, 1),
       home: at(1, 3),
       homecoming: "Mr. Oddie has got in with his hat on. He says the water can follow.",
@@ -50,6 +51,7 @@ const cottage = Plate {
     Errand {
       thing: :armchair,
       owner: "Mrs. Adeyemi",
+      likeness: :white_bun,
       start: at(1, 4),
       home: at(2, 5),
       homecoming: "The armchair still has the dent of Mr. Adeyemi in it. She gives it the window.",
@@ -57,6 +59,7 @@ const cottage = Plate {
     Errand {
       thing: :crib,
       owner: "the Linnets",
+      likeness: :bob,
       start: at(2, 6),
       home: at(3, 2),
       homecoming: "The crib is in, with a week to spare. The crane lets go very slowly.",
@@ -79,6 +82,7 @@ const terrace = Plate {
     Errand {
       thing: :piano,
       owner: "Miss Okoro",
+      likeness: :curls,
       start: at(0, 2),
       home: at(1, 6),
       homecoming: "Miss Okoro plays one chord, to ask the room what it thinks.",
@@ -86,6 +90,7 @@ const terrace = Plate {
     Errand {
       thing: :cello,
       owner: "old Mr. Vance",
+      likeness: :hat,
       start: at(1, 7),
       home: at(2, 1),
       homecoming: "Mr. Vance has heard a piano downstairs, and is looking for his good tie.",
@@ -93,6 +98,7 @@ const terrace = Plate {
     Errand {
       thing: :clock,
       owner: "the Misses Tull",
+      likeness: :red_bun,
       start: at(2, 3),
       home: at(3, 7),
       homecoming: "The clock strikes nineteen. The Misses Tull agree that it has traveled well.",
@@ -100,6 +106,7 @@ const terrace = Plate {
     Errand {
       thing: :birdcage,
       owner: "Captain Reyes",
+      likeness: :cap,
       start: at(3, 6),
       home: at(4, 1),
       homecoming: "The canary has never been so high, and takes all the credit.",
@@ -109,7 +116,7 @@ const terrace = Plate {
 
 const seaside = Plate {
   title: "Marine Parade",
-  habit: "On the coast it will trot along an awning, provided that its load is light. Canvas gives it nothing to grip, and will not bear a stove.",
+  habit: "On the coast it will trot along an awning, provided that its load is under 20 kg. Canvas gives it nothing to grip, and will not bear a stove.",
   ending: "The gulls, who were here first, move up a little to make room.",
   building: Building([
     Floor("...=====."),
@@ -122,6 +129,7 @@ const seaside = Plate {
     Errand {
       thing: :bicycle,
       owner: "Nurse Patel",
+      likeness: :cap,
       start: at(0, 2),
       home: at(1, 7),
       homecoming: "Nurse Patel rings the bell twice, which is how she says most things.",
@@ -129,6 +137,7 @@ const seaside = Plate {
     Errand {
       thing: :stove,
       owner: "Nonna Bruni",
+      likeness: :white_bun,
       start: at(1, 8),
       home: at(2, 1),
       homecoming: "There are onions frying before the hook is clear. The crane is told it looks thin.",
@@ -136,6 +145,7 @@ const seaside = Plate {
     Errand {
       thing: :gramophone,
       owner: "the Dunlins",
+      likeness: :bob,
       start: at(2, 2),
       home: at(3, 7),
       homecoming: "The Dunlins have no chairs yet, so they may as well dance.",
@@ -143,6 +153,7 @@ const seaside = Plate {
     Errand {
       thing: :bookcase,
       owner: "Dr. Finch",
+      likeness: :red_bun,
       start: at(3, 8),
       home: at(4, 4),
       homecoming: "Dr. Finch opens one book to see that it's dry, and is lost for the evening.",
@@ -151,7 +162,7 @@ const seaside = Plate {
 }
 
 const townhouse = Plate {
-  title: "The Crooked Houses",
+  title: "The Three Sisters",
   habit: "Some ledges can be reached only from above. The crane is not ashamed to slip, and a wise one will often do it on purpose.",
   ending: "It went up, and down, and up again. Observers who have raised children report nothing unusual.",
   building: Building([
@@ -166,6 +177,7 @@ const townhouse = Plate {
     Errand {
       thing: :lemon_tree,
       owner: "Mr. Haddad",
+      likeness: :hat,
       start: at(0, 6),
       home: at(1, 2),
       homecoming: "It grew from a pip that he brought from his mother's yard. He turns it to face south.",
@@ -173,6 +185,7 @@ const townhouse = Plate {
     Errand {
       thing: :aquarium,
       owner: "little Wren",
+      likeness: :bob,
       start: at(0, 3),
       home: at(2, 7),
       homecoming: "Wren counts the fish twice. There is one more than they set out with.",
@@ -180,6 +193,7 @@ const townhouse = Plate {
     Errand {
       thing: :rocking_horse,
       owner: "the Moss twins",
+      likeness: :curls,
       start: at(2, 8),
       home: at(4, 4),
       homecoming: "The twins have agreed to take turns, and are both taking the first.",
@@ -187,6 +201,7 @@ const townhouse = Plate {
     Errand {
       thing: :armchair,
       owner: "Grandfather Lu",
+      likeness: :cap,
       start: at(4, 6),
       home: at(5, 1),
       homecoming: "Grandfather Lu says he will only try it for a minute. Please do not wake him.",
@@ -211,6 +226,7 @@ const warehouse = Plate {
     Errand {
       thing: :bookcase,
       owner: "Ms. Quill",
+      likeness: :red_bun,
       start: at(0, 4),
       home: at(1, 7),
       homecoming: "Ms. Quill shelves her novels by how much they made her cry.",
@@ -218,6 +234,7 @@ const warehouse = Plate {
     Errand {
       thing: :cello,
       owner: "young Tomas",
+      likeness: :bob,
       start: at(1, 9),
       home: at(2, 1),
       homecoming: "Tomas has been practicing in a cupboard. He had no idea he was so loud.",
@@ -225,6 +242,7 @@ const warehouse = Plate {
     Errand {
       thing: :stove,
       owner: "the Baptistes",
+      likeness: :curls,
       start: at(2, 0),
       home: at(3, 9),
       homecoming: "The Baptistes lay eleven places. They know nobody here, yet.",
@@ -232,6 +250,7 @@ const warehouse = Plate {
     Errand {
       thing: :bicycle,
       owner: "Postman Ives",
+      likeness: :hat,
       start: at(3, 8),
       home: at(5, 1),
       homecoming: "He has brought things to everyone else for thirty years. He asks where to sign.",
@@ -239,6 +258,7 @@ const warehouse = Plate {
     Errand {
       thing: :bathtub,
       owner: "Admiral Crake",
+      likeness: :cap,
       start: at(5, 2),
       home: at(6, 8),
       homecoming: "The Admiral is afloat again, and can see the river from the taps.",
@@ -265,6 +285,7 @@ const observatory = Plate {
     Errand {
       thing: :armchair,
       owner: "Porter Gale",
+      likeness: :cap,
       start: at(0, 5),
       home: at(1, 1),
       homecoming: "The porter has stood at this door since he was twenty. He sits down.",
@@ -272,6 +293,7 @@ const observatory = Plate {
     Errand {
       thing: :gramophone,
       owner: "Madame Sorel",
+      likeness: :red_bun,
       start: at(0, 2),
       home: at(3, 6),
       homecoming: "It is her own voice on the record. She still takes the high note with it.",
@@ -279,6 +301,7 @@ const observatory = Plate {
     Errand {
       thing: :piano,
       owner: "Mr. Abara",
+      likeness: :curls,
       start: at(3, 7),
       home: at(4, 0),
       homecoming: "He cannot play. But his daughter can, and she visits on Sundays.",
@@ -286,6 +309,7 @@ const observatory = Plate {
     Errand {
       thing: :telescope,
       owner: "Professor Ito",
+      likeness: :bob,
       start: at(4, 1),
       home: at(6, 6),
       homecoming: "The Professor checks that Saturn has been told of her new address.",
@@ -293,6 +317,7 @@ const observatory = Plate {
     Errand {
       thing: :clock,
       owner: "Mrs. Plover",
+      likeness: :white_bun,
       start: at(6, 5),
       home: at(7, 1),
       homecoming: "Mrs. Plover can't sleep without the tick. She is asleep by the tock.",
@@ -300,6 +325,7 @@ const observatory = Plate {
     Errand {
       thing: :crib,
       owner: "someone not yet named",
+      likeness: :hat,
       start: at(7, 6),
       home: at(8, 3),
       homecoming: "The lightest thing goes highest, as it generally does.",

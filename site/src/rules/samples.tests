@@ -7,6 +7,7 @@ fn errand(thing: Thing, start: (Int, Int), home: (Int, Int)) -> Errand {
   Errand {
     thing,
     owner: "Ada",
+    likeness: :bob,
     start: Place { floor: start.0, bay: start.1 },
     home: Place { floor: home.0, bay: home.1 },
     homecoming: "The {thing.label} is home.",
