@@ -1,6 +1,6 @@
 // What the naturalist says about the game.
 import ./rules/balance { plumb_line }
-import ./rules/crane { Stance }
+import ./rules/crane { Stance, Step }
 import ./rules/game { Catch, Game }
 import ./rules/plate { Errand }
 import ./rules/play { Happening }
@@ -57,6 +57,7 @@ pub fn reading(game: Game) -> Text {
 // What to do next. `route` is the game's own, which is passed in since it's slow to find.
 pub fn advice(game: Game, route: List<Stance>?) -> Text {
   if game.is_finished() { return game.plate.ending }
+  if warning(game.next_step()) is some(words) { return words }
   if game.carried is some(errand) {
     return delivery_advice(game.plate.errands[errand], game.stance)
   }
@@ -69,6 +70,16 @@ pub fn advice(game: Game, route: List<Stance>?) -> Text {
   }
 
   "Slide the hook over the {errand.thing.label}. Near the tip, it walks the crane to the right."
+}
+
+fn warning(step: Step) -> Text? {
+  match step {
+    :tug | :slip(:snag) =>
+      "Slide the hook in! A load passes scaffolding only on the arm's yellow half."
+    :slip(:edge) => "It teeters at the edge. To save it, tip it the other way!"
+    :slip(:awning) => "That awning won't bear this load!"
+    :rise | :rest | :lean | :shuffle(_) => none
+  }
 }
 
 fn delivery_advice(errand: Errand, stance: Stance) -> Text {

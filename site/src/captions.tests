@@ -31,3 +31,14 @@ test "a hook that comes up empty says why" {
   for _ in 0..5 { _ = game.slide(:arm) }
   expect remark_on_catch(:nothing, game) == "It dabbles, and finds nothing."
 }
+
+test "a snagged crane is told how to get by, and the advice works" {
+  var game = Game(cottage())
+  game.lower()
+  for _ in 0..4 { _ = game.slide(:arm) }
+  game.step()
+  expect advice_for(game).starts_with("Slide the hook in!")
+  _ = game.slide(:tail)
+  for _ in 0..14 { game.step() }
+  expect game.stance.pace == 15
+}

@@ -163,7 +163,7 @@ const seaside = Plate {
 
 const townhouse = Plate {
   title: "The Three Sisters",
-  habit: "Some ledges can be reached only from above. The crane is not ashamed to slip, and a wise one will often do it on purpose.",
+  habit: "Some ledges can be reached only from above. The crane is not ashamed to slip, and a wise one will often do it on purpose. But it minds what it gives away first, for a bare hook cannot climb.",
   ending: "It went up, and down, and up again. Observers who have raised children report nothing unusual.",
   building: Building([
     Floor("=====...."),
