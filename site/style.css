@@ -73,7 +73,6 @@ button:not(.primary):hover, button[aria-pressed="true"] { background: rgb(232 16
 /* This has a fixed height, so that a long caption never moves a control from under a finger. */
 .legend { display: grid; grid-template-rows: minmax(0, 1fr) auto }
 .captions { align-self: center; text-align: center; line-height: 1.25 }
-.plate:has(.frontispiece) .captions { visibility: hidden }
 .remark { font-size: 1.15rem; font-style: italic }
 .advice { margin-top: 0.15rem; color: var(--madder) }
 

@@ -31,8 +31,15 @@ view Page() {
 view Legend() {
   <div class="legend">
     <div class="captions">
-      <p class="remark" role="status">{session.remark}</p>
-      <p class="advice">{captions.advice(session.game, session.route)}</p>
+      if session.shows_frontispiece {
+        <p class="remark">
+          "It shuffles toward its heavier end, and climbs only when perfectly level."
+        </p>
+        <p class="advice">"You may move nothing but its hook."</p>
+      } else {
+        <p class="remark" role="status">{session.remark}</p>
+        <p class="advice">{captions.advice(session.game, session.route)}</p>
+      }
     </div>
     <Controls/>
   </div>

@@ -82,3 +82,8 @@ test "the frontispiece is turned by its button's keys, or by touching the hook" 
   tab.press(each("enter", "space", "right"))
   expect not tab.is_visible("Begin observing")
 }
+
+test "clicking about at random breaks nothing" {
+  set_time_limit(180s)
+  open_game().run_random_steps(30)
+}

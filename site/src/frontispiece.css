@@ -10,5 +10,4 @@
 }
 
 canvas { width: 100%; min-height: 0; object-fit: contain }
-p { max-width: 32rem; font-size: 1.15rem; line-height: 1.3 }
 button { flex: none; min-height: 2.75rem; padding-inline: 1.5rem; font-size: 1.1rem }

@@ -14,10 +14,6 @@ pub view Frontispiece() {
       aria-label="A young tower crane on a bird's legs. A bathtub balances close in, and a crib far out."
       on.mount={if element.get_context("2d") is some(pen) { portrait.paint(pen, sharpness) }}
     ></canvas>
-    <p>
-      "It shuffles toward its heavier end, and climbs only when perfectly level. "
-      "You may move nothing but its hook."
-    </p>
     <button
       class="primary"
       autofocus

@@ -26,7 +26,8 @@ pub fn close_zoom(screen: Screen) -> F64 {
 pub fn following(feet: Point, building: Building, screen: Screen) -> Camera {
   zoom = close_zoom(screen)
   area = plate_area(building)
-  x = keep_inside(feet.x + 100.0, screen.width / zoom, -150, area.x + area.width)
+  right = max(wall_area(building).width + 150.0, feet.x + 320.0)
+  x = keep_inside(feet.x + 100.0, screen.width / zoom, -150, right)
   y = keep_inside(feet.y - 70.0, screen.height / zoom, area.y, area.y + area.height)
   Camera { center: Point(x, y), zoom }
 }

@@ -29,8 +29,8 @@ pub fn paint(pen: CanvasRenderingContext2D, sharpness: F64) {
   note(edit brush, "b. The plumb line", Point(-100, -44), line(-84, -54, -50, -70))
   note(edit brush, "c. The hook, its one idea", Point(104, -180), line(92, -175, 61, -110))
   note(edit brush, "d. The part that snags", Point(238, -156), line(232, -151, 222, -132))
-  note(edit brush, "e. A bathtub balances close in,", Point(54, 30), line(54, 20, 54, -30))
-  note(edit brush, "and a crib far out.", Point(180, 30), line(180, 20, 180, -32))
+  note(edit brush, "e. A bathtub balances close in,", Point(48, 31), line(54, 20, 54, -30))
+  note(edit brush, "and a crib far out.", Point(180, 31), line(180, 20, 180, -32))
 }
 
 fn paint_ground(edit brush: Brush) {
@@ -49,5 +49,5 @@ fn paint_ground(edit brush: Brush) {
 
 fn note(edit brush: Brush, words: Str, middle: Point, leader: [Point]) {
   brush.ink(leader, width: 0.35)
-  letter(brush.pen, words, middle, "italic 10px")
+  letter(brush.pen, words, middle, "italic 11.5px")
 }
