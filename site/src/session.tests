@@ -102,3 +102,25 @@ test "the sound stays off once it's turned off" {
   tab.reload()
   expect tab.attribute("Sound", "aria-pressed") == "false"
 }
+
+test "the list of plates counts the favors that each one took" {
+  tab = open_blank_tab()
+  tab.store(
+    :local,
+    "journal",
+    `{"sightings": [{"chapter": "seaside", "favors": 1}, {"chapter": "terrace", "favors": 2}]}`,
+  )
+  tab.visit("/")
+  tab.click("Plates")
+  expect tab.texts(css(".record"))[..3]
+    == ["not yet climbed", "climbed with 2 favors", "climbed with 1 favor"]
+}
+
+test "a key that's held when the player stands back doesn't go on sliding the hook" {
+  tab = open_game()
+  tab.key_down("right")
+  tab.press("p")
+  tab.press("p")
+  wait(1s)
+  expect tab.value("Slide the hook") == "5"
+}

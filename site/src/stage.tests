@@ -111,3 +111,9 @@ test "on the tallest plate, a load that hangs far out snags on the scaffolding" 
   slide_to(tab, 14)
   wait_for(tab, "The bent arm snags on the scaffolding.")
 }
+
+test "the crane's own plumb line hangs toward its heavier tail" {
+  tab = open_game()
+  wait(1s)
+  expect is_yellow(color(tab, -54.5, -88.5)) and not is_yellow(color(tab, -17, -90.5))
+}
