@@ -76,9 +76,15 @@ button:not(.primary):hover, button[aria-pressed="true"] { background: rgb(232 16
 .remark { font-size: 1.15rem; font-style: italic }
 .advice { margin-top: 0.15rem; color: var(--madder) }
 
+@media (max-width: 1240px) {
+  .plate { grid-template-rows: auto minmax(0, 1fr) 9.2rem }
+  .remark { font-size: 1rem }
+  .advice { font-size: 0.9rem }
+}
+
 @media (max-width: 1000px) {
   .spread {
-    grid-template: "title" auto "plate" max(100svh - 3.5rem, 24rem) "toolbar" auto "notes" auto / minmax(0, 1fr);
+    grid-template: "title" auto "plate" max(100svh - 3.5rem, 15rem) "toolbar" auto "notes" auto / minmax(0, 1fr);
     gap: 0.5rem;
     height: auto;
     padding: 0.6rem 0.9rem 2rem;
@@ -92,6 +98,10 @@ button:not(.primary):hover, button[aria-pressed="true"] { background: rgb(232 16
 
 @media (max-width: 640px) {
   .plate { grid-template-rows: auto minmax(0, 1fr) 12.8rem }
-  .remark { font-size: 1rem }
-  .advice { font-size: 0.9rem }
+}
+
+/* A phone on its side has the legend beside the picture. */
+@media (max-width: 1000px) and (max-height: 480px) and (orientation: landscape) {
+  .plate { grid-template: auto minmax(0, 1fr) / minmax(0, 1fr) 17rem; column-gap: 1rem }
+  .legend { grid-area: 1 / 2 / 3 }
 }

@@ -68,12 +68,13 @@ test "a held key slides the hook until it's let go, and the browser keeps its ow
   expect tab.value("Slide the hook") == "13"
 }
 
-test "the plate and its controls fit a phone" {
+test "the plate and its controls fit a phone, either way up" {
   tab = open_game()
-  tab.resize(360, 640)
+  (width, height) = each((360, 640), (700, 360))
+  tab.resize(width, height)
   wait(300ms)
   button = tab.bounding_box("Lower the hook")
-  expect not tab.overflows_horizontally(css("html")) and button.y + button.height <= 640.0
+  expect not tab.overflows_horizontally(css("html")) and button.y + button.height <= F64(height)
 }
 
 test "the frontispiece is turned by its button's keys, or by touching the hook" {

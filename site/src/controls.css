@@ -1,7 +1,7 @@
 .controls {
   display: grid;
   grid-template-columns: 17.5rem 1fr auto;
-  gap: 0.25rem 1.5rem;
+  gap: 0.25rem 1rem;
   align-items: center;
 }
 
@@ -15,6 +15,7 @@
 .arm { gap: 0; font-weight: normal; font-style: italic; color: var(--faded-ink) }
 .keys { margin-left: 0.4rem; font-style: normal }
 .keys kbd { margin-left: 0.2rem; background: none; color: inherit; border: 1px solid; opacity: 0.8 }
+.outcome { line-height: 1.2 }
 .large { min-height: 3rem; padding-inline: 1.25rem; font-size: 1.1rem }
 
 /* The slider is drawn as the crane's arm, with one bay of lattice to a notch. */
@@ -49,7 +50,7 @@
   background: var(--madder);
 }
 
-@media (max-width: 640px) {
+@media (max-width: 640px), (max-width: 1000px) and (max-height: 480px) {
   .controls { grid-template-columns: 1fr auto; column-gap: 0.75rem }
   .plumb-line { grid-column: 1 / -1; justify-content: center }
   .plumb-line svg { width: 4.2rem }
