@@ -1,6 +1,6 @@
 import test_tabs { css, open_tab, wait }
 import ./player {
-  deliver_the_bathtub, lift_the_bathtub, open_game, reading, remark, slide_to, wait_for,
+  bob_side, deliver_the_bathtub, lift_the_bathtub, open_game, reading, remark, slide_to, wait_for,
 }
 
 with test_tabs
@@ -29,9 +29,7 @@ test "the plumb line hangs toward the heavier end, and says how far off the hook
   ] {
     slide_to(tab, notch)
     wait(600ms)
-    (bob, mark) = (tab.bounding_box(css(".bob path")), tab.bounding_box(css(".scale")))
-    offset = bob.x + bob.width / 2.0 - mark.x - mark.width / 2.0
-    expect reading(tab) == words and offset.round().clamp(-1.0, 1.0) == side
+    expect reading(tab) == words and bob_side(tab) == side
   }
 }
 

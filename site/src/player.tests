@@ -13,6 +13,13 @@ pub fn reading(tab: BrowserTab) -> Text { tab.texts(css(".reading"))[0] }
 pub fn remark(tab: BrowserTab) -> Text { tab.texts(css(".remark"))[0] }
 pub fn slide_to(tab: BrowserTab, notch: Int) { tab.type("Slide the hook", "{notch}") }
 
+// This is 0 if the bob is on its mark, -1 if it's to the left and 1 if it's to the right.
+pub fn bob_side(tab: BrowserTab) -> F64 {
+  (bob, mark) = (tab.bounding_box(css(".bob path")), tab.bounding_box(css(".scale")))
+  offset = bob.x + bob.width / 2.0 - mark.x - mark.width / 2.0
+  offset.round().clamp(-1.0, 1.0)
+}
+
 pub fn wait_for(tab: BrowserTab, words: Str) {
   expect becomes_true(20s, () => tab.has_text(css(".legend"), words))
 }
@@ -29,10 +36,15 @@ pub fn lift_the_bathtub(tab: BrowserTab) {
   lower_when_told(tab, "It takes up the bathtub for Mr. Oddie")
 }
 
-pub fn deliver_the_bathtub(tab: BrowserTab) {
+// Returns just as the crane starts upward from the street, with its mast in the first bay.
+pub fn start_to_rise(tab: BrowserTab) {
   lift_the_bathtub(tab)
   slide_to(tab, 3)
   wait_for(tab, "Bring the hook above Mr. Oddie, to the right.")
+}
+
+pub fn deliver_the_bathtub(tab: BrowserTab) {
+  start_to_rise(tab)
   slide_to(tab, 5)
   lower_when_told(tab, "Mr. Oddie has got in with his hat on.")
 }
