@@ -1,9 +1,9 @@
 // What the naturalist says about the game.
-import ./rules/balance { plumb_line }
+import ./rules/balance { heavier_end, plumb_line }
 import ./rules/crane { Stance, Step }
 import ./rules/game { Catch, Game }
 import ./rules/plate { Errand }
-import ./rules/play { Happening }
+import ./rules/play { Activity, Happening }
 
 pub const opening = "A juvenile, at the foot of a building, wondering."
 
@@ -36,7 +36,17 @@ fn remark_on_catch(outcome: Catch, game: Game) -> Text {
 }
 
 // The plumb line, in words.
-pub fn reading(game: Game) -> Text {
+pub fn reading(game: Game, activity: Activity) -> Text {
+  spec heavier = heavier_end(game.load(), game.stance.notch)
+
+  // Whatever the crane is doing, the words name its heavier end, or call it level if it has none.
+  claim result.starts_with("Level") == (heavier is none)
+  claim (result.starts_with("Arm heavier") or result.ends_with("far out")) == (heavier == :arm)
+  claim (result.starts_with("Tail heavier") or result.ends_with("close in")) == (heavier == :tail)
+
+  // The game is already a floor up while the rise is being shown, and may have nothing more to
+  // grip.
+  if activity == :rising { return "Level, and rising" }
   quarters = plumb_line(game.load(), game.stance.notch)
   if quarters == 0 {
     return if game.stance.has_grip(game.plate.building) {

@@ -4,24 +4,24 @@ fn advice_for(game: Game) -> Text { advice(game, game.route()) }
 
 test "the reading and the advice follow a delivery" {
   var game = Game(cottage())
-  expect reading(game) == "Tail heavier, no load"
+  expect reading(game, :free) == "Tail heavier, no load"
   expect advice_for(game) == "Lower the hook now, to lift the bathtub."
 
   game.lower()
-  expect reading(game) == "1 notch too far out"
+  expect reading(game, :free) == "1 notch too far out"
   expect advice_for(game).starts_with("Take it 1 floor up.")
 
   for _ in 0..10 { game.step() }
   _ = game.slide(:tail)
-  expect reading(game) == "Level"
+  expect reading(game, :free) == "Level"
   game.step()
   expect advice_for(game) == "Bring the hook above Ada, to the left."
 
   game.step()
-  expect reading(game) == "Level, but nothing to grip"
+  expect reading(game, :free) == "Level, but nothing to grip"
   expect advice_for(game).starts_with("Take it 1 floor down.")
   for _ in 0..2 { _ = game.slide(:tail) }
-  expect reading(game) == "2 notches too close in"
+  expect reading(game, :free) == "2 notches too close in"
 }
 
 test "a hook that comes up empty says why" {

@@ -50,13 +50,7 @@ view Hook() {
 }
 
 view PlumbLine() {
-  // The game is already a floor up while the rise is being shown, and may have nothing more to
-  // grip.
-  live reading: Text = if session.play.activity == :rising {
-    "Level, and rising"
-  } else {
-    captions.reading(session.game)
-  }
+  live reading = captions.reading(session.game, session.play.activity)
 
   <div class="plumb-line">
     <svg viewBox="-50 -3 100 74" aria-hidden="true">

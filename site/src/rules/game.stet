@@ -1,5 +1,5 @@
 // One attempt at a plate: where the crane is, what it carries, and what has got home.
-import ./balance { End }
+import ./balance { End, heavier_end }
 import ./building { Place }
 import ./crane { Stance, Step }
 import ./plate { Errand, Plate }
@@ -47,6 +47,7 @@ pub fn Game.is_finished(self) -> Bool {
 
 pub fn Game.home_count(self) -> Int { @is_home.count(is_done => is_done) }
 pub fn Game.load(self) -> Thing? { @plate.errands[try @carried].thing }
+pub spec fn Game.is_level(self) -> Bool { heavier_end(@load(), @stance.notch) is none }
 
 pub fn Game.is_sheeted(self, errand: Int) -> Bool {
   not @is_home[errand] and not is_ready(@is_home, errand)

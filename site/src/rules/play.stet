@@ -58,6 +58,8 @@ pub type Play {
   has_sighed: Bool = false,
   happenings: List<Happening> = [],
 }
+  // The crane is level for the whole of every rise.
+  claim if @activity == :rising { @game.is_level() }
 
 pub fn Play.new(take plate: Plate) -> Play {
   game = Game(plate)
@@ -127,6 +129,8 @@ fn Play.slide_hook(edit self, seconds: F64) {
 }
 
 fn Play.begin(edit self, activity: Activity) {
+  proved require if activity == :rising { @game.is_level() }
+
   @activity = activity
   @pending = :rest
   @elapsed = 0.0
