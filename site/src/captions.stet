@@ -44,11 +44,11 @@ pub fn reading(game: Game, activity: Activity) -> Text {
   claim (result.starts_with("Arm heavier") or result.ends_with("far out")) == (heavier == :arm)
   claim (result.starts_with("Tail heavier") or result.ends_with("close in")) == (heavier == :tail)
 
-  // The game is already a floor up while the rise is being shown, and may have nothing more to
-  // grip.
-  if activity == :rising { return "Level, and rising" }
   quarters = plumb_line(game.load(), game.stance.notch)
   if quarters == 0 {
+    // The game is already a floor up while the rise is being shown, and may have nothing more to
+    // grip.
+    if activity == :rising { return "Level, and rising" }
     return if game.stance.has_grip(game.plate.building) {
       "Level"
     } else {

@@ -73,7 +73,7 @@ pub fn Play.progress(self) -> F64 { min(@elapsed / duration(@activity), 1.0) }
 
 pub fn Play.aim_at(edit self, notch: Notch) { @aim = notch }
 
-// Slides the hook one notch at once, and then on and on until `release`.
+// Moves the aim one notch at once, and then on and on until `release`, except during a rise.
 pub fn Play.hold(edit self, toward: End) {
   @held = toward
   @until_repeat = first_repeat_time
@@ -112,6 +112,9 @@ fn Play.tick(edit self, seconds: F64) {
 fn Play.slide_hook(edit self, seconds: F64) {
   @until_repeat -= seconds
   @until_slide -= seconds
+
+  // The hook waits out a rise. That time still counts, so it can set off at once afterward.
+  if @activity == :rising { return }
   if @held is some(toward) and @until_repeat <= 0.0 {
     @until_repeat = repeat_time
     @nudge(toward)
@@ -138,22 +141,33 @@ fn Play.begin(edit self, activity: Activity) {
 }
 
 fn Play.finish_activity(edit self) {
+  if @activity == :rising { return @finish_rise() }
   :lowering(outcome) = @activity else return @begin(:free)
   @game.lower()
   @happenings.push(:caught(outcome))
   @begin(:raising(outcome))
 }
 
-fn Play.act_freely(edit self, seconds: F64) {
-  if @wants_to_lower {
-    outcome = @game.next_catch()
-    if outcome != :nothing or @aim == @game.stance.notch {
-      @wants_to_lower = false
-      @aim = @game.stance.notch
-      return @begin(:lowering(outcome))
-    }
-  }
+fn Play.finish_rise(edit self) {
+  @begin(:free)
 
+  // The first thing that the hook can catch may be right beneath it.
+  if not @lower_if_due() { @slide_hook(0.0) }
+}
+
+// Returns true if the hook has started down.
+fn Play.lower_if_due(edit self) -> Bool {
+  if not @wants_to_lower { return false }
+  outcome = @game.next_catch()
+  if outcome == :nothing and @aim != @game.stance.notch { return false }
+  @wants_to_lower = false
+  @aim = @game.stance.notch
+  @begin(:lowering(outcome))
+  true
+}
+
+fn Play.act_freely(edit self, seconds: F64) {
+  if @lower_if_due() { return }
   @work_up_to(@game.next_step())
   match @pending {
     :shuffle(end) => @shuffle(end, seconds)

@@ -83,6 +83,135 @@ test "a press while the hook is coming up counts, if there's something to catch"
   expect play.game.load() == :bathtub
 }
 
+// On Plate I, the crane has carried the bathtub along the street to `pace`, and has just come
+// level.
+fn level_at(pace: Int) -> Play {
+  var play = Play(Chapter.cottage.plate())
+  play.aim_at(5)
+  play.ask_to_lower()
+  _ = play.advance(0.8)
+  while play.game.stance.pace < pace { _ = play.advance(0.01) }
+  play.aim_at(3)
+  while play.game.stance.notch != 3 { _ = play.advance(0.01) }
+  expect play.game.stance.pace == pace and play.game.load() == :bathtub
+  play
+}
+
+fn rising_at(pace: Int) -> Play {
+  var play = level_at(pace)
+  while play.activity != :rising { _ = play.advance(0.01) }
+  play
+}
+
+fn wait_to_stand(edit play: Play) {
+  while play.activity == :rising {
+    expect play.game.stance.notch == 3
+    _ = play.advance(0.01)
+  }
+}
+
+fn tap(edit play: Play, toward: End) {
+  play.hold(toward)
+  play.release(toward)
+}
+
+type Touch = aim(Notch) | hold(End) | release(End)
+
+test "whatever is asked for during a rise is done after it" (touches: List<Touch>) {
+  var play = rising_at(0), wanted = 3
+  gap = 1.18 / F64(touches.size + 1)
+  _ = play.advance(gap)
+  for touch in touches {
+    match touch {
+      :aim(notch) => {
+        play.aim_at(notch)
+        wanted = notch
+      }
+      :hold(end) => {
+        play.hold(end)
+        wanted = (wanted + end.direction).clamp(1, 14)
+      }
+      :release(end) => play.release(end)
+    }
+
+    _ = play.advance(gap)
+    expect play.activity == :rising and play.game.stance.notch == 3 and play.aim == wanted
+  }
+
+  // The rise takes 1.2 seconds, whatever was asked for.
+  for end in End.all { play.release(end) }
+  _ = play.advance(0.03)
+  expect play.activity == :free and play.game.stance.notch == wanted.clamp(2, 4)
+  _ = play.advance(1.0)
+  expect play.game.stance.notch == wanted
+}
+
+test "a slide that waited out a rise sets the crane shuffling" {
+  var play = rising_at(0)
+  play.aim_at(12)
+  wait_to_stand(edit play)
+  expect play.game.stance.floor == 1 and play.game.stance.notch == 4
+  _ = play.advance(1.0)
+  expect play.game.stance.notch == 12 and play.pending == :shuffle(:arm)
+}
+
+test "a key that's held through a rise repeats once the crane stands" {
+  var play = rising_at(0)
+  play.hold(:arm)
+  wait_to_stand(edit play)
+  _ = play.advance(0.07)
+  expect play.game.stance.notch == 5
+  _ = play.advance(1.0)
+  expect play.game.stance.notch == 14
+}
+
+test "a tap that straddles the end of a rise is still one notch" {
+  var play = rising_at(0)
+  _ = play.advance(1.15)
+  play.hold(:arm)
+  _ = play.advance(0.15)
+  play.release(:arm)
+  _ = play.advance(1.0)
+  expect play.game.stance.notch == 4
+}
+
+test "a tap during a rise ends a climb that would have gone on to the roof" {
+  var play = rising_at(17)
+  is_tapped = each(true, false)
+  if is_tapped { tap(edit play, :tail) }
+  sighs = play.advance(6.0).count(it => it == :sighed)
+  if is_tapped {
+    expect play.game.stance.floor == 1 and sighs == 0 and play.pending == :shuffle(:tail)
+  } else {
+    expect play.game.stance.floor == 3 and sighs == 2
+  }
+}
+
+// Mr. Oddie's window is beneath paces 15 to 19.
+test "after a rise, the hook goes down at the first thing that it can catch, or where it stops" {
+  (pace, aim, notch, outcome) = each(
+    (7, 12, 8, Catch.delivered(0)),
+    (16, 12, 3, Catch.delivered(0)),
+    (17, 1, 2, Catch.delivered(0)),
+    (0, 12, 12, Catch.nothing),
+    (0, 3, 3, Catch.nothing),
+  )
+  var play = rising_at(pace)
+  play.aim_at(aim)
+  play.ask_to_lower()
+  wait_to_stand(edit play)
+  expect play.advance(3.0).filter(it => it is :caught(_)) == [:caught(outcome)]
+  expect play.game.stance.notch == notch
+}
+
+test "a tap interrupts a sigh, up to its last moment" {
+  var play = level_at(0)
+  expect play.advance(each(0.3, 0.88)) == [:sighed]
+  tap(edit play, :arm)
+  _ = play.advance(3.0)
+  expect play.game.stance.floor == 0 and play.game.stance.notch == 4
+}
+
 // Does what the route says to do next, as a player with quick hands would.
 fn steer(edit play: Play) {
   route = play.game.route() else return play.ask_to_lower()
