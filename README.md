@@ -23,7 +23,7 @@ Lift something, and bring the plumb line to its mark beneath a stone ledge. Then
 - The bare hook has a weight too. It walks the crane to the right near the tip and to the left anywhere else, but never balances.
 - The crane stands still while its hook is down. A rise or a slip begins with a sigh or a teeter of about a second, in which you can still change your mind.
 - Once the crane starts upward, its hook stays at the point of balance until it stands on the new floor. A slide that you ask for meanwhile shows on the slider, and begins as soon as the crane stands. A held key counts as one notch, and repeats only from then on. During a slip, the hook slides as usual.
-- Lower waits for the crane to stand. Then the hook goes down at the first thing that it can catch, even one right beneath it, or else where it stops.
+- Lower, pressed during a rise, waits for the crane to stand. Then the hook goes down at the first thing that it can catch, even one right beneath it, and that ends its slide. Otherwise it goes down where it stops, which it hasn't while a held key is still sliding it.
 - A floor to grip is a stone ledge over the mast. An awning can't be gripped, and bears only loads under 20 kg.
 - Scaffolding catches a load that's pushed into it on the red half of the arm. If the crane keeps tugging, it slips.
 - A load is let go only at its owner's window. The roof's errand stays under a dust sheet until the others are home. After that one, the crane sleeps.

@@ -55,6 +55,7 @@ pub type Play {
   until_repeat: F64 = 0.0,
   until_slide: F64 = 0.0,
   wants_to_lower: Bool = false,
+  was_asked_while_rising: Bool = false,
   has_sighed: Bool = false,
   happenings: List<Happening> = [],
 }
@@ -94,6 +95,7 @@ pub fn Play.ask_to_lower(edit self) {
   // A press while the hook is coming up is taken for a stutter, unless there's something to catch.
   if @activity is :raising(_) and @game.next_catch() == :nothing { return }
   @wants_to_lower = true
+  @was_asked_while_rising = @activity == :rising
 }
 
 // Time passes in short ticks, so that a slow screen plays the same game as a fast one.
@@ -159,11 +161,19 @@ fn Play.finish_rise(edit self) {
 fn Play.lower_if_due(edit self) -> Bool {
   if not @wants_to_lower { return false }
   outcome = @game.next_catch()
-  if outcome == :nothing and @aim != @game.stance.notch { return false }
+  if outcome == :nothing and @has_slide_to_finish() { return false }
   @wants_to_lower = false
   @aim = @game.stance.notch
   @begin(:lowering(outcome))
   true
+}
+
+// A held key doesn't usually delay the hook's going down, but a rise has kept it from its slide.
+fn Play.has_slide_to_finish(self) -> Bool {
+  if @aim != @game.stance.notch { return true }
+  @was_asked_while_rising
+    and @held is some(toward)
+    and Notch.of(@aim + toward.direction) is not none
 }
 
 fn Play.act_freely(edit self, seconds: F64) {

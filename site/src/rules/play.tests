@@ -204,6 +204,33 @@ test "after a rise, the hook goes down at the first thing that it can catch, or 
   expect play.game.stance.notch == notch
 }
 
+test "after a rise, a hook that's waiting to go down hasn't stopped while its key is held" {
+  (pace, toward, notch, outcome) = each(
+    (7, End.arm, 8, Catch.delivered(0)),
+    (20, End.arm, 14, Catch.nothing),
+    (0, End.tail, 1, Catch.nothing),
+  )
+  var play = rising_at(pace)
+  play.hold(toward)
+  play.ask_to_lower()
+  wait_to_stand(edit play)
+  for _ in 0..120 {
+    if play.activity == :free { _ = play.advance(0.01) }
+  }
+
+  expect play.activity == :lowering(outcome) and play.game.stance.notch == notch
+}
+
+test "a standing crane lowers its hook without waiting for a held key" {
+  var play = rising_at(0)
+  play.hold(:arm)
+  if each(false, true) { play.ask_to_lower() }
+  wait_to_stand(edit play)
+  play.ask_to_lower()
+  _ = play.advance(0.1)
+  expect play.activity == :lowering(:nothing)
+}
+
 test "a tap interrupts a sigh, up to its last moment" {
   var play = level_at(0)
   expect play.advance(each(0.3, 0.88)) == [:sighed]
