@@ -1,5 +1,7 @@
-import test_tabs { wait }
-import ./player { bob_side, open_game, reading, slide_to, start_to_rise }
+import test_tabs { css, wait }
+import ./player {
+  bob_side, lift_the_bathtub, open_game, reading, slide_to, start_to_rise, wait_for,
+}
 
 with test_tabs
 
@@ -22,4 +24,70 @@ test "the plumb line stays at its mark when the slider moves during a rise, even
   if is_paused { tab.press("p") }
   wait(1250ms)
   expect reading(tab) == "9 notches too far out" and bob_side(tab) == 1.0
+}
+
+test "taps during a rise add up, and tip the crane only once it stands" {
+  set_time_limit(120s)
+  tab = open_game()
+  start_to_rise(tab)
+  tab.press("right")
+  is_undone = each(false, true)
+  if is_undone { tab.press("left") }
+  wait(750ms)
+  expect reading(tab) == "Level, and rising" and bob_side(tab) == 0.0
+  wait(625ms)
+  expect reading(tab)
+    == if is_undone { "Level, but nothing to grip" } else { "1 notch too far out" }
+}
+
+test "a key that's held and let go during a rise counts as one notch" {
+  set_time_limit(120s)
+  tab = open_game()
+  start_to_rise(tab)
+  tab.key_down("right")
+  wait(600ms)
+  tab.key_up("right")
+  expect reading(tab) == "Level, and rising" and tab.value("Slide the hook") == "4"
+  wait(1500ms)
+  expect reading(tab) == "1 notch too far out" and tab.value("Slide the hook") == "4"
+}
+
+test "a slide and a press of Space during a rise take the bathtub home from the second bay" {
+  set_time_limit(120s)
+  tab = open_game()
+  lift_the_bathtub(tab)
+  wait(2250ms)
+  slide_to(tab, 3)
+  wait_for(tab, "Level, and rising")
+  slide_to(tab, 12)
+  tab.press("space")
+  wait(750ms)
+  expect reading(tab) == "Level, and rising"
+  wait_for(tab, "Mr. Oddie has got in with his hat on.")
+}
+
+test "a tap during the sigh keeps the crane in the street" {
+  set_time_limit(120s)
+  tab = open_game()
+  lift_the_bathtub(tab)
+  slide_to(tab, 3)
+  wait(1s)
+  expect reading(tab) == "Level"
+  tab.press("right")
+  wait(1500ms)
+  expect reading(tab) == "1 notch too far out"
+  expect tab.name_of(css(".scene")) == "The crane, on floor 0 of 3"
+}
+
+test "the hook slides during a slip, and the plumb line follows it" {
+  set_time_limit(120s)
+  tab = open_game()
+  start_to_rise(tab)
+  slide_to(tab, 6)
+  wait_for(tab, "It runs out of ledge.")
+  slide_to(tab, 2)
+
+  // The descent takes 1.6 seconds.
+  wait(750ms)
+  expect reading(tab) == "1 notch too close in" and bob_side(tab) == -1.0
 }

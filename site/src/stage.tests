@@ -1,6 +1,8 @@
 import test_tabs { BrowserTab, TestColor, css, wait }
 import ./art/shapes { Point }
-import ./player { deliver_the_bathtub, lift_the_bathtub, open_game, slide_to, wait_for }
+import ./player {
+  deliver_the_bathtub, lift_the_bathtub, open_game, reading, slide_to, start_to_rise, wait_for,
+}
 import ./rules/book { Chapter }
 
 with test_tabs
@@ -21,6 +23,7 @@ fn color(tab: BrowserTab, x: F64, y: F64) -> TestColor {
 
 fn is_yellow(it: TestColor) -> Bool { it.g - it.b > 50 }
 fn is_green(it: TestColor) -> Bool { it.g - it.r > 15 }
+fn is_red(it: TestColor) -> Bool { it.r - it.g > 50 }
 fn is_dark(it: TestColor) -> Bool { it.r < 190 }
 
 test "a ledge is painted just where the crane can stand" {
@@ -57,6 +60,28 @@ test "the crane is drawn a floor higher once it has risen" {
   wait(3s)
   stand_back(tab)
   expect is_yellow(color(tab, 22, -236)) and not is_yellow(color(tab, 22, -56))
+}
+
+test "a drag during a rise leaves the crane drawn level, and slides the hook afterward" {
+  set_time_limit(120s)
+  tab = open_game()
+  start_to_rise(tab)
+  tab.point_at(css(".scene"), 400, 300)
+  tab.pointer_down()
+  tab.point_at(css(".scene"), 598, 300)
+  tab.pointer_up()
+  wait(750ms)
+  stand_back(tab)
+  expect reading(tab) == "Level, and rising" and tab.value("Slide the hook") == "12"
+
+  // These are the bathtub at notch 3, the far end of the arm, and the crane's own bob.
+  expect is_green(color(tab, 65, -220)) and not is_green(color(tab, 225, -200))
+  expect is_red(color(tab, 255, -299)) and not is_red(color(tab, 255, -278))
+  expect is_yellow(color(tab, -36, -264))
+
+  tab.press("p")
+  wait(1250ms)
+  expect reading(tab) == "9 notches too far out"
 }
 
 fn has_pencil_line_down(tab: BrowserTab, x: F64) -> Bool {

@@ -251,9 +251,10 @@ fn steer(edit play: Play) {
 test "every building can be finished in real time, without a favor" {
   set_time_limit(120s)
   var play = Play(each(Chapter.all).plate())
+  is_eager = each(false, true)
   for _ in 0..6000 {
     if play.game.is_finished() { break }
-    if play.activity == :free { steer(edit play) }
+    if play.activity == :free or (is_eager and play.activity == :rising) { steer(edit play) }
     _ = play.advance(0.1)
   }
 
