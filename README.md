@@ -34,9 +34,11 @@ Lift something, and bring the plumb line to its mark beneath a stone ledge. Then
 These hold for any building. They're about the game's moves, and say nothing of a call that panics or never ends.
 
 - Until the plate is finished, a step raises the crane exactly when it's level and has a floor to grip, and then by one floor.
+- The crane is level for the whole of every rise, whatever you ask of its hook.
 - Along a floor it moves only toward its heavier end, and it does so whenever the way is clear. Which ledges bear it and where it snags are only tested.
 - A slip sets it exactly one floor down, on footing, and it keeps its load.
 - The plumb line's reading is zero exactly when the crane is level. Otherwise it's the hook's distance from balance, on the heavier side.
+- Whatever the crane is doing, the plumb line's words begin with "Level" exactly when it is, and otherwise tell which end is heavier. Their count of notches, and what the page draws, are only tested.
 - Every thing balances at some notch, heavier ones closer in, and a bare hook never does.
 - A thing gets home exactly when it's lowered over its own window. It stays home, and no load leaves the hook in any other way.
 - A finished plate has everything home, and the crane on the roof.
@@ -46,6 +48,7 @@ These hold for any building. They're about the game's moves, and say nothing of 
 
 - **Every building can be finished.** For each of the six, a test checks that every thing can be carried home from every floor, pace and notch. Others finish each one without a favor, both move by move and in real time, and finish them after random blunders.
 - The timing of sighs, teeters and held keys.
+- That a slide or a Lower which is asked for during a rise is carried out after it.
 - The page: its keys, dragging, captions, lists and saving, and a whole game of Plate I. Tests read back pixels of that plate's ledges, crane, plumb line, windows and penciled route. The rest of the painting was only looked at.
 - The sound is run by the page tests, but nobody has listened to it.
 
