@@ -35,19 +35,39 @@ pub fn Building.roof(self) -> Int { @floors.size - 1 }
 pub fn Building.bays(self) -> Int { @floors[0].ledges.size }
 pub fn Building.paces(self) -> Int { @bays() * bay_paces }
 
-pub fn bay_at(pace: Int) -> Int { pace.floor_div(bay_paces) }
+pub fn bay_at(pace: Int) -> Int {
+  claim result * bay_paces <= pace < (result + 1) * bay_paces
+
+  pace.floor_div(bay_paces)
+}
 
 pub fn Building.ledge(self, floor: Int, pace: Int) -> Ledge {
+  // It's what the plan has there, and there's only air beyond the plan.
+  claim if 0 <= floor <= @roof() and 0 <= pace < @paces() {
+    result == @floors[floor].ledges[bay_at(pace)]
+  } else {
+    result == :gap
+  }
+
   row = @floors.get(floor) else return :gap
   row.ledges.get(bay_at(pace)) else :gap
 }
 
 pub fn Building.has_scaffold(self, floor: Int, pace: Int) -> Bool {
+  claim result
+    == (0 <= floor <= @roof()
+      and any bay in @floors[floor].scaffolds { bay * bay_paces <= pace < (bay + 1) * bay_paces })
+
   @floors.get(floor) is some(row) and row.scaffolds.has(bay_at(pace))
 }
 
 // Whether a crane with this load can stand there.
 pub fn Building.bears(self, floor: Int, pace: Int, load: Thing?) -> Bool {
+  // Stone bears anything, an awning only a load under 20 kg, and a gap nothing.
+  claim result
+    == (@ledge(floor, pace) == :stone
+      or (@ledge(floor, pace) == :awning and (load?.kilograms else 0) < 20))
+
   match @ledge(floor, pace) {
     :stone => true
     :awning => not (load?.is_heavy() else false)
@@ -59,6 +79,9 @@ pub fn Building.nearest_footing(self, floor: Int, pace: Int, load: Thing?) -> In
   require 0 <= floor < @floors.size
   claim @bears(floor, result, load)
   claim if @bears(floor, pace, load) { result == pace }
+  claim every other in 0..@paces() {
+    if @bears(floor, other, load) { (result - pace).abs() <= (other - pace).abs() }
+  }
 
   if @bears(floor, pace, load) { return pace }
   ledges = @floors[floor].ledges

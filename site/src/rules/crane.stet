@@ -1,6 +1,6 @@
 // How the crane moves. The player slides its hook, and it takes every step by itself.
-import ./balance { End, Notch, counterweight_moment, hanging_kilograms, heavier_end }
-import ./building { Building, Place, bay_at }
+import ./balance { End, Notch, counterweight_moment, hanging_kilograms, heavier_end, last_notch }
+import ./building { Building, Place, bay_at, bay_paces }
 import ./things { Thing }
 
 // From this notch outward, a load bends the arm enough to catch on scaffolding.
@@ -16,18 +16,53 @@ pub type Mishap = edge | awning | snag
 pub type Step = rise | rest | shuffle(End) | lean | tug | slip(Mishap)
 
 pub fn Stance.hook_pace(self) -> Int { @pace + @notch }
-pub fn Stance.under_hook(self) -> Place { Place { floor: @floor, bay: bay_at(@hook_pace()) } }
+
+pub fn Stance.under_hook(self) -> Place {
+  claim result.floor == @floor
+  claim result.bay * bay_paces <= @pace + @notch < (result.bay + 1) * bay_paces
+
+  Place { floor: @floor, bay: bay_at(@hook_pace()) }
+}
 
 pub fn Stance.has_grip(self, building: Building) -> Bool {
   building.ledge(@floor + 1, @pace) == :stone
 }
 
 pub fn Stance.is_snagged(self, building: Building, load: Thing?) -> Bool {
+  // Scaffolding catches only a load, and only on the outer half of the arm, which is painted red.
+  claim result
+    == (load is not none
+      and 2 * @notch > last_notch
+      and building.has_scaffold(@floor, @pace + @notch))
+
   load is not none and @notch >= first_sagging_notch and building.has_scaffold(@floor, @hook_pace())
 }
 
 // What the crane will do if it's left alone.
 pub fn Stance.next_step(self, building: Building, load: Thing?) -> Step {
+  // These name what the crane meets, in the order that it meets them.
+  spec excess = hanging_kilograms(load) * @notch - counterweight_moment
+  spec way = if excess > 0 { 1 } else if excess < 0 { -1 } else { 0 }
+  spec climbs = way == 0 and building.ledge(@floor + 1, @pace) == :stone
+  spec sinks = not climbs and @floor > 0 and not building.bears(@floor, @pace, load)
+  spec sets_off = not sinks and way != 0 and 0 <= @pace + way < building.paces()
+  spec snags =
+    sets_off and way > 0 and Stance { ..self, pace: @pace + 1 }.is_snagged(building, load)
+  spec oversteps = sets_off and not snags and not building.bears(@floor, @pace + way, load)
+  spec meets_gap = oversteps and building.ledge(@floor, @pace + way) == :gap
+
+  claim (result == :rise) == climbs
+  claim (result == :rest) == (way == 0 and not climbs and not sinks)
+  claim every end: End {
+    (result == :shuffle(end)) == (way == end.direction and sets_off and not snags and not oversteps)
+  }
+
+  // There are just three ways to slip, and none of them in the street.
+  claim (result == :slip(:edge)) == (@floor > 0 and meets_gap)
+  claim (result == :slip(:awning)) == (sinks or (@floor > 0 and oversteps and not meets_gap))
+  claim (result == :slip(:snag)) == (@floor > 0 and snags)
+  claim (result == :tug) == (@floor <= 0 and snags)
+
   heavier = heavier_end(load, @notch)
   if heavier is none and @has_grip(building) { return :rise }
   if @floor > 0 and not building.bears(@floor, @pace, load) { return :slip(:awning) }
@@ -83,6 +118,23 @@ pub fn Stance.stepped(self, building: Building, load: Thing?) -> Stance {
   claim (result.floor < @floor) == (@next_step(building, load) is :slip(_))
   claim if result.floor < @floor { result.floor == @floor - 1 and result.floor >= 0 }
 
+  // It lands on the nearest footing, which is straight down if there's any there.
+  claim if result.floor < @floor {
+    every other in 0..building.paces() {
+      if building.bears(result.floor, other, load) {
+        (result.pace - @pace).abs() <= (other - @pace).abs()
+      }
+    }
+  }
+
+  // It never falls off stone while it's level, or away from the edges with its hook drawn in.
+  claim if building.ledge(@floor, @pace) == :stone and excess == 0 { result.floor >= @floor }
+  claim if 0 <= @pace < building.paces()
+      and 2 * @notch <= last_notch
+      and every pace in @pace - 1..=@pace + 1 { building.ledge(@floor, pace) == :stone } {
+    result.floor >= @floor
+  }
+
   // However it moves, it's never left standing on air, and its hook stays where the player put it.
   claim result == self or building.bears(result.floor, result.pace, load)
   claim result.notch == @notch
@@ -104,6 +156,11 @@ pub fn Stance.slid(self, toward: End, building: Building, load: Thing?) -> Stanc
   claim if result is some(after) {
     after.floor == @floor and after.pace == @pace and after.notch == @notch + toward.direction
   }
+
+  // Only the arm's ends stop it, or pushing a load out into scaffolding.
+  claim (result is none)
+    == (not (1 <= @notch + toward.direction <= last_notch)
+      or (toward == :arm and Stance { ..self, notch: @notch + 1 }.is_snagged(building, load)))
 
   // A snagged hook can always be drawn back in.
   claim if toward == :tail and @notch > 1 { result is not none }

@@ -32,6 +32,13 @@ test "over a gap, a slip drifts to the nearest footing and doesn't fall twice" {
   expect at(2, 15, 1).stepped(house, none) == at(1, 14, 1)
 }
 
+test "over an awning, a crib comes straight down, and a bathtub drifts to the nearer stone" {
+  shop = Building([Floor("...="), Floor("=~=="), Floor("====")])
+  expect at(2, 6, 1).stepped(shop, :crib) == at(1, 6, 1)
+  expect at(2, 6, 1).stepped(shop, :bathtub) == at(1, 4, 1)
+  expect at(2, 8, 1).stepped(shop, :bathtub) == at(1, 10, 1)
+}
+
 test "an awning bears a crib, but not a bathtub" {
   expect at(1, 4, 11).stepped(house, :crib) == at(1, 5, 11)
   expect at(1, 4, 4).next_step(house, :bathtub) == :slip(:awning)
