@@ -19,6 +19,12 @@ pub fn Journal.fewest_favors(self, chapter: Chapter) -> Size? {
 }
 
 pub fn Journal.record(edit self, chapter: Chapter, favors: Size) {
+  // A plate keeps its fewest favors, and no other plate's record is touched.
+  claim @fewest_favors(chapter) == min(favors, old @fewest_favors(chapter) else favors)
+  claim every other: Chapter {
+    other == chapter or @fewest_favors(other) == (old self).fewest_favors(other)
+  }
+
   fewest = min(favors, @fewest_favors(chapter) else favors)
   @sightings.retain(it => it.chapter != chapter)
   @sightings.push(Sighting { chapter, favors: fewest })

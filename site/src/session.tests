@@ -23,6 +23,10 @@ fn deliver_the_crib(tab: BrowserTab) {
   slide_to(tab, 12)
   wait(1s)
   lower_when_told(tab, "It takes up the crib")
+  take_the_crib_up(tab)
+}
+
+fn take_the_crib_up(tab: BrowserTab) {
   slide_to(tab, 10)
   wait_for(tab, "Bring the hook above the Linnets, to the left.")
   slide_to(tab, 8)
@@ -48,6 +52,29 @@ test "finishing a plate ends on the roof, is remembered, and leads to the next" 
   expect heading(tab) == "Plate II · Bellwether Terrace"
   tab.click("Plates")
   expect tab.texts(css(".record"))[..2] == ["climbed unaided", "not yet climbed"]
+}
+
+test "a favor is counted at the end of its plate, and in the list of plates" {
+  set_time_limit(180s)
+  tab = open_game()
+  deliver_the_bathtub(tab)
+  slide_to(tab, 14)
+  wait_for(tab, "It runs out of ledge.")
+  tab.press("space")
+  wait_for(tab, "The neighbors float the armchair over")
+  slide_to(tab, 6)
+  wait_for(tab, "Bring the hook above Mrs. Adeyemi, to the left.")
+  slide_to(tab, 5)
+  lower_when_told(tab, "She gives it the window.")
+  slide_to(tab, 8)
+  lower_when_told(tab, "It takes up the crib")
+  take_the_crib_up(tab)
+  wait(2s)
+  expect tab.texts(css(".outcome")) == ["Everything is home, with 1 favor from the neighbors."]
+
+  tab.reload()
+  tab.click("Plates")
+  expect tab.texts(css(".record"))[..2] == ["climbed with 1 favor", "not yet climbed"]
 }
 
 test "after choosing a plate or starting over, Space lowers the hook" {

@@ -28,6 +28,10 @@ pub type Game {
 pub type Catch = lifted(Int) | favor(Int) | delivered(Int) | nothing
 
 pub fn Game.new(take plate: Plate) -> Game {
+  claim result.plate == old plate and result.stance.floor == 0
+  claim result.carried is none and result.favors == 0
+  claim every is_done in result.is_home { not is_done }
+
   is_home = List.filled(plate.errands.size, false)
   Game { plate, stance: Stance { floor: 0, pace: 0, notch: 4 }, carried: none, is_home, favors: 0 }
 }
@@ -36,6 +40,19 @@ pub fn Game.new(take plate: Plate) -> Game {
 // others are home, or the crane could give away its only way back to the roof.
 fn is_ready(is_home: [Bool], errand: Int) -> Bool {
   not is_home[errand] and (errand < is_home.size - 1 or is_home[..errand].all(is_done => is_done))
+}
+
+// The claims' own word for `is_ready`, so that a mistake in that doesn't change them too.
+pub spec fn Game.may_begin(self, errand: Int) -> Bool {
+  0 <= errand < @is_home.size
+    and not @is_home[errand]
+    and if errand == @is_home.size - 1 {
+      every other in 0..errand { @is_home[other] }
+    }
+}
+
+spec fn Game.is_under_hook(self, errand: Int) -> Bool {
+  @may_begin(errand) and @plate.errands[errand].start == @stance.under_hook()
 }
 
 pub fn Game.is_finished(self) -> Bool {
@@ -50,6 +67,8 @@ pub fn Game.load(self) -> Thing? { @plate.errands[try @carried].thing }
 pub spec fn Game.is_level(self) -> Bool { heavier_end(@load(), @stance.notch) is none }
 
 pub fn Game.is_sheeted(self, errand: Int) -> Bool {
+  claim result == (errand == @is_home.size - 1 and any other in 0..errand { not @is_home[other] })
+
   not @is_home[errand] and not is_ready(@is_home, errand)
 }
 
@@ -58,6 +77,10 @@ fn Game.first_ready(self, place: Place? = none) -> Int? {
   claim if result is some(errand) { 0 <= errand < @is_home.size and is_ready(@is_home, errand) }
   claim if result is none and place is none {
     every i in 0..@is_home.size { not is_ready(@is_home, i) }
+  }
+
+  claim every i in 0..(result else @is_home.size) {
+    not (@may_begin(i) and (place is none or place == @plate.errands[i].start))
   }
 
   for i, errand in @plate.errands {
@@ -93,6 +116,7 @@ pub fn Game.next_step(self) -> Step {
 pub fn Game.step(edit self) {
   claim identical(self, Game { ..old self, stance: @stance })
   claim if not @is_finished() { @stance == old @stance.stepped(@plate.building, @load()) }
+  claim if @is_finished() { @stance == old @stance }
 
   if not @is_finished() { @stance = @stance.stepped(@plate.building, @load()) }
 }
@@ -101,13 +125,33 @@ pub fn Game.step(edit self) {
 pub fn Game.slide(edit self, toward: End) -> Bool {
   claim identical(self, Game { ..old self, stance: @stance })
   claim @stance.floor == old @stance.floor and @stance.pace == old @stance.pace
+  claim result == (old @stance.slid(toward, @plate.building, @load()) is not none)
+  claim @stance.notch == old @stance.notch + (if result { toward.direction } else { 0 })
 
   @stance = @stance.slid(toward, @plate.building, @load()) else return false
   true
 }
 
+// Whether the rules let this come of lowering the hook now.
+pub spec fn Game.is_due(self, outcome: Catch) -> Bool {
+  is_over_something = any i in 0..@is_home.size { @is_under_hook(i) }
+  is_over_window = @carried is some(load) and @plate.errands[load].home == @stance.under_hook()
+  match outcome {
+    :lifted(errand) => @carried is none and @is_under_hook(errand)
+    :favor(errand) => @is_stranded()
+      and not is_over_something
+      and @may_begin(errand)
+      and every earlier in 0..errand { @is_home[earlier] }
+    :delivered(errand) => @carried == errand and is_over_window
+    :nothing if @carried is none => not is_over_something and not @is_stranded()
+    :nothing => not is_over_window
+  }
+}
+
 // What would come of lowering the hook now.
 pub fn Game.next_catch(self) -> Catch {
+  claim @is_due(result)
+
   place = @stance.under_hook()
   if @carried is some(errand) {
     return if @plate.errands[errand].home == place { :delivered(errand) } else { :nothing }
@@ -132,6 +176,17 @@ pub fn Game.lower(edit self) {
 
   // A stranded crane is never refused.
   claim if old @is_stranded() { @carried is not none }
+
+  // Any other bare hook gets a thing only from that thing's own place, and always does there.
+  claim if old @carried is none and not old @is_stranded() {
+    match @carried {
+      some(errand) => (old self).is_under_hook(errand)
+      none => every i in 0..@is_home.size { not (old self).is_under_hook(i) }
+    }
+  }
+
+  // Each favor is counted once, and nothing else is.
+  claim @favors == old @favors + (if old @next_catch() is :favor(_) { 1 } else { 0 })
 
   match @next_catch() {
     :lifted(errand) => @carried = errand
