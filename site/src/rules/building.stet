@@ -77,6 +77,8 @@ pub fn Building.bears(self, floor: Int, pace: Int, load: Thing?) -> Bool {
 
 pub fn Building.nearest_footing(self, floor: Int, pace: Int, load: Thing?) -> Int {
   require 0 <= floor < @floors.size
+  proved require 0 <= pace < @paces()
+  claim never panics
   claim @bears(floor, result, load)
   claim if @bears(floor, pace, load) { result == pace }
   claim every other in 0..@paces() {

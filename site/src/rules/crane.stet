@@ -15,6 +15,10 @@ pub type Mishap = edge | awning | snag
 // is a snag in the street, where there's no floor below to slip to.
 pub type Step = rise | rest | shuffle(End) | lean | tug | slip(Mishap)
 
+pub spec fn Stance.is_on(self, building: Building) -> Bool {
+  0 <= @floor <= building.roof() and 0 <= @pace < building.paces()
+}
+
 pub fn Stance.hook_pace(self) -> Int { @pace + @notch }
 
 pub fn Stance.under_hook(self) -> Place {
@@ -91,6 +95,8 @@ spec fn is_way_clear(stance: Stance, end: End, building: Building, load: Thing?)
 // Where the next step leaves the crane. The claims are the rules of the game, in kilograms.
 pub fn Stance.stepped(self, building: Building, load: Thing?) -> Stance {
   require @floor <= building.roof()
+  proved require @is_on(building)
+  claim never panics
   spec excess = hanging_kilograms(load) * @notch - counterweight_moment
   spec has_floor_to_grip = building.ledge(@floor + 1, @pace) == :stone
 
@@ -138,6 +144,7 @@ pub fn Stance.stepped(self, building: Building, load: Thing?) -> Stance {
   // However it moves, it's never left standing on air, and its hook stays where the player put it.
   claim result == self or building.bears(result.floor, result.pace, load)
   claim result.notch == @notch
+  claim result.is_on(building)
 
   match @next_step(building, load) {
     :rise => Stance { ..self, floor: @floor + 1 }
@@ -153,6 +160,8 @@ pub fn Stance.stepped(self, building: Building, load: Thing?) -> Stance {
 
 // Slides the hook by one notch. Returns none if the arm ends there, or scaffolding is in the way.
 pub fn Stance.slid(self, toward: End, building: Building, load: Thing?) -> Stance? {
+  proved require @is_on(building)
+  claim never panics
   claim if result is some(after) {
     after.floor == @floor and after.pace == @pace and after.notch == @notch + toward.direction
   }

@@ -90,8 +90,26 @@ fn Game.first_ready(self, place: Place? = none) -> Int? {
   none
 }
 
+// Where the hook has to go next for an errand, if that one can be worked on now.
+spec fn Game.goal_for(self, errand: Int) -> Place? {
+  if not @may_begin(errand) { return none }
+  if @carried == errand { return @plate.errands[errand].home }
+  if @carried is none { @plate.errands[errand].start } else { none }
+}
+
+spec fn Game.can_get_on_with(self, errand: Int) -> Bool {
+  @goal_for(errand) is some(goal) and routes.can_reach(@stance, goal, @plate.building, @load())
+}
+
 // The way to the load's window, or with a bare hook, to the first thing that can be reached.
 pub fn Game.route(self) -> List<Stance>? {
+  claim (result is none) == every i in 0..@is_home.size { not @can_get_on_with(i) }
+  claim if result is some(route) {
+    any i in 0..@is_home.size {
+      @goal_for(i) is some(goal) and routes.is_route(route, @stance, goal, @plate.building, @load())
+    }
+  }
+
   if @carried is some(errand) { return @route_to(@plate.errands[errand].home) }
   for i, errand in @plate.errands {
     if is_ready(@is_home, i) and @route_to(errand.start) is some(route) { return route }
@@ -106,6 +124,13 @@ fn Game.route_to(self, place: Place) -> List<Stance>? {
 
 // A bare hook can't climb, so a crane may be left with nothing that it can reach.
 pub fn Game.is_stranded(self) -> Bool {
+  spec is_anything_left = any i in 0..@is_home.size { not @is_home[i] }
+  spec is_anything_in_reach = any i in 0..@is_home.size {
+    @may_begin(i) and routes.can_reach(@stance, @plate.errands[i].start, @plate.building, none)
+  }
+
+  claim result == (@carried is none and is_anything_left and not is_anything_in_reach)
+
   @carried is none and not @is_finished() and @route() is none
 }
 
