@@ -187,8 +187,25 @@ pub fn Game.next_catch(self) -> Catch {
   :nothing
 }
 
+// Whether that catch is all that has become of the things and the favors since `earlier`.
+pub spec fn Game.has_caught(self, outcome: Catch, earlier: Game) -> Bool {
+  on_hook: Int? = match outcome {
+    :lifted(errand) | :favor(errand) => errand
+    :delivered(_) => none
+    :nothing => earlier.carried
+  }
+
+  @carried == on_hook
+    and @favors == earlier.favors + (if outcome is :favor(_) { 1 } else { 0 })
+    and @is_home.size == earlier.is_home.size
+    and every i in 0..@is_home.size {
+      @is_home[i] == (earlier.is_home[i] or outcome == :delivered(i))
+    }
+}
+
 pub fn Game.lower(edit self) {
   claim @stance == old @stance and @plate == old @plate
+  claim @has_caught(old @next_catch(), old self)
 
   // A window lights exactly when its own thing is lowered to it, and never goes dark again.
   claim every i in 0..@is_home.size {

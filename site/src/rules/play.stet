@@ -1,6 +1,6 @@
 // Sets a game in time. This decides only when each move happens: what it does is up to the game.
 import ./balance { End, Notch, plumb_line }
-import ./crane { Mishap, Step }
+import ./crane { Mishap, Stance, Step }
 import ./game { Catch, Game }
 import ./plate { Plate }
 
@@ -61,8 +61,12 @@ pub type Play {
 }
   // The crane is level for the whole of every rise.
   claim if @activity == :rising { @game.is_level() }
+  // All the way down, the hook is bound for the catch that the rules give it.
+  claim if @activity is :lowering(outcome) { outcome == @game.next_catch() }
 
 pub fn Play.new(take plate: Plate) -> Play {
+  claim result.happenings.is_empty()
+
   game = Game(plate)
   Play { aim: game.stance.notch, game }
 }
@@ -72,16 +76,24 @@ pub fn Play.pace(self) -> F64 { F64(@game.stance.pace) + @drift }
 // How much of the activity is done, from 0 to 1.
 pub fn Play.progress(self) -> F64 { min(@elapsed / duration(@activity), 1.0) }
 
-pub fn Play.aim_at(edit self, notch: Notch) { @aim = notch }
+pub fn Play.aim_at(edit self, notch: Notch) {
+  claim @has_only_been_asked(old self)
+
+  @aim = notch
+}
 
 // Moves the aim one notch at once, and then on and on until `release`, except during a rise.
 pub fn Play.hold(edit self, toward: End) {
+  claim @has_only_been_asked(old self)
+
   @held = toward
   @until_repeat = first_repeat_time
   @nudge(toward)
 }
 
 pub fn Play.release(edit self, toward: End) {
+  claim @has_only_been_asked(old self)
+
   if @held == toward { @held = none }
 }
 
@@ -90,6 +102,8 @@ fn Play.nudge(edit self, toward: End) { @aim = Notch.of(@aim + toward.direction)
 // The hook goes down once the crane is on its feet. If it's sliding, it goes down at the first
 // thing that it can catch, or else where it stops.
 pub fn Play.ask_to_lower(edit self) {
+  claim @has_only_been_asked(old self)
+
   if @game.is_finished() or @activity is :lowering(_) { return }
 
   // A press while the hook is coming up is taken for a stutter, unless there's something to catch.
@@ -100,18 +114,41 @@ pub fn Play.ask_to_lower(edit self) {
 
 // Time passes in short ticks, so that a slow screen plays the same game as a fast one.
 pub fn Play.advance(edit self, seconds: F64) -> List<Happening> {
+  // Nothing is kept back for a later call, so the page hears of each change just once.
+  claim @happenings.is_empty()
+  claim if old @happenings.is_empty() { accounts_for(result, old @game, @game) }
+
   ticks = (seconds / longest_tick).ceil().to_int_clamped(1, 1000)
-  for _ in 0..ticks { @tick(seconds / F64(ticks)) }
+  for _ in 0..ticks {
+    invariant if old @happenings.is_empty() { accounts_for(@happenings, old @game, @game) }
+
+    @tick(seconds / F64(ticks))
+  }
+
   replace(edit @happenings, [])
 }
 
 fn Play.tick(edit self, seconds: F64) {
+  claim @game.plate == old @game.plate and @happenings.starts_with(old @happenings)
+  claim @steps_as_worked_up_to(old self, seconds)
+  claim @announces_its_step(old self)
+  claim @announces_its_catch(old self)
+  claim @keeps_its_tally(old self)
+
   if @activity is not :lowering(_) { @slide_hook(seconds) }
   @elapsed += seconds
   if @activity == :free { @act_freely(seconds) } else if @progress() >= 1.0 { @finish_activity() }
 }
 
 fn Play.slide_hook(edit self, seconds: F64) {
+  proved require @activity is not :lowering(_)
+  claim @game.stance == @takeoff(old self) and @game.has_caught(:nothing, old @game)
+  claim @game.plate == old @game.plate and @happenings.starts_with(old @happenings)
+  claim @keeps_its_tally(old self)
+  claim every told: Happening {
+    told is :slid | :snagged or times_in(@happenings, told) == times_in(old @happenings, told)
+  }
+
   @until_repeat -= seconds
   @until_slide -= seconds
 
@@ -135,6 +172,7 @@ fn Play.slide_hook(edit self, seconds: F64) {
 
 fn Play.begin(edit self, activity: Activity) {
   proved require if activity == :rising { @game.is_level() }
+  proved require if activity is :lowering(outcome) { outcome == @game.next_catch() }
 
   @activity = activity
   @pending = :rest
@@ -145,9 +183,9 @@ fn Play.begin(edit self, activity: Activity) {
 fn Play.finish_activity(edit self) {
   if @activity == :rising { return @finish_rise() }
   :lowering(outcome) = @activity else return @begin(:free)
+  @begin(:raising(outcome))
   @game.lower()
   @happenings.push(:caught(outcome))
-  @begin(:raising(outcome))
 }
 
 fn Play.finish_rise(edit self) {
@@ -159,6 +197,14 @@ fn Play.finish_rise(edit self) {
 
 // Returns true if the hook has started down.
 fn Play.lower_if_due(edit self) -> Bool {
+  claim if result {
+    @activity is :lowering(_) and old @wants_to_lower
+  } else {
+    identical(self, old self)
+  }
+
+  claim identical(@game, old @game) and @happenings == old @happenings
+
   if not @wants_to_lower { return false }
   outcome = @game.next_catch()
   if outcome == :nothing and @has_slide_to_finish() { return false }
@@ -177,6 +223,11 @@ fn Play.has_slide_to_finish(self) -> Bool {
 }
 
 fn Play.act_freely(edit self, seconds: F64) {
+  proved require @activity == :free
+  claim @announces_its_step(old self)
+  claim @announces_its_catch(old self)
+  claim @keeps_its_tally(old self)
+
   if @lower_if_due() { return }
   @work_up_to(@game.next_step())
   match @pending {
@@ -212,6 +263,8 @@ fn Play.work_up_to(edit self, step: Step) {
 }
 
 fn Play.shuffle(edit self, toward: End, seconds: F64) {
+  proved require @activity == :free and @game.next_step() == :shuffle(toward)
+
   direction = F64(toward.direction)
   @momentum = min(@momentum + seconds / time_to_full_speed, 1.0)
   @drift += direction * @momentum * @paces_a_second() * seconds
@@ -225,4 +278,90 @@ fn Play.shuffle(edit self, toward: End, seconds: F64) {
 fn Play.paces_a_second(self) -> F64 {
   notches_off = F64(plumb_line(@game.load(), @game.stance.notch).abs()) / 4.0
   min(2.6 * notches_off, 5.5)
+}
+
+// The rest of this file is what the claims mean. `earlier` is the play as it was before a call.
+
+// A control changes only what's wanted of the hook. It moves nothing, and cuts no wait short.
+spec fn Play.has_only_been_asked(self, earlier: Play) -> Bool {
+  identical(@game, earlier.game)
+    and identical(@activity, earlier.activity)
+    and @pending == earlier.pending
+    and identical(@elapsed, earlier.elapsed)
+    and @happenings == earlier.happenings
+}
+
+// Where the crane stood once its hook had slid, and before its feet moved.
+spec fn Play.takeoff(self, earlier: Play) -> Stance {
+  Stance { ..earlier.game.stance, notch: @game.stance.notch }
+}
+
+spec fn times_in(happenings: [Happening], told: Happening) -> Int {
+  happenings.count(it => it == told)
+}
+
+spec fn Play.announces(self, happening: Happening, earlier: Play) -> Bool {
+  times_in(@happenings, happening) > times_in(earlier.happenings, happening)
+}
+
+// The crane takes no step but the rules' own, and changes floor only after a whole sigh or teeter.
+spec fn Play.steps_as_worked_up_to(self, earlier: Play, seconds: F64) -> Bool {
+  (from, to) = (@takeoff(earlier), @game.stance)
+  if to == from { return true }
+  if to != from.stepped(earlier.game.plate.building, earlier.game.load()) { return false }
+  step = from.next_step(earlier.game.plate.building, earlier.game.load())
+  waited = earlier.elapsed + seconds
+  earlier.activity == :free and match step {
+    :rise => earlier.pending == step and waited >= sigh_time and @activity == :rising
+    :slip(_) => earlier.pending == step and waited >= teeter_time and @activity is :falling(_)
+    else => @pending == step
+  }
+}
+
+// Each step is announced as what it is, and no other is announced.
+spec fn Play.announces_its_step(self, earlier: Play) -> Bool {
+  (from, to) = (@takeoff(earlier), @game.stance)
+  step = from.next_step(earlier.game.plate.building, earlier.game.load())
+  @announces(:rose, earlier) == (to.floor > from.floor)
+    and @announces(:stepped, earlier) == (to.floor == from.floor and to != from)
+    and every mishap: Mishap {
+      @announces(:slipped(mishap), earlier) == (to.floor < from.floor and step == :slip(mishap))
+    }
+}
+
+// The catch that's announced is the one that the hook went down for, and the one that's made.
+// Nothing changes hands without one.
+spec fn Play.announces_its_catch(self, earlier: Play) -> Bool {
+  if earlier.activity is :lowering(made) and @activity != earlier.activity {
+    @game.has_caught(made, earlier.game)
+      and @activity == :raising(made)
+      and every told: Catch { @announces(:caught(told), earlier) == (told == made) }
+  } else {
+    @game.has_caught(:nothing, earlier.game)
+      and every told: Catch { not @announces(:caught(told), earlier) }
+  }
+}
+
+spec fn floors_gained(happenings: [Happening]) -> Int {
+  happenings.count(it => it == :rose) - happenings.count(it => it is :slipped(_))
+}
+
+spec fn favors_in(happenings: [Happening]) -> Int {
+  happenings.count(it => it is :caught(:favor(_)))
+}
+
+// Nothing is announced twice, so the announcements add up to the floor and the favors.
+spec fn Play.keeps_its_tally(self, earlier: Play) -> Bool {
+  @game.stance.floor - floors_gained(@happenings)
+      == earlier.game.stance.floor - floors_gained(earlier.happenings)
+    and @game.favors - favors_in(@happenings) == earlier.game.favors - favors_in(earlier.happenings)
+}
+
+spec fn accounts_for(happenings: [Happening], before: Game, after: Game) -> Bool {
+  after.stance.floor == before.stance.floor + floors_gained(happenings)
+    and after.favors == before.favors + favors_in(happenings)
+    and after.is_home.size == before.is_home.size
+    and every i in 0..after.is_home.size {
+      after.is_home[i] == (before.is_home[i] or times_in(happenings, :caught(:delivered(i))) > 0)
+    }
 }
