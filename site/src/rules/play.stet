@@ -4,6 +4,8 @@ import ./crane { Mishap, Stance, Step }
 import ./game { Catch, Game }
 import ./plate { Plate }
 
+part proofs/play
+
 // All times are in seconds. A sigh and a teeter are both long enough to be interrupted.
 pub const sigh_time = 0.9
 pub const teeter_time = 0.9
@@ -118,13 +120,30 @@ pub fn Play.advance(edit self, seconds: F64) -> List<Happening> {
   claim @happenings.is_empty()
   claim if old @happenings.is_empty() { accounts_for(result, old @game, @game) }
 
-  ticks = (seconds / longest_tick).ceil().to_int_clamped(1, 1000)
-  for _ in 0..ticks {
-    invariant if old @happenings.is_empty() { accounts_for(@happenings, old @game, @game) }
-
-    @tick(seconds / F64(ticks))
+  // Left alone, a level crane with a grip goes up, or else its sigh is that much nearer its end.
+  // The microsecond is for rounding.
+  spec start = old @sigh_so_far()
+  spec is_due_to_rise = old @is_poised() and 0.0 <= seconds <= 10.0 and start.abs() <= sigh_time
+  claim if is_due_to_rise and not result.has(:rose) {
+    @is_sighing() and @elapsed >= start + seconds - 1e-6
   }
 
+  ticks = (seconds / longest_tick).ceil().to_int_clamped(1, 1000)
+  tick = seconds / F64(ticks)
+  for done in 0..ticks {
+    invariant if old @happenings.is_empty() { accounts_for(@happenings, old @game, @game) }
+    invariant if done == 0 { identical(self, old self) }
+    invariant if is_due_to_rise and done > 0 and times_in(@happenings, :rose) == 0 {
+      @is_sighing() and keeps_time(@elapsed, start, tick, done)
+    }
+
+    proof ticks_are_short(seconds, ticks)
+    proof first_tick_keeps_time(start, tick)
+    proof next_tick_keeps_time(@elapsed, start, tick, done)
+    @tick(tick)
+  }
+
+  proof ticks_add_up(@elapsed, start, seconds, ticks)
   replace(edit @happenings, [])
 }
 
@@ -134,6 +153,17 @@ fn Play.tick(edit self, seconds: F64) {
   claim @announces_its_step(old self)
   claim @announces_its_catch(old self)
   claim @keeps_its_tally(old self)
+
+  // A sigh that's left alone gains each tick's time, until it has enough.
+  claim if old @is_poised() {
+    if old @pending == :rise and old @elapsed + seconds >= sigh_time {
+      @announces(:rose, old self)
+    } else {
+      @is_poised()
+        and @pending == :rise
+        and identical(@elapsed, if old @pending == :rise { old @elapsed + seconds } else { 0.0 })
+    }
+  }
 
   if @activity is not :lowering(_) { @slide_hook(seconds) }
   @elapsed += seconds
@@ -289,6 +319,25 @@ spec fn Play.has_only_been_asked(self, earlier: Play) -> Bool {
     and @pending == earlier.pending
     and identical(@elapsed, earlier.elapsed)
     and @happenings == earlier.happenings
+}
+
+// The crane is on its feet, level and beneath stone, and nothing is being asked of its hook.
+spec fn Play.is_poised(self) -> Bool {
+  @activity == :free
+    and @game.is_level()
+    and @game.plate.building.ledge(@game.stance.floor + 1, @game.stance.pace) == :stone
+    and @aim == @game.stance.notch
+    and @held is none
+    and not @wants_to_lower
+}
+
+spec fn Play.is_sighing(self) -> Bool {
+  @is_poised() and @pending == :rise and -sigh_time <= @elapsed < sigh_time
+}
+
+// A new sigh takes a tick to begin.
+spec fn Play.sigh_so_far(self) -> F64 {
+  if @pending == :rise { @elapsed } else { -longest_tick }
 }
 
 // Where the crane stood once its hook had slid, and before its feet moved.

@@ -239,6 +239,28 @@ test "a tap interrupts a sigh, up to its last moment" {
   expect play.game.stance.floor == 0 and play.game.stance.notch == 4
 }
 
+// Returns how many seconds pass before it happens.
+fn time_until(edit play: Play, happening: Happening, frame: F64) -> F64 {
+  var time = frame
+  while not play.advance(frame).has(happening) {
+    time += frame
+    expect time < 20.0
+  }
+
+  time
+}
+
+test "a sigh and a teeter each last nine tenths of a second, on a slow screen or a fast one" {
+  frame = 1.0 / each(4.0, 30.0, 60.0, 144.0)
+  var play = level_at(0)
+  expect (time_until(edit play, :rose, frame) - 0.9).abs() <= frame + 0.001
+
+  play.aim_at(6)
+  _ = time_until(edit play, :teetered, frame)
+  expect (time_until(edit play, :slipped(:edge), frame) - 0.9).abs() <= frame + 0.001
+  expect play.game.stance.floor == 0
+}
+
 // Does what the route says to do next, as a player with quick hands would.
 fn steer(edit play: Play) {
   route = play.game.route() else return play.ask_to_lower()
@@ -259,4 +281,42 @@ test "every building can be finished in real time, without a favor" {
   }
 
   expect play.game.is_finished() and play.game.favors == 0
+}
+
+type Fumble = aim(Notch) | hold(End) | release(End) | lower | wait(u8) | play_well(u8)
+type Fumbles = List<Fumble> where it.size <= 20
+
+// Each frame leaves the crane drawn on its own pace, and never stuck in what it's doing.
+fn pass_frame(edit play: Play) {
+  _ = play.advance(0.1)
+  expect (play.pace() - F64(play.game.stance.pace)).abs() <= 0.5
+  if play.activity != :free { expect play.elapsed < 1.6 }
+  if play.pending is :rise | :slip(_) { expect play.elapsed < 0.9 }
+}
+
+fn play_well(edit play: Play, frames: Int) {
+  for _ in 0..frames {
+    if play.game.is_finished() { return }
+    if play.activity == :free { steer(edit play) }
+    pass_frame(edit play)
+  }
+}
+
+test "no fumbling in real time spoils a building" (chapter: Chapter, fumbles: Fumbles) {
+  set_time_limit(120s)
+  var play = Play(chapter.plate())
+  for fumble in fumbles {
+    match fumble {
+      :aim(notch) => play.aim_at(notch)
+      :hold(end) => play.hold(end)
+      :release(end) => play.release(end)
+      :lower => play.ask_to_lower()
+      :wait(frames) => for _ in 0..frames { pass_frame(edit play) }
+      :play_well(frames) => play_well(edit play, frames)
+    }
+  }
+
+  for end in End.all { play.release(end) }
+  play_well(edit play, 6000)
+  expect play.game.is_finished()
 }
