@@ -1,5 +1,5 @@
 // What the naturalist says about the game.
-import ./rules/balance { heavier_end, plumb_line }
+import ./rules/balance { balancing_notch, heavier_end, plumb_line }
 import ./rules/crane { Stance, Step }
 import ./rules/game { Catch, Game }
 import ./rules/plate { Errand }
@@ -43,6 +43,30 @@ pub fn reading(game: Game, activity: Activity) -> Text {
   claim result.starts_with("Level") == (heavier is none)
   claim (result.starts_with("Arm heavier") or result.ends_with("far out")) == (heavier == :arm)
   claim (result.starts_with("Tail heavier") or result.ends_with("close in")) == (heavier == :tail)
+
+  // A level crane is said to be rising, or to have nothing to grip, only when that's so.
+  spec overhead = game.plate.building.ledge(game.stance.floor + 1, game.stance.pace)
+  claim if heavier is none {
+    match (activity, overhead) {
+      (:rising, _) => result == "Level, and rising"
+      (_, :stone) => result == "Level"
+      else => result == "Level, but nothing to grip"
+    }
+  }
+
+  // Sliding a load by the notches that are named, against the way that's named, makes it level.
+  claim if game.load() is some(thing) {
+    match game.stance.notch - balancing_notch(thing) {
+      0 => heavier is none
+      1 => result == "1 notch too far out"
+      -1 => result == "1 notch too close in"
+      beyond if beyond > 0 => result == "{beyond} notches too far out"
+      beyond => result == "{-beyond} notches too close in"
+    }
+  }
+
+  // No slide makes a bare hook level, so it's given no count.
+  claim if game.carried is none { result is "Arm heavier, no load" | "Tail heavier, no load" }
 
   quarters = plumb_line(game.load(), game.stance.notch)
   if quarters == 0 {
