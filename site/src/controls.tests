@@ -1,4 +1,4 @@
-import test_tabs { css, wait }
+import test_tabs { BrowserTab, css, wait }
 import ./player {
   bob_side, lift_the_bathtub, open_game, reading, slide_to, start_to_rise, wait_for,
 }
@@ -90,4 +90,24 @@ test "the hook slides during a slip, and the plumb line follows it" {
   // The descent takes 1.6 seconds.
   wait(750ms)
   expect reading(tab) == "1 notch too close in" and bob_side(tab) == -1.0
+}
+
+// How far the bob's string is turned from straight down, toward the arm.
+fn bob_degrees(tab: BrowserTab) -> F64 {
+  (string, pin) = (tab.bounding_box(css(".bob line")), tab.bounding_box(css(".plumb-line circle")))
+  across = string.x + string.width / 2.0 - pin.x - pin.width / 2.0
+  down = string.y + string.height / 2.0 - pin.y - pin.height / 2.0
+  across.atan2(down).to_degrees()
+}
+
+test "the bob under the plate hangs at its own angle for each notch" {
+  set_time_limit(120s)
+  tab = open_game()
+  lift_the_bathtub(tab)
+  angles = [-16.4, -9.3, 0.0, 9.3, 16.4, 21.5, 25.4, 28.6, 31.2, 33.4, 35.4, 37.1, 38.7, 40.1]
+  for i, degrees in angles {
+    slide_to(tab, i + 1)
+    wait(625ms)
+    expect (bob_degrees(tab) - degrees).abs() < 0.2
+  }
 }

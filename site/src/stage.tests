@@ -12,14 +12,22 @@ fn stand_back(tab: BrowserTab) {
   wait(2500ms)
 }
 
-// The color at a point of the first plate, while all of it shows. A bay is 90 wide, and a story is
-// 180 high.
-fn color(tab: BrowserTab, x: F64, y: F64) -> TestColor {
+// A plate on the canvas, while all of it shows. A bay is 90 wide, and a story is 180 high.
+type Picture { tab: BrowserTab, camera: Camera, screen: Screen }
+
+fn Picture.new(tab: BrowserTab, chapter: Chapter) -> Picture {
   area = tab.bounding_box(css(".scene"))
   screen = Screen { width: area.width, height: area.height, pixel_ratio: 1 }
-  point = overview(Chapter.cottage.plate().building, screen).on_screen(Point(x, y), screen)
-  tab.color_at(css(".scene"), point.x, point.y)
+  Picture { tab, camera: overview(chapter.plate().building, screen), screen }
 }
+
+fn Picture.color(self, point: Point) -> TestColor {
+  pixel = @camera.on_screen(point, @screen)
+  @tab.color_at(css(".scene"), pixel.x, pixel.y)
+}
+
+// The color at a point of the first plate.
+fn color(tab: BrowserTab, x: F64, y: F64) -> TestColor { Picture(tab, :cottage).color(Point(x, y)) }
 
 fn is_yellow(it: TestColor) -> Bool { it.g - it.b > 50 }
 fn is_green(it: TestColor) -> Bool { it.g - it.r > 15 }
@@ -141,4 +149,37 @@ test "the crane's own plumb line hangs toward its heavier tail" {
   tab = open_game()
   wait(1s)
   expect is_yellow(color(tab, -54.5, -88.5)) and not is_yellow(color(tab, -17, -90.5))
+}
+
+// Looks along an arc for the bob of a crane in the street, whose arm dips by `tilt`, and returns
+// its angle from the mark. Both are in degrees.
+fn bob_degrees(picture: Picture, mast_x: F64, tilt: F64) -> F64 {
+  found = List.filled_by(51, i => 2.0 * F64(i - 25)).filter(degrees => {
+    on_tail = Point(0, 34).turned(-degrees.to_radians()).moved(-46, 0)
+    it = picture.color(on_tail.turned(tilt.to_radians()).moved(mast_x, -120))
+    it.r - it.b > 100 and is_yellow(it)
+  })
+
+  expect not found.is_empty()
+  found.sum() / F64(found.size)
+}
+
+fn expect_bob_at(tab: BrowserTab, mast_x: F64, poses: [(Int, F64, F64)]) {
+  for (notch, tilt, degrees) in poses {
+    slide_to(tab, notch)
+    wait(750ms)
+    stand_back(tab)
+    expect (bob_degrees(Picture(tab, :cottage), mast_x, tilt) - degrees).abs() < 3.0
+  }
+}
+
+// The railing at each end of the street holds the crane still while it's measured.
+test "the crane's own bob hangs at the same angles as the one under the plate" {
+  set_time_limit(180s)
+  tab = open_game()
+  expect_bob_at(tab, 9, [(1, -2.9, -39.0), (8, -2.3, -22.6)])
+  tab.press("space")
+  wait_for(tab, "It takes up the bathtub")
+  wait(9s)
+  expect_bob_at(tab, 613, [(3, 0.0, 0.0), (4, 0.9, 9.3), (5, 1.7, 16.4), (14, 2.9, 40.1)])
 }

@@ -26,3 +26,12 @@ pub fn cottage() -> Plate {
     ],
   }
 }
+
+// The thing waits right under the hook, and there's nothing to snag on.
+pub fn yard(thing: Thing) -> Plate {
+  Plate {
+    ..cottage(),
+    building: Building([Floor("...="), Floor("====")]),
+    errands: [errand(thing, (0, 0), (1, 3))],
+  }
+}
