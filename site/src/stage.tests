@@ -1,29 +1,15 @@
 import test_tabs { BrowserTab, TestColor, css, wait }
 import ./art/shapes { Point }
+import ./picture { Picture }
 import ./player {
   deliver_the_bathtub, lift_the_bathtub, open_game, reading, slide_to, start_to_rise, wait_for,
 }
-import ./rules/book { Chapter }
 
 with test_tabs
 
 fn stand_back(tab: BrowserTab) {
   tab.click("Stand back")
   wait(2500ms)
-}
-
-// A plate on the canvas, while all of it shows. A bay is 90 wide, and a story is 180 high.
-type Picture { tab: BrowserTab, camera: Camera, screen: Screen }
-
-fn Picture.new(tab: BrowserTab, chapter: Chapter) -> Picture {
-  area = tab.bounding_box(css(".scene"))
-  screen = Screen { width: area.width, height: area.height, pixel_ratio: 1 }
-  Picture { tab, camera: overview(chapter.plate().building, screen), screen }
-}
-
-fn Picture.color(self, point: Point) -> TestColor {
-  pixel = @camera.on_screen(point, @screen)
-  @tab.color_at(css(".scene"), pixel.x, pixel.y)
 }
 
 // The color at a point of the first plate.

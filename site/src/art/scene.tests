@@ -1,0 +1,96 @@
+import test_tabs { TestColor, css, open_tab, wait }
+import ../picture { Picture }
+import ../rules/building { Ledge, Place }
+
+with test_tabs
+
+// The window is tall, so that even the observatory's planks are several pixels thick.
+fn open_plate(chapter: Chapter) -> Picture {
+  tab = open_tab("/")
+  tab.set_frame_rate(4)
+  tab.resize(1500, 1500)
+  tab.click("Plates")
+  tab.click(css(".contents button", showing: chapter.plate().title))
+  wait(1s)
+  Picture(tab, chapter)
+}
+
+// This doesn't use layout.stet, so that a mistake there shows.
+fn point_in(place: Place, x: F64, y: F64) -> Point {
+  Point(90.0 * F64(place.bay) + x, -180.0 * F64(place.floor) + y)
+}
+
+// The sky is a thin wash of a dark pigment, which the paper shows through.
+fn is_solid(it: TestColor) -> Bool { it.a > 240 }
+
+// A line that's drawn by hand wavers, so this looks a little above and below.
+fn has_ink_near(picture: Picture, point: Point) -> Bool {
+  [0.0, -1.0, 1.0, -2.0, 2.0].any(down => picture.color(point.moved(0, down)).r < 160)
+}
+
+fn painted_ledge(picture: Picture, place: Place) -> Ledge {
+  stripe = picture.color(point_in(place, 37.5, 9))
+  if stripe.r - stripe.g > 50 and picture.color(point_in(place, 52.5, 9)).g > 225 { return :awning }
+  is_slab = [13.0, 0.0].all(y => has_ink_near(picture, point_in(place, 37.5, y)))
+  if is_slab { :stone } else { :gap }
+}
+
+fn shows_scaffold(picture: Picture, place: Place) -> Bool {
+  netting = picture.color(point_in(place, 76, -82))
+  planks = [point_in(place, 78, -112), point_in(place, 58, -62)]
+  is_solid(netting) and netting.g > netting.r and planks.all(plank => has_ink_near(picture, plank))
+}
+
+fn shows_waiting_window(picture: Picture, place: Place) -> Bool {
+  glass = picture.color(point_in(place, 28, 78))
+  glass.r < 165 and glass.b - glass.g > 12
+}
+
+fn shows_post(picture: Picture, floor: Int, x: F64) -> Bool {
+  iron = picture.color(Point(x, -180.0 * F64(floor) - 20.0))
+  is_solid(iron) and iron.b > iron.g
+}
+
+// Any thing has far more contrast than the wall behind it.
+fn shows_thing(picture: Picture, place: Place) -> Bool {
+  greens = List.filled_by(16, i => picture.color(point_in(place, 44, -3.0 * F64(i + 2))).g).sorted()
+  greens[15] - greens[0] > 50
+}
+
+test "every plate's ledges, awnings, scaffolding and owners' windows are painted as planned" {
+  set_time_limit(300s)
+  chapter = each(Chapter.all)
+  (plate, picture) = (chapter.plate(), open_plate(chapter))
+  var misdrawn = List<(Place, Text)>()
+  for floor, row in plate.building.floors {
+    for bay, ledge in row.ledges {
+      place = Place { floor, bay }
+      if shows_scaffold(picture, place) != row.scaffolds.has(bay) {
+        misdrawn.push((place, "scaffold"))
+      }
+
+      if floor == 0 { continue }
+      if painted_ledge(picture, place) != ledge { misdrawn.push((place, "ledge")) }
+      is_home = plate.errands.any(errand => errand.home == place)
+      if shows_waiting_window(picture, place) != is_home { misdrawn.push((place, "window")) }
+    }
+  }
+
+  expect misdrawn == []
+}
+
+test "every plate's things are painted where they wait, and its posts where the crane can lean" {
+  set_time_limit(300s)
+  chapter = each(Chapter.all)
+  (plate, picture) = (chapter.plate(), open_plate(chapter))
+  for errand in plate.errands { expect shows_thing(picture, errand.start) }
+
+  // No plate has a thing here.
+  expect not shows_thing(picture, Place { floor: 1, bay: 2 })
+
+  for floor, row in plate.building.floors {
+    expect shows_post(picture, floor, -12) == (row.ledges.first() != :gap)
+    expect shows_post(picture, floor, 90.0 * F64(row.ledges.size) + 12.0)
+      == (row.ledges.last() != :gap)
+  }
+}

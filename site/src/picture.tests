@@ -1,0 +1,19 @@
+// Reads the picture back from the canvas.
+import test_tabs { BrowserTab, TestColor, css }
+import ./art/camera { Camera, Screen, overview }
+import ./art/shapes { Point }
+import ./rules/book { Chapter }
+
+// A plate on the canvas, while all of it shows. A bay is 90 wide, and a story is 180 high.
+pub type Picture { tab: BrowserTab, camera: Camera, screen: Screen }
+
+pub fn Picture.new(tab: BrowserTab, chapter: Chapter) -> Picture {
+  area = tab.bounding_box(css(".scene"))
+  screen = Screen { width: area.width, height: area.height, pixel_ratio: 1 }
+  Picture { tab, camera: overview(chapter.plate().building, screen), screen }
+}
+
+pub fn Picture.color(self, point: Point) -> TestColor {
+  pixel = @camera.on_screen(point, @screen)
+  @tab.color_at(css(".scene"), pixel.x, pixel.y)
+}
