@@ -15,6 +15,11 @@ pub data Journal {
 Journal is Json
 
 pub fn Journal.fewest_favors(self, chapter: Chapter) -> Size? {
+  claim match result {
+    some(favors) => @sightings.has(Sighting { chapter, favors })
+    none => every sighting in @sightings { sighting.chapter != chapter }
+  }
+
   @sightings.first_where(it => it.chapter == chapter)?.favors
 }
 

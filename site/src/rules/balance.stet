@@ -15,7 +15,16 @@ pub table End | direction: Int {
   arm         | 1
 }
 
-pub fn hanging_kilograms(load: Thing?) -> Int { hook_kilograms + (load?.kilograms else 0) }
+pub fn hanging_kilograms(load: Thing?) -> Int {
+  // The hook's own weight counts, with a load or without.
+  claim if load is some(thing) {
+    result - thing.kilograms == hook_kilograms
+  } else {
+    result == hook_kilograms
+  }
+
+  hook_kilograms + (load?.kilograms else 0)
+}
 
 // Returns none if the crane is level.
 pub fn heavier_end(load: Thing?, notch: Notch) -> End? {

@@ -33,7 +33,12 @@ pub fn Building.new(roof_first: [Floor]) -> Building { Building { floors: roof_f
 
 pub fn Building.roof(self) -> Int { @floors.size - 1 }
 pub fn Building.bays(self) -> Int { @floors[0].ledges.size }
-pub fn Building.paces(self) -> Int { @bays() * bay_paces }
+
+pub fn Building.paces(self) -> Int {
+  claim every floor in @floors { result == floor.ledges.size * bay_paces }
+
+  @bays() * bay_paces
+}
 
 pub fn bay_at(pace: Int) -> Int {
   claim result * bay_paces <= pace < (result + 1) * bay_paces

@@ -63,7 +63,17 @@ pub fn Game.is_finished(self) -> Bool {
 }
 
 pub fn Game.home_count(self) -> Int { @is_home.count(is_done => is_done) }
-pub fn Game.load(self) -> Thing? { @plate.errands[try @carried].thing }
+
+pub fn Game.load(self) -> Thing? {
+  claim if @carried is some(errand) {
+    result == @plate.errands[errand].thing
+  } else {
+    result is none
+  }
+
+  @plate.errands[try @carried].thing
+}
+
 pub spec fn Game.is_level(self) -> Bool { heavier_end(@load(), @stance.notch) is none }
 
 pub fn Game.is_sheeted(self, errand: Int) -> Bool {
@@ -135,6 +145,8 @@ pub fn Game.is_stranded(self) -> Bool {
 }
 
 pub fn Game.next_step(self) -> Step {
+  claim if not @is_finished() { result == @stance.next_step(@plate.building, @load()) }
+
   if @is_finished() { :rest } else { @stance.next_step(@plate.building, @load()) }
 }
 
