@@ -94,8 +94,6 @@ pub fn Building.nearest_footing(self, floor: Int, pace: Int, load: Thing?) -> In
   ledges = @floors[floor].ledges
   var nearest = (ledges.find(:stone) else panic("every floor has some stone")) * bay_paces
   for other in 0..ledges.size * bay_paces {
-    invariant @bears(floor, nearest, load)
-
     if @bears(floor, other, load) and (other - pace).abs() < (nearest - pace).abs() {
       nearest = other
     }

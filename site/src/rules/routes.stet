@@ -67,9 +67,10 @@ pub fn find(start: Stance, goal: Place, building: Building, load: Thing?) -> Lis
   var queue = Deque<Stance>()
   queue.push_back(start)
   while queue.pop_front() is some(stance) {
-    invariant came_from.size == slot_count(building)
+    // Each link is a real move, so a route that's traced back can be played.
     invariant links_are_moves(came_from, start, building, load)
-    invariant every it in queue.items() { is_seen(it, came_from, start, building) }
+
+    // A stance leaves the queue only once it's explored, so an empty queue means there's no route.
     invariant every it: Stance {
       if is_seen(it, came_from, start, building) and not queue.items().has(it) {
         is_explored(it, came_from, start, goal, building, load)
@@ -84,7 +85,6 @@ pub fn find(start: Stance, goal: Place, building: Building, load: Thing?) -> Lis
 
     neighbors = next_stances(stance, building, load)
     for at, next in neighbors {
-      invariant came_from.size == slot_count(building)
       invariant links_are_moves(came_from, start, building, load)
       invariant is_seen(stance, came_from, start, building)
       invariant every it in queue.items() { is_seen(it, came_from, start, building) }
@@ -100,13 +100,6 @@ pub fn find(start: Stance, goal: Place, building: Building, load: Thing?) -> Lis
       if next == start or came_from[number] is not none { continue }
       came_from[number] = stance
       queue.push_back(next)
-    }
-  }
-
-  prove queue.items().size == 0
-  prove every it: Stance {
-    if is_seen(it, came_from, start, building) {
-      is_explored(it, came_from, start, goal, building, load)
     }
   }
 

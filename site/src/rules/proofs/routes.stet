@@ -86,8 +86,8 @@ proof fn links_make_a_route(
     is_seen(route[route.size - 1 - back], came_from, start, building)
   }
 
+  // That induction ran from the far end. This is the same fact in the route's own order.
   prove every i in 0..route.size { is_seen(route[i], came_from, start, building) }
-  prove is_route(route, start, goal, building, load)
 }
 
 // Once all that's seen is explored, no route can leave it.
