@@ -154,6 +154,12 @@ fn Play.tick(edit self, seconds: F64) {
   claim @announces_its_catch(old self)
   claim @keeps_its_tally(old self)
 
+  // No wait counts time that hasn't passed, or that was spent on something else.
+  claim @elapsed == 0.0
+    or (identical(@elapsed, old @elapsed + seconds)
+      and @pending == old @pending
+      and identical(@activity, old @activity))
+
   // A sigh that's left alone gains each tick's time, until it has enough.
   claim if old @is_poised() {
     if old @pending == :rise and old @elapsed + seconds >= sigh_time {
