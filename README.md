@@ -31,31 +31,63 @@ Lift something, and bring the plumb line to its mark beneath a stone ledge. Then
 
 ## What's proved
 
-These hold for any building. They're about the game's moves, and say nothing of a call that panics or never ends.
+These hold for any building. They say nothing of a call that panics or never ends, though a step and a slide are proved not to panic. They stop short of the page: no claim covers what it draws, or how it hands keys and time to the game.
+
+**One move**
 
 - Until the plate is finished, a step raises the crane exactly when it's level and has a floor to grip, and then by one floor.
-- The crane is level for the whole of every rise, whatever you ask of its hook.
-- Along a floor it moves only toward its heavier end, and it does so whenever the way is clear. Which ledges bear it and where it snags are only tested.
-- A slip sets it exactly one floor down, on footing, and it keeps its load.
-- The plumb line's reading is zero exactly when the crane is level. Otherwise it's the hook's distance from balance, on the heavier side.
-- Whatever the crane is doing, the plumb line's words begin with "Level" exactly when it is, and otherwise tell which end is heavier. Their count of notches, and what the page draws, are only tested.
+- Along a floor it moves only toward its heavier end, and it does so whenever the way is clear.
+- Stone bears any load, an awning only one under 20 kg, and a gap none. Scaffolding snags exactly a load that's pushed into it on the outer half of the arm. Nothing else stops a slide but the arm's ends.
+- Above the street, it slips exactly when it would shuffle into a snag or onto what won't bear it, or when it stands on such a ledge and can't rise. It never slips in the street.
+- A slip sets it exactly one floor down, on the nearest footing, and it keeps its load. Of two that are equally near, it may get either.
 - Every thing balances at some notch, heavier ones closer in, and a bare hook never does.
+
+**Things and favors**
+
 - A thing gets home exactly when it's lowered over its own window. It stays home, and no load leaves the hook in any other way.
+- A bare hook that's lowered over a waiting thing lifts it. Apart from a favor, a thing is lifted only from its own place. The last can't be had in either way until the others are home.
+- A crane is *stranded* exactly when its hook is bare, something isn't home, and no run of slides and steps brings the hook over a thing that it may lift. The search finds a route exactly when there is one, and its routes are made of real moves. A route takes no account of how quick the player is.
+- Only a stranded crane gets a favor, and it's never refused. Each favor is counted once, and nothing else is.
+- Recording a finish keeps that plate's fewest favors, and changes no other plate's.
 - A finished plate has everything home, and the crane on the roof.
-- If the search finds nothing within a bare hook's reach, lowering the hook gets a load. The search itself is only tested.
+
+**In real time**
+
+- The controls move nothing by themselves, and cut no wait short.
+- If a standing crane is level, has a floor to grip and is left alone, it goes up once it has sighed. Each frame either raises it or counts in full toward the sigh, less a fiftieth of a second at the start and a microsecond a frame for rounding. That's for frames of up to ten seconds, and the page's are at most a quarter of one.
+- The crane takes no step but the one that the rules above give it, and that it has worked up to. It rises or slips only after a whole sigh or teeter.
+- The crane is level for the whole of every rise, whatever you ask of its hook.
+- The catch that the hook goes down for is the one that the rules give it, the one that's made and the one that's announced. Nothing changes hands without one.
+- Each rise, shuffle and slip is announced to the page as what it is, and none is announced that didn't happen.
+
+A frame is cut into ticks, and the rules about steps, catches and announcements are proved of each tick. Of a whole frame, it's proved that the announcements add up to its change of floor, its favors and its deliveries.
+
+**The plumb line**
+
+- Its reading is zero exactly when the crane is level. Otherwise it's the hook's distance from balance, on the heavier side.
+- Its words are "Level, and rising" exactly during a rise. Any other level crane is "Level" beneath stone, and "Level, but nothing to grip" elsewhere.
+- Otherwise they give a load's exact count of notches from balance, and its side. For a bare hook they name the heavier end.
 
 ## What's only tested
 
-- **Every building can be finished.** For each of the six, a test checks that every thing can be carried home from every floor, pace and notch. Others finish each one without a favor, both move by move and in real time, and finish them after random blunders.
-- The timing of sighs, teeters and held keys.
-- That a slide or a Lower which is asked for during a rise is carried out after it.
-- The page: its keys, dragging, captions, lists and saving, and a whole game of Plate I. Tests read back pixels of that plate's ledges, crane, plumb line, windows and penciled route. The rest of the painting was only looked at.
+- **Every building can be finished.** For each of the six, a test checks that every thing can be carried home from every floor, pace and notch. Others finish each one without a favor, and after random blunders, both move by move and in real time.
+- That the search ends, and that its route is a shortest one. It's compared with a plain search on generated buildings.
+- How long a sigh and a teeter last, and the timing of held keys. Also that a shuffle, a teeter, a rise, a fall and a lowering each come to an end.
+- That the hook goes where it's asked, and that a slide or a Lower which is asked for during a rise is carried out after it.
+- The angles of the bobs. The crane's pose is tried with every load at every notch. On the page, the bob under the plate is measured at all 14 notches with the bathtub, and the crane's own at six readings.
+- The painting. On all six plates, pixels are compared with the plan for every ledge, awning, gap, scaffold, post and owner's window, and something has to be painted where each thing waits. Plate I's crane, lit windows and penciled route are read back too. The rest, such as whether a cello looks like one, was only looked at.
+- The page: its keys, dragging, captions, lists and saving, and whole games of Plate I with and without a favor.
 - The sound is run by the page tests, but nobody has listened to it.
+
+## What's checked when a plate is built
+
+Its plan has only known marks, its floors are equally wide and each have some stone, and its last errand goes to the roof.
 
 ## The code
 
-- site/src/rules has the game, with no vars or views. book.stet there has the buildings and their people.
+- site/src/rules has the game, with no vars or views. book.stet there has the buildings and their people, and proofs/ there has the lemmas about the search and about time.
 - site/src/art paints it. There are no image files in the picture: each wash is painted once, off the screen, when a plate opens.
 - The rest of site/src is the page, whose state is in session.stet.
+- proofs/found is written by `stet prove`, and saves it the longest searches.
 
 The page uses Stet's look and its dialog. It leaves out widgets/shortcuts, which doesn't hear a key being let go, and widgets/toasts, since captions belong in a fixed place under the plate. Its two lists are short illustrated ones with nothing to sort, so they don't use extra/data_table.
