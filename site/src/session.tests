@@ -102,6 +102,16 @@ test "starting over in the middle of a climb puts everything back" {
   expect tab.texts(css(".whereabouts")) == ["waiting", "waiting", "goes last"]
 }
 
+test "Space in the list of plates goes back to the climb that's under way" {
+  set_time_limit(120s)
+  tab = open_game()
+  deliver_the_bathtub(tab)
+  tab.click("Plates")
+  tab.press("space")
+  expect not tab.is_visible("List of plates")
+  expect tab.texts(css(".tally")) == ["1 of 3 home"]
+}
+
 test "time stops while the player stands back or reads the list of plates" {
   tab = open_game()
   lift_the_bathtub(tab)
