@@ -2,6 +2,7 @@ import test_tabs { BrowserTab, css, open_blank_tab, wait }
 import ./player {
   deliver_the_bathtub, lift_the_bathtub, lower_when_told, open_game, slide_to, wait_for,
 }
+import ./rules/book { Chapter }
 
 with test_tabs
 
@@ -110,6 +111,34 @@ test "Space in the list of plates goes back to the climb that's under way" {
   tab.press("space")
   expect not tab.is_visible("List of plates")
   expect tab.texts(css(".tally")) == ["1 of 3 home"]
+}
+
+fn progress(tab: BrowserTab) -> (Text, Text, List<Text>) {
+  (heading(tab), position(tab), tab.texts(css(".whereabouts")))
+}
+
+// The buttons are found on the page, so that a new one is tried too.
+test "no button ends a climb, except Start over and those of other plates" {
+  set_time_limit(120s)
+  tab = open_game()
+  deliver_the_bathtub(tab)
+  climb = progress(tab)
+  for label in tab.texts(css(".toolbar button")) {
+    if label == "Start over" { continue }
+    tab.click(label)
+    tab.press("escape")
+    expect progress(tab) == climb
+  }
+
+  tab.click("Plates")
+  ways_back = tab.texts(css("dialog button"))
+    .filter(label => not Chapter.all[1..].any(other => label.contains(other.plate().title)))
+  expect ways_back.size >= 2
+  for label in ways_back {
+    tab.click(css("dialog button", text: label))
+    expect progress(tab) == climb
+    tab.click("Plates")
+  }
 }
 
 test "time stops while the player stands back or reads the list of plates" {
