@@ -16,7 +16,7 @@ It's written in Stet, whose pages are experimental. It needs Node 22.15 or later
 | Lower the hook | Space, ↓ or S | Tap the picture, or press Lower |
 | Pause, and see the whole building | P | Stand back |
 
-Lift something, and bring the plumb line to its mark beneath a stone ledge. Then lower the load to its owner from the floor above their window. **Show the way** pencils in a route. The browser remembers which plates you've finished, but not a climb that's under way.
+Lift something, and bring the plumb line to its mark beneath a stone ledge. Then lower the load to its owner from the floor above their window. **Show the way** pencils in a route. In the list of **Plates**, the one that you're climbing takes you back to that climb. The browser remembers which plates you've finished, but not a climb that's under way.
 
 ## What the brief left open
 

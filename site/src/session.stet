@@ -37,10 +37,16 @@ fn open(opened: Chapter) {
   @is_standing_back = true
 }
 
+// Turning to the plate that's being climbed leaves the climb as it is.
 pub fn turn_to(opened: Chapter) {
   turn_frontispiece()
-  open(opened)
+  if opened != @chapter or @game.is_finished() { open(opened) }
   @saved.change(it => it.bookmark = opened)
+}
+
+pub fn start_over() {
+  open(@chapter)
+  turn_to(@chapter)
 }
 
 pub fn stand_back() {

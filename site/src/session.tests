@@ -73,6 +73,10 @@ test "a favor is counted at the end of its plate, and in the list of plates" {
   wait(2s)
   expect tab.texts(css(".outcome")) == ["Everything is home, with 1 favor from the neighbors."]
 
+  // A plate that's finished starts afresh when it's chosen again, and keeps its record.
+  tab.click("Plates")
+  tab.press("enter")
+  expect tab.texts(css(".tally")) == ["0 of 3 home"]
   tab.reload()
   tab.click("Plates")
   expect tab.texts(css(".record"))[..2] == ["climbed with 1 favor", "not yet climbed"]

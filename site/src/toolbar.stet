@@ -21,7 +21,7 @@ pub view Toolbar() {
       "Stand back"
     </Tool>
     <Tool is_on={not session.journal.is_muted} on.use={session.toggle_sound()}>"Sound"</Tool>
-    <Tool on.use={session.turn_to(session.chapter)}>"Start over"</Tool>
+    <Tool on.use={session.start_over()}>"Start over"</Tool>
     <button on.click={open_contents()}>"Plates"</button>
   </div>
   if @shows_contents { <Contents on.close={close_contents()}/> }
