@@ -231,6 +231,28 @@ test "a standing crane lowers its hook without waiting for a held key" {
   expect play.activity == :lowering(:nothing)
 }
 
+// Mr. Oddie's bathtub has just gone in, and the armchair waits at paces 20 to 24.
+test "Lower, pressed over the armchair while the hook is coming up and sliding, lifts it" {
+  var play = rising_at(16)
+  play.ask_to_lower()
+  while play.activity != :raising(:delivered(0)) { _ = play.advance(0.01) }
+  play.hold(:arm)
+  _ = play.advance(0.25)
+  expect play.game.next_catch() == :lifted(1)
+  play.ask_to_lower()
+  expect play.advance(2.0).filter(it => it is :caught(_)) == [:caught(:lifted(1))]
+}
+
+test "Lower, pressed as the hook is about to slide off the bathtub, lifts it" {
+  var play = Play(Chapter.cottage.plate())
+  play.aim_at(11)
+  while play.game.stance.notch != 9 { _ = play.advance(0.01) }
+  _ = play.advance(0.04)
+  expect play.game.next_catch() == :lifted(0)
+  play.ask_to_lower()
+  expect play.advance(2.0).filter(it => it is :caught(_)) == [:caught(:lifted(0))]
+}
+
 test "a tap interrupts a sigh, up to its last moment" {
   var play = level_at(0)
   expect play.advance(each(0.3, 0.88)) == [:sighed]
