@@ -105,6 +105,7 @@ fn Play.nudge(edit self, toward: End) { @aim = Notch.of(@aim + toward.direction)
 // thing that it can catch, or else where it stops.
 pub fn Play.ask_to_lower(edit self) {
   claim @has_only_been_asked(old self)
+  claim @promised_catch() == @game.next_catch()
 
   if @game.is_finished() or @activity is :lowering(_) { return }
 
@@ -153,6 +154,7 @@ fn Play.tick(edit self, seconds: F64) {
   claim @announces_its_step(old self)
   claim @announces_its_catch(old self)
   claim @keeps_its_tally(old self)
+  claim @keeps_its_promise(old self)
 
   // No wait counts time that hasn't passed, or that was spent on something else.
   claim @elapsed == 0.0
@@ -325,6 +327,18 @@ spec fn Play.has_only_been_asked(self, earlier: Play) -> Bool {
     and @pending == earlier.pending
     and identical(@elapsed, earlier.elapsed)
     and @happenings == earlier.happenings
+    and @keeps_its_promise(earlier)
+}
+
+// What the hook is over, if the player has asked for it to go down.
+spec fn Play.promised_catch(self) -> Catch {
+  if @wants_to_lower or @activity is :lowering(_) { @game.next_catch() } else { :nothing }
+}
+
+// A catch that's promised stays so until it's made.
+spec fn Play.keeps_its_promise(self, earlier: Play) -> Bool {
+  promised = earlier.promised_catch()
+  promised == :nothing or @promised_catch() == promised or @announces(:caught(promised), earlier)
 }
 
 // The crane is on its feet, level and beneath stone, and nothing is being asked of its hook.
