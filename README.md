@@ -23,6 +23,7 @@ Lift something, and bring the plumb line to its mark beneath a stone ledge. Then
 - The bare hook has a weight too. It walks the crane to the right near the tip and to the left anywhere else, but never balances.
 - The crane stands still while its hook is down. A rise or a slip begins with a sigh or a teeter of about a second, in which you can still change your mind.
 - Once the crane starts upward, its hook stays at the point of balance until it stands on the new floor. A slide that you ask for meanwhile shows on the slider, and begins as soon as the crane stands. A held key counts as one notch, and repeats only from then on. During a slip, the hook slides as usual.
+- Once Lower is pressed, a sliding hook stops over the first thing that it can catch, even if it has to wait there for the crane to land or for the hook to come up.
 - Lower, pressed during a rise, waits for the crane to stand. Then the hook goes down at the first thing that it can catch, even one right beneath it, and that ends its slide. Otherwise it goes down where it stops, which it hasn't while a held key is still sliding it.
 - A floor to grip is a stone ledge over the mast. An awning can't be gripped, and bears only loads under 20 kg.
 - Scaffolding catches a load that's pushed into it on the red half of the arm. If the crane keeps tugging, it slips.
@@ -57,6 +58,7 @@ These hold for any building. They say nothing of a call that panics or never end
 - If a standing crane is level, has a floor to grip and is left alone, it goes up once it has sighed. Each frame either raises it or counts in full toward the sigh, less a fiftieth of a second at the start and a microsecond a frame for rounding. That's for frames of up to ten seconds, and the page's are at most a quarter of one.
 - The crane takes no step but the one that the rules above give it, and that it has worked up to. It rises or slips only after a whole sigh or teeter.
 - The crane is level for the whole of every rise, whatever you ask of its hook.
+- If Lower is pressed while the hook is over something that it can catch, that's the next catch that it makes, whatever you ask meanwhile.
 - The catch that the hook goes down for is the one that the rules give it, the one that's made and the one that's announced. Nothing changes hands without one.
 - Each rise, shuffle and slip is announced to the page as what it is, and none is announced that didn't happen.
 

@@ -198,6 +198,9 @@ fn Play.slide_hook(edit self, seconds: F64) {
   }
 
   if @aim == @game.stance.notch or @until_slide > 0.0 { return }
+
+  // A hook that's waiting to go down stays over the first thing that it can catch.
+  if @wants_to_lower and @game.next_catch() != :nothing { return }
   @until_slide = slide_time
   if @game.slide(if @aim > @game.stance.notch { :arm } else { :tail }) {
     @happenings.push(:slid)
