@@ -1,3 +1,4 @@
+import ./rules/book { Chapter }
 import ./rules/samples { cottage }
 
 fn advice_for(game: Game) -> Text { advice(game, game.route()) }
@@ -41,4 +42,24 @@ test "a snagged crane is told how to get by, and the advice works" {
   _ = game.slide(:tail)
   for _ in 0..14 { game.step() }
   expect game.stance.pace == 15
+}
+
+fn move_to(edit game: Game, next: Stance) {
+  if next.notch != game.stance.notch {
+    _ = game.slide(if next.notch > game.stance.notch { :arm } else { :tail })
+  } else if next != game.stance {
+    game.step()
+  }
+}
+
+fn make_next_catch(edit game: Game) {
+  for stance in game.route() else [] { move_to(edit game, stance) }
+  game.lower()
+}
+
+test "once the lemon tree is home, the crane is sent down to the street for the aquarium" {
+  var game = Game(Chapter.townhouse.plate())
+  for _ in 0..2 { make_next_catch(edit game) }
+  expect game.stance.floor == 1 and game.home_count() == 1
+  expect advice_for(game) == "The aquarium waits 1 floor down. To descend, walk off an edge."
 }
