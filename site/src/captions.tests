@@ -1,3 +1,4 @@
+import ./rules/balance { End, Notch }
 import ./rules/book { Chapter }
 import ./rules/samples { cottage }
 
@@ -62,4 +63,39 @@ test "once the lemon tree is home, the crane is sent down to the street for the 
   for _ in 0..2 { make_next_catch(edit game) }
   expect game.stance.floor == 1 and game.home_count() == 1
   expect advice_for(game) == "The aquarium waits 1 floor down. To descend, walk off an edge."
+}
+
+fn expect_true_advice(game: Game) {
+  if game.is_finished() or game.next_step() is :slip(_) | :tug { return }
+  route = game.route()
+  words = advice(game, route)
+  expect words.contains("the neighbors will help") == (game.next_catch() is :favor(_))
+  goal = route?.last()?.under_hook() else return
+
+  expect words.starts_with("Lower the hook now") == (goal == game.stance.under_hook())
+  floors_up = goal.floor - game.stance.floor
+  distance = floors_up.abs().with_noun("floor", "floors")
+  expect words.contains(" {distance} up.") == (floors_up > 0)
+  expect words.contains(" {distance} down.") == (floors_up < 0)
+}
+
+type Move = slide(End, Notch) | wander(u8) | lower | make_next_catch
+type Moves = List<Move> where it.size <= 30
+
+test "wherever the crane gets to, the advice says which floor to go to, and when to lower" (
+  chapter: Chapter,
+  moves: Moves,
+) {
+  set_time_limit(120s)
+  var game = Game(chapter.plate())
+  for move in moves {
+    match move {
+      :slide(end, notches) => for _ in 0..notches { _ = game.slide(end) }
+      :wander(steps) => for _ in 0..steps { game.step() }
+      :lower => game.lower()
+      :make_next_catch => make_next_catch(edit game)
+    }
+
+    expect_true_advice(game)
+  }
 }
