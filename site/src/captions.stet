@@ -103,6 +103,13 @@ pub fn advice(game: Game, route: List<Stance>?) -> Text {
     return "Lower the hook now, to lift the {errand.thing.label}."
   }
 
+  // A bare hook can't climb, so a thing that it can reach is never above it.
+  floors_down = game.stance.floor - errand.start.floor
+  if floors_down > 0 {
+    distance = floors_down.with_noun("floor", "floors")
+    return "The {errand.thing.label} waits {distance} down. To descend, walk off an edge."
+  }
+
   "Slide the hook over the {errand.thing.label}. Near the tip, it walks the crane to the right."
 }
 
