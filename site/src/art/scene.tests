@@ -1,5 +1,6 @@
 import test_tabs { TestColor, css, open_tab, wait }
 import ../picture { Picture }
+import ../player { lower_when_told, open_game, slide_to, wait_for }
 import ../rules/building { Ledge, Place }
 
 with test_tabs
@@ -33,6 +34,14 @@ fn painted_ledge(picture: Picture, place: Place) -> Ledge {
   if stripe.r - stripe.g > 50 and picture.color(point_in(place, 52.5, 9)).g > 225 { return :awning }
   is_slab = [13.0, 0.0].all(y => has_ink_near(picture, point_in(place, 37.5, y)))
   if is_slab { :stone } else { :gap }
+}
+
+// A scaffold's middle plank runs across the window that's behind it.
+fn shows_plank_across(picture: Picture, place: Place) -> Bool {
+  [30.0, 60.0].all(x => {
+    wood = picture.color(point_in(place, x, -109.5))
+    wood.r > wood.g + 15 and wood.g > wood.b + 10 and wood.g < 175
+  })
 }
 
 fn shows_scaffold(picture: Picture, place: Place) -> Bool {
@@ -93,4 +102,24 @@ test "every plate's things are painted where they wait, and its posts where the 
     expect shows_post(picture, floor, 90.0 * F64(row.ledges.size) + 12.0)
       == (row.ledges.last() != :gap)
   }
+}
+
+test "the scaffolding outside Ms. Quill's window still shows once her lamp is lit" {
+  set_time_limit(300s)
+  tab = open_game()
+  tab.click("Plates")
+  tab.click(css(".contents button", showing: "Tallow Wharf"))
+  slide_to(tab, 14)
+  lower_when_told(tab, "It takes up the bookcase")
+  slide_to(tab, 7)
+  wait(4500ms)
+  slide_to(tab, 4)
+  wait_for(tab, "Level, and rising")
+  slide_to(tab, 7)
+  lower_when_told(tab, "Ms. Quill shelves her novels")
+  tab.press("p")
+  tab.set_frame_rate(4)
+  tab.resize(1500, 1500)
+  wait(3s)
+  expect shows_plank_across(Picture(tab, :warehouse), Place { floor: 0, bay: 7 })
 }
