@@ -1,4 +1,4 @@
-import test_tabs { TestColor, css, open_tab, wait }
+import test_tabs { TestColor, css, open_blank_tab, wait }
 import ../picture { Picture }
 import ../player { lower_when_told, open_game, slide_to, wait_for }
 import ../rules/building { Ledge, Place }
@@ -7,9 +7,10 @@ with test_tabs
 
 // The window is tall, so that even the observatory's planks are several pixels thick.
 fn open_plate(chapter: Chapter) -> Picture {
-  tab = open_tab("/")
-  tab.set_frame_rate(4)
+  tab = open_blank_tab()
   tab.resize(1500, 1500)
+  tab.visit("/")
+  tab.set_frame_rate(4)
   tab.click("Plates")
   tab.click(css(".contents button", showing: chapter.plate().title))
   wait(1s)
