@@ -41,7 +41,7 @@ fn painted_ledge(picture: Picture, place: Place) -> Ledge {
 fn shows_plank_across(picture: Picture, place: Place) -> Bool {
   [30.0, 60.0].all(x => {
     wood = picture.color(point_in(place, x, -109.5))
-    wood.r > wood.g + 15 and wood.g > wood.b + 10 and wood.g < 175
+    wood.r > wood.g + 25 and wood.g > wood.b + 15 and wood.g < 200
   })
 }
 
@@ -77,6 +77,10 @@ test "every plate's ledges, awnings, scaffolding and owners' windows are painted
       place = Place { floor, bay }
       if shows_scaffold(picture, place) != row.scaffolds.has(bay) {
         misdrawn.push((place, "scaffold"))
+      }
+
+      if row.scaffolds.has(bay) and not shows_plank_across(picture, place) {
+        misdrawn.push((place, "hidden scaffold"))
       }
 
       if floor == 0 { continue }
