@@ -87,8 +87,13 @@ pub fn Homes.draw(
       if game.carried == i { draw_wave(pen, sill, age) }
       @owners[Int(errand.likeness)].stamp(pen, x: sill.x, y: sill.y, size: 1.25)
     }
+  }
+}
 
-    label(pen, errand.owner, sill.moved(0, -84), if game.carried == i { :madder } else { :ink })
+pub fn draw_names(pen: CanvasRenderingContext2D, game: Game) {
+  for i, errand in game.plate.errands {
+    middle = sill_point(errand.home).moved(0, -84)
+    label(pen, errand.owner, middle, if game.carried == i { :madder } else { :ink })
   }
 }
 

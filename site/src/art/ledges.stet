@@ -1,7 +1,8 @@
-// Paints what the crane can stand on, and what it can snag on.
-import ../rules/building { Building, Floor, Ledge }
+// Paints what the crane can stand on, and what it can lean on.
+import ../rules/building { Building, Floor }
 import ./brush { Brush, Pigment }
 import ./layout { bay_width, floor_y }
+import ./scaffolding { paint_netting }
 import ./shapes { box, line, oval }
 
 pub fn paint(edit brush: Brush, building: Building) {
@@ -9,7 +10,7 @@ pub fn paint(edit brush: Brush, building: Building) {
     for bay in 0..floor.ledges.size {
       brush.at(F64(bay) * bay_width, floor_y(number), (edit it) => {
         if number > 0 { paint_ledge(edit it, floor, bay) }
-        if floor.scaffolds.has(bay) { paint_scaffold(edit it, floor.ledges[bay]) }
+        if floor.scaffolds.has(bay) { paint_netting(edit it) }
       })
     }
 
@@ -50,23 +51,6 @@ fn paint_awning(edit brush: Brush) {
       it.solids("M 0 0 Q 7 2 15 0 L 15 17 Q 7.5 29 0 17 Z", pigment, strength: 0.7)
     })
   }
-}
-
-// Over a gap, it has no legs and is fixed to the wall.
-fn paint_scaffold(edit brush: Brush, ledge: Ledge) {
-  netting = box(5, -158, 80, 100)
-  brush.wash(netting, :verdigris, strength: 0.55, bleed: 4)
-  brush.hatch(netting, spacing: 6, opacity: 0.4)
-  brush.lines("M 5 -156 L 85 -60 M 85 -156 L 5 -60", width: 2.2, pigment: :umber)
-  for y in [-160.0, -112.0, -62.0] { brush.solid(box(-3, y, 96, 5), :sienna) }
-  for x in [2.0, 83.0] {
-    brush.solid(box(x, -168, 5, if ledge == :gap { 124.0 } else { 168.0 }), :umber)
-    for y in [-160.0, -112.0, -62.0] {
-      brush.at(x, y, (edit it) => it.lines("M -1 -1 L 6 6 M 6 -1 L -1 6", width: 1.4))
-    }
-  }
-
-  brush.solids("M 3 -110 Q -8 -104 -9 -88 L -3 -93 1 -86 Q 0 -100 3 -110", :madder, strength: 1)
 }
 
 // A post stands just beyond each end of the building, and is what the crane leans on there.

@@ -7,11 +7,12 @@ import ./brush { Brush }
 import ./camera { Camera, Screen }
 import ./cargo { Cargo, hook_point }
 import ./facade
-import ./homes { Homes }
+import ./homes { Homes, draw_names }
 import ./lamps { Lamps }
 import ./layout { plate_area }
 import ./pose { Pose }
 import ./quick { fill }
+import ./scaffolding { Scaffolding }
 import ./shapes { Point, Rect, box }
 import ./sheet { Sheet, add_grain }
 import ./specimen { Specimen }
@@ -24,6 +25,7 @@ pub type Scene {
   specimen: Specimen,
   cargo: Cargo,
   homes: Homes,
+  scaffolding: Scaffolding,
 }
 
 pub fn Scene.new(chapter: Chapter, sharpness: F64) -> Scene {
@@ -40,6 +42,7 @@ pub fn Scene.new(chapter: Chapter, sharpness: F64) -> Scene {
     specimen: Specimen(sharpness * 1.25),
     cargo: Cargo(plate, sharpness * 1.25),
     homes: Homes(sharpness),
+    scaffolding: Scaffolding(sharpness),
   }
 }
 
@@ -62,6 +65,8 @@ pub fn Scene.draw(
   begin_frame(pen, camera, screen)
   @draw_setting(pen, plate_area(play.game.plate.building), lamps.dusk())
   @homes.draw(pen, play.game, lamps, @cargo.pictures, pose.age)
+  @scaffolding.draw(pen, play.game.plate.building)
+  draw_names(pen, play.game)
 
   hook = hook_point(play, pose)
   @cargo.draw_waiting(pen, play, hook, @specimen.umbrella)

@@ -33,7 +33,10 @@ fn has_ink_near(picture: Picture, point: Point) -> Bool {
 fn painted_ledge(picture: Picture, place: Place) -> Ledge {
   stripe = picture.color(point_in(place, 37.5, 9))
   if stripe.r - stripe.g > 50 and picture.color(point_in(place, 52.5, 9)).g > 225 { return :awning }
-  is_slab = [13.0, 0.0].all(y => has_ink_near(picture, point_in(place, 37.5, y)))
+
+  // A nib's line thins here and there, so each edge is looked for in two places.
+  is_slab =
+    [13.0, 0.0].all(y => [37.5, 43.5].any(x => has_ink_near(picture, point_in(place, x, y))))
   if is_slab { :stone } else { :gap }
 }
 
