@@ -48,7 +48,7 @@ fn animate(canvas: HTMLCanvasElement) {
 
     pose.follow(session.play, seconds)
     lamps.follow(session.game, seconds)
-    camera = camera.toward(wanted_camera(pose, screen), 1.0 - (-3.0 * seconds).exp())
+    camera = camera.toward(wanted_camera(pose, screen), seconds)
     scene.draw(pen, session.play, pose, lamps, camera, screen)
     annotate(pen, camera, screen)
   }
@@ -65,7 +65,7 @@ fn annotate(pen: CanvasRenderingContext2D, camera: Camera, screen: Screen) {
 fn wanted_camera(pose: Pose, screen: Screen) -> Camera {
   building = session.game.plate.building
   if session.is_standing_back or session.is_over { return overview(building, screen) }
-  following(pose.feet, building, screen)
+  following(pose, building, screen)
 }
 
 // Gives the canvas one pixel for each of the screen's.

@@ -1,6 +1,7 @@
 // Chooses what part of the plate the canvas shows.
 import ../rules/building { Building }
 import ./layout { plate_area, wall_area }
+import ./pose { Pose }
 import ./shapes { Point, mix }
 
 // The canvas's size, in CSS pixels.
@@ -23,7 +24,8 @@ pub fn close_zoom(screen: Screen) -> F64 {
   min(by_width, screen.height / 500.0)
 }
 
-pub fn following(feet: Point, building: Building, screen: Screen) -> Camera {
+pub fn following(pose: Pose, building: Building, screen: Screen) -> Camera {
+  feet = pose.feet
   zoom = close_zoom(screen)
   area = plate_area(building)
   right = max(wall_area(building).width + 150.0, feet.x + 320.0)
@@ -37,7 +39,9 @@ fn keep_inside(center: F64, span: F64, low: F64, high: F64) -> F64 {
   min(max(center, low + span / 2.0), high - span / 2.0)
 }
 
-pub fn Camera.toward(self, other: Camera, share: F64) -> Camera {
+// Where the camera has glided to after this long.
+pub fn Camera.toward(self, other: Camera, seconds: F64) -> Camera {
+  share = 1.0 - (-3.0 * seconds).exp()
   Camera { center: @center.toward(other.center, share), zoom: mix(@zoom, other.zoom, share) }
 }
 
