@@ -1,4 +1,5 @@
 import ../rules/book { Chapter }
+import ../rules/play { Play }
 
 test "the whole crane stays in view, from its plumb line to the tip of its arm" {
   building = each(Chapter.all).plate().building
@@ -9,4 +10,35 @@ test "the whole crane stays in view, from its plumb line to the tip of its arm" 
   for part in [feet, feet.moved(-120, -175), feet.moved(285, -120)] {
     expect camera.nearest_in_view(part, screen, 0) == part
   }
+}
+
+// A game as the stage shows it, a frame at a time.
+type Film { play: Play, pose: Pose, camera: Camera, screen: Screen }
+
+fn Film.new(chapter: Chapter, width: F64, height: F64) -> Film {
+  (play, screen) = (Play(chapter.plate()), Screen { width, height, pixel_ratio: 1 })
+  pose = Pose(play)
+  Film { camera: following(pose, chapter.plate().building, screen), play, pose, screen }
+}
+
+fn Film.show_frame(edit self) {
+  seconds = 0.05
+  _ = @play.advance(seconds)
+  @pose.follow(@play, seconds)
+  @camera = @camera.toward(following(@pose, @play.game.plate.building, @screen), seconds)
+
+  pivot = @pose.pivot()
+  (crest, tail, tip) = (pivot.moved(0, -55), pivot.moved(-120, 0), pivot.moved(285, 0))
+  for part in [@pose.feet, crest, tail, tip] {
+    expect @camera.nearest_in_view(part, @screen, 0) == part
+  }
+}
+
+test "on a laptop, the crane's head stays in view while it draws itself up" {
+  var film = Film(:cottage, 958, 450)
+  film.play.aim_at(5)
+  film.play.ask_to_lower()
+  while film.play.game.stance.pace < 17 { film.show_frame() }
+  film.play.aim_at(3)
+  while film.play.game.stance.floor < 3 { film.show_frame() }
 }
