@@ -1,5 +1,6 @@
 import ../rules/book { Chapter }
 import ../rules/play { Play }
+import ../rules/samples { steer }
 
 test "the whole crane stays in view, from its plumb line to the tip of its arm" {
   building = each(Chapter.all).plate().building
@@ -41,4 +42,14 @@ test "on a laptop, the crane's head stays in view while it draws itself up" {
   while film.play.game.stance.pace < 17 { film.show_frame() }
   film.play.aim_at(3)
   while film.play.game.stance.floor < 3 { film.show_frame() }
+}
+
+test "the whole crane stays in view on every frame of every plate, whatever the window's shape" {
+  set_time_limit(120s)
+  (width, height) = each((330.0, 370.0), (870.0, 600.0), (1400.0, 350.0))
+  var film = Film(each(Chapter.all), width, height)
+  while not film.play.game.is_finished() {
+    if film.play.activity == :free { steer(edit film.play) }
+    for _ in 0..2 { film.show_frame() }
+  }
 }

@@ -1,5 +1,5 @@
 import ./book { Chapter }
-import ./samples { cottage }
+import ./samples { cottage, steer }
 
 fn holding_bathtub() -> Play {
   var play = Play(cottage())
@@ -281,15 +281,6 @@ test "a sigh and a teeter each last nine tenths of a second, on a slow screen or
   _ = time_until(edit play, :teetered, frame)
   expect (time_until(edit play, :slipped(:edge), frame) - 0.9).abs() <= frame + 0.001
   expect play.game.stance.floor == 0
-}
-
-// Does what the route says to do next, as a player with quick hands would.
-fn steer(edit play: Play) {
-  route = play.game.route() else return play.ask_to_lower()
-  here = play.game.stance
-  slides = route.find_where(it => it.pace != here.pace or it.floor != here.floor) else route.size
-  play.aim_at(route[slides - 1].notch)
-  if route.size == 1 { play.ask_to_lower() }
 }
 
 test "every building can be finished in real time, without a favor" {

@@ -1,6 +1,7 @@
-// A small plate for the tests of the rules, which won't change when the real ones do.
+// Small plates for the tests, which won't change when the real ones do, and a player.
 import ./building { Building, Floor, Place }
 import ./plate { Errand, Plate }
+import ./play { Play }
 import ./things { Thing }
 
 fn errand(thing: Thing, start: (Int, Int), home: (Int, Int)) -> Errand {
@@ -34,4 +35,13 @@ pub fn yard(thing: Thing) -> Plate {
     building: Building([Floor("...="), Floor("====")]),
     errands: [errand(thing, (0, 0), (1, 3))],
   }
+}
+
+// Does what the route says to do next, as a player with quick hands would.
+pub fn steer(edit play: Play) {
+  route = play.game.route() else return play.ask_to_lower()
+  here = play.game.stance
+  slides = route.find_where(it => it.pace != here.pace or it.floor != here.floor) else route.size
+  play.aim_at(route[slides - 1].notch)
+  if route.size == 1 { play.ask_to_lower() }
 }
