@@ -25,12 +25,12 @@ pub fn close_zoom(screen: Screen) -> F64 {
 }
 
 pub fn following(pose: Pose, building: Building, screen: Screen) -> Camera {
-  feet = pose.feet
+  middle = pose.feet.moved(85, -70.0 - pose.stretch / 2.0)
   zoom = close_zoom(screen)
   area = plate_area(building)
-  right = max(wall_area(building).width + 150.0, feet.x + 320.0)
-  x = keep_inside(feet.x + 100.0, screen.width / zoom, -150, right)
-  y = keep_inside(feet.y - 70.0, screen.height / zoom, area.y, area.y + area.height)
+  right = max(wall_area(building).width + 150.0, pose.feet.x + 320.0)
+  x = keep_inside(middle.x, screen.width / zoom, -150, right)
+  y = keep_inside(middle.y, screen.height / zoom, area.y, area.y + area.height)
   Camera { center: Point(x, y), zoom }
 }
 

@@ -17,6 +17,8 @@ pub data Pose {
   // The hook's place on the arm, in notches.
   reach: F64,
   height: F64 = standing_height,
+  // How much of that height it has gained by stretching, during a rise.
+  stretch: F64 = 0.0,
   tilt: F64 = 0.0,
   sag: F64 = 0.0,
   plumb_angle: F64 = 0.0,
@@ -62,13 +64,15 @@ fn Pose.place_feet(edit self, play: Play) {
   @feet = Point(pace_x(play.pace()), floor_y(play.game.stance.floor))
   @height = standing_height + 0.8 * (@age * 2.0).sin() - 8.0 * (@sigh * pi).sin()
   @height -= roosting_drop * ease(@roost)
+  @stretch = 0.0
   @umbrella = 0.0
   match play.activity {
     // It stretches its mast up first, and then draws its feet up after it.
     :rising => {
       lag = story_height * (1.0 - ease(progress, from: 0.45))
       @feet.y += lag
-      @height += lag - story_height * (1.0 - ease(progress, to: 0.55))
+      @stretch = lag - story_height * (1.0 - ease(progress, to: 0.55))
+      @height += @stretch
     }
     :falling(from_pace) => {
       @feet.x =
