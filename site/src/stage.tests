@@ -108,6 +108,18 @@ test "a drag slides the hook without lowering it, and a click lowers it" {
   wait_for(tab, "It takes up the bathtub")
 }
 
+test "a drag straight down the picture isn't taken for a tap" {
+  set_time_limit(120s)
+  tab = open_game()
+  tab.press("right")
+  tab.point_at(css(".scene"), 400, 300)
+  tab.pointer_down()
+  tab.point_at(css(".scene"), 402, 450)
+  tab.pointer_up()
+  wait(1s)
+  expect tab.texts(css(".whereabouts"))[0] == "waiting"
+}
+
 test "a touch that's interrupted lowers nothing, and the next one works" {
   tab = open_game()
   tab.press("right")
