@@ -108,16 +108,28 @@ test "a drag slides the hook without lowering it, and a click lowers it" {
   wait_for(tab, "It takes up the bathtub")
 }
 
-test "a drag straight down the picture isn't taken for a tap" {
+fn press_along(tab: BrowserTab, path: [(F64, F64)]) {
+  tab.point_at(css(".scene"), 400, 300)
+  tab.pointer_down()
+  for (dx, dy) in path { tab.point_at(css(".scene"), 400.0 + dx, 300.0 + dy) }
+  tab.pointer_up()
+  wait(500ms)
+}
+
+test "no drag is taken for a tap, whichever way it goes, but an unsteady click is" {
   set_time_limit(120s)
   tab = open_game()
   tab.press("right")
-  tab.point_at(css(".scene"), 400, 300)
-  tab.pointer_down()
-  tab.point_at(css(".scene"), 402, 450)
-  tab.pointer_up()
-  wait(1s)
+  for dx in [0.0, -30.0, 30.0] {
+    for dy in [0.0, -30.0, 30.0] {
+      if dx != 0.0 or dy != 0.0 { press_along(tab, [(dx, dy), (0.0, 0.0)]) }
+    }
+  }
+
+  press_along(tab, [(2.0, 150.0)])
   expect tab.texts(css(".whereabouts"))[0] == "waiting"
+  press_along(tab, [(4.0, -4.0)])
+  expect tab.texts(css(".whereabouts"))[0] == "aloft"
 }
 
 test "a touch that's interrupted lowers nothing, and the next one works" {
