@@ -1,4 +1,4 @@
-import test_tabs { BrowserTab, css, open_blank_tab, wait }
+import test_tabs { BrowserTab, css, open_blank_tab, open_tab, wait }
 import ./player {
   deliver_the_bathtub, lift_the_bathtub, lower_when_told, open_game, slide_to, wait_for,
 }
@@ -184,6 +184,33 @@ test "the list of plates counts the favors that each one took" {
   tab.click("Plates")
   expect tab.texts(css(".record"))[..3]
     == ["not yet climbed", "climbed with 2 favors", "climbed with 1 favor"]
+}
+
+test "two tabs keep each other's changes to the journal, and its finished plates" {
+  set_time_limit(120s)
+  (first, second) = (open_tab("/"), open_tab("/"))
+  second.store(:local, "journal", `{"sightings": [{"chapter": "terrace", "favors": 2}]}`)
+  first.click("Plates")
+  second.click("Sound")
+  first.click(css(".contents button", showing: "Marine Parade"))
+  second.reload()
+  expect heading(second) == "Plate III · Marine Parade"
+  expect second.attribute("Sound", "aria-pressed") == "false"
+  second.click("Start over")
+  second.click("Plates")
+  expect second.texts(css(".record"))[..2] == ["not yet climbed", "climbed with 2 favors"]
+}
+
+test "leaving for another tab stands back, and lets go of a held key" {
+  set_time_limit(120s)
+  tab = open_game()
+  tab.key_down("right")
+  tab.hide()
+  tab.show()
+  expect tab.attribute("Stand back", "aria-pressed") == "true"
+  tab.click("Stand back")
+  wait(1s)
+  expect tab.value("Slide the hook") == "5"
 }
 
 test "a key that's held when the player stands back doesn't go on sliding the hook" {
