@@ -296,6 +296,19 @@ test "every building can be finished in real time, without a favor" {
   expect play.game.is_finished() and play.game.favors == 0
 }
 
+// A route takes no account of time, so this checks that none of them needs quick hands.
+test "a player who acts only every 0.4 seconds can finish every building without a favor" {
+  set_time_limit(120s)
+  var play = Play(each(Chapter.all).plate())
+  for _ in 0..1500 {
+    if play.game.is_finished() { break }
+    if play.activity == :free { steer(edit play) }
+    _ = play.advance(0.4)
+  }
+
+  expect play.game.is_finished() and play.game.favors == 0
+}
+
 type Fumble = aim(Notch) | hold(End) | release(End) | lower | wait(u8) | play_well(u8)
 type Fumbles = List<Fumble> where it.size <= 20
 

@@ -37,7 +37,7 @@ pub fn yard(thing: Thing) -> Plate {
   }
 }
 
-// Does what the route says to do next, as a player with quick hands would.
+// Does what the route says to do next.
 pub fn steer(edit play: Play) {
   route = play.game.route() else return play.ask_to_lower()
   here = play.game.stance
