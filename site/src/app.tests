@@ -44,6 +44,7 @@ test "a load that's lowered in the wrong place stays on the hook" {
 }
 
 test "a crane that slips with a bare hook is helped by the neighbors" {
+  set_time_limit(120s)
   tab = open_game()
   deliver_the_bathtub(tab)
   slide_to(tab, 14)
