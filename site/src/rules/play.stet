@@ -156,6 +156,9 @@ fn Play.tick(edit self, seconds: F64) {
   claim @keeps_its_tally(old self)
   claim @keeps_its_promise(old self)
 
+  // A crane never slips while its hook is on the way to save it.
+  claim if old @is_nearing_balance() { @game.stance.floor >= old @game.stance.floor }
+
   // No wait counts time that hasn't passed, or that was spent on something else.
   claim @elapsed == 0.0
     or (identical(@elapsed, old @elapsed + seconds)
@@ -361,6 +364,20 @@ spec fn Play.is_sighing(self) -> Bool {
 // A new sigh takes a tick to begin.
 spec fn Play.sigh_so_far(self) -> F64 {
   if @pending == :rise { @elapsed } else { -longest_tick }
+}
+
+// The hook is asked to slide that way, and nothing blocks it.
+spec fn Play.is_on_its_way(self, toward: End) -> Bool {
+  to_go = (@aim - @game.stance.notch) * toward.direction
+  (to_go > 0 or (to_go == 0 and @held == toward))
+    and @game.stance.slid(toward, @game.plate.building, @game.load()) is not none
+}
+
+// The crane's ledge bears it, and its hook is on its way toward the point of balance.
+spec fn Play.is_nearing_balance(self) -> Bool {
+  reading = plumb_line(@game.load(), @game.stance.notch)
+  @game.plate.building.bears(@game.stance.floor, @game.stance.pace, @game.load())
+    and ((reading < 0 and @is_on_its_way(:arm)) or (reading > 0 and @is_on_its_way(:tail)))
 }
 
 // Where the crane stood once its hook had slid, and before its feet moved.

@@ -37,6 +37,15 @@ pub fn yard(thing: Thing) -> Plate {
   }
 }
 
+// The thing waits right under the hook, and `floor` is five bays wide, with stone in its second.
+pub fn balcony(thing: Thing, floor: Floor) -> Plate {
+  Plate {
+    ..cottage(),
+    building: Building([Floor("....="), floor, Floor("=====")]),
+    errands: [errand(thing, (0, 0), (2, 4))],
+  }
+}
+
 // Does what the route says to do next.
 pub fn steer(edit play: Play) {
   route = play.game.route() else return play.ask_to_lower()

@@ -1,7 +1,10 @@
 // How long a sigh or a teeter lasts, whatever is done with the hook meanwhile.
+import ./balance { End, Notch, balancing_notch }
 import ./book { Chapter }
+import ./building { Floor }
 import ./play { Play }
-import ./samples { steer }
+import ./samples { balcony, steer }
+import ./things { Thing }
 
 const frame = 0.01
 
@@ -58,4 +61,114 @@ test "a key that's let go too soon keeps the crane up only until the hook stops"
   play.release(:arm)
   expect play.game.stance.floor == 2
   expect play.advance(frame) == [:slipped(:edge)]
+}
+
+// The crane is in the street with a thing of each weight, and has just begun to sigh.
+fn each_sigh(overhead: Floor) -> Play {
+  thing = each(Thing.piano, :bathtub, :bookcase, :clock, :armchair, :bicycle, :cello, :crib)
+  var play = Play(balcony(thing, overhead))
+  play.ask_to_lower()
+  _ = play.advance(0.5)
+  play.aim_at(balancing_notch(thing) + 1)
+  _ = wait_until(edit play, it => it.game.stance.pace == 5)
+  play.aim_at(balancing_notch(thing))
+  _ = wait_until(edit play, it => it.pending == :rise)
+  play
+}
+
+// `level` is the notch at which the load balances, and `saving` is the way to it.
+type Teeter { play: Play, level: Notch, saving: End }
+
+// The crane has just begun to teeter at an edge, an awning or a snag, with its hook at an arm's
+// end.
+fn each_teeter() -> Teeter {
+  var play = each_sigh(each(Floor(".=..."), Floor("~=~.."), Floor(".====", scaffolds: [4])))
+  (level, saving) = (play.game.stance.notch, each(End.all))
+  _ = wait_until(edit play, it => it.activity == :rising)
+  play.aim_at(if saving == :arm { 1 } else { 14 })
+  _ = wait_until(edit play, it => it.pending is :slip(_))
+  Teeter { play, level, saving }
+}
+
+type Control = keyboard | slider | drag
+
+// Returns once the hook is there, or the crane has slipped. A drag asks for one notch at a time,
+// and more slowly than the hook can slide.
+fn slide(edit play: Play, control: Control, toward: End, notch: Notch) {
+  match control {
+    :keyboard => play.hold(toward)
+    :slider => play.aim_at(notch)
+    :drag => while play.aim != notch {
+      play.aim_at(play.aim + toward.direction)
+      _ = play.advance(0.09)
+    }
+  }
+
+  _ = wait_until(edit play, it => it.game.stance.notch == notch or it.activity != :free)
+  play.release(toward)
+}
+
+test "every control saves every teeter, up to its last moment" {
+  teeter = each_teeter()
+  var play = copy teeter.play
+  _ = play.advance(0.88)
+  slide(edit play, each(Control.all), teeter.saving, teeter.level)
+  _ = play.advance(2.0)
+  expect play.game.stance.floor == 1 and play.pending == :rest
+}
+
+test "a teeter that has had its time ends when the hook stops short or turns back" {
+  teeter = each_teeter()
+  var play = copy teeter.play
+  short = teeter.level - teeter.saving.direction
+  if short == play.game.stance.notch { return }
+  _ = play.advance(0.88)
+  control = each(Control.all)
+  slide(edit play, control, teeter.saving, short)
+  expect play.game.stance.floor == 1
+
+  turns_back = each(false, true)
+  if turns_back { play.aim_at(short - teeter.saving.direction) }
+  _ = play.advance(if control == :drag and turns_back { 0.001 } else { 3.0 * frame })
+  expect play.game.stance.floor == 0
+}
+
+test "a blocked hook gains no time, however hard it's dragged" {
+  var play = Play(balcony(:crib, Floor(".=...", scaffolds: [2])))
+  while play.activity != :rising {
+    if play.game.carried is none { play.ask_to_lower() }
+    play.aim_at(if play.game.stance.pace < 5 { 11 } else { 10 })
+    _ = play.advance(frame)
+  }
+
+  play.aim_at(7)
+  _ = wait_until(edit play, it => it.pending == :slip(:edge))
+  _ = play.advance(0.5)
+  for _ in 0..42 {
+    play.aim_at(14)
+    _ = play.advance(frame)
+  }
+
+  expect play.game.stance.floor == 0
+}
+
+// On Plate III, the crane has just lifted the bookcase at notch 14, from floor 3's awning.
+fn sinking_with_the_bookcase() -> Play {
+  var play = after_delivering(:seaside, 3)
+  play.aim_at(10)
+  _ = wait_until(edit play, it => it.game.stance.pace <= 24)
+  play.aim_at(14)
+  _ = wait_until(edit play, it => it.game.stance.pace == 27)
+  play.ask_to_lower()
+  _ = wait_until(edit play, it => it.pending == :slip(:awning))
+  expect play.game.load() == :bookcase and play.game.stance.notch == 14
+  expect play.game.stance.floor == 3 and play.game.stance.pace == 27
+  play
+}
+
+test "a crane that stands on an awning that won't bear it gains no time" {
+  var play = sinking_with_the_bookcase()
+  _ = play.advance(0.6)
+  if each(true, false) { play.hold(:tail) } else { play.aim_at(4) }
+  expect (wait_until(edit play, it => it.game.stance.floor == 2) - 0.3).abs() < 2.0 * frame
 }
