@@ -55,6 +55,28 @@ test "finishing a plate ends on the roof, is remembered, and leads to the next" 
   expect tab.texts(css(".record"))[..2] == ["climbed unaided", "not yet climbed"]
 }
 
+test "a teeter from notch 1 is saved by a late key or the slider, but not by the wrong key" {
+  set_time_limit(180s)
+  tab = open_game()
+  deliver_the_bathtub(tab)
+  deliver_the_armchair(tab)
+  slide_to(tab, 1)
+  for control in ["right", "slider", "left"] {
+    wait_for(tab, "It teeters at the edge.")
+    wait(600ms)
+    if control == "slider" { slide_to(tab, 14) } else { tab.key_down(control) }
+    wait(2s)
+    expect (position(tab), tab.value("Slide the hook")) == if control == "left" {
+      ("The crane, on floor 1 of 3", "1")
+    } else {
+      ("The crane, on floor 2 of 3", "14")
+    }
+
+    if control != "slider" { tab.key_up(control) }
+    slide_to(tab, 1)
+  }
+}
+
 test "a favor is counted at the end of its plate, and in the list of plates" {
   set_time_limit(180s)
   tab = open_game()

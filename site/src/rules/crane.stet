@@ -177,3 +177,14 @@ pub fn Stance.slid(self, toward: End, building: Building, load: Thing?) -> Stanc
   after = Stance { ..self, notch: try Notch.of(@notch + toward.direction) }
   if toward == :arm and after.is_snagged(building, load) { none } else { after }
 }
+
+// Whether the hook can slide that way, and so lighten the end that the crane would topple toward.
+// That's no help on a ledge that's already giving way.
+pub fn Stance.is_steadied_by(self, toward: End, building: Building, load: Thing?) -> Bool {
+  proved require @is_on(building)
+
+  heavier = heavier_end(load, @notch) else return false
+  toward != heavier
+    and building.bears(@floor, @pace, load)
+    and @slid(toward, building, load) is not none
+}

@@ -13,6 +13,7 @@ const stillness_time = 0.15
 const slide_time = 0.045
 const first_repeat_time = 0.2
 const repeat_time = 0.075
+const drag_pause_time = 0.1
 const longest_tick = 0.02
 const time_to_full_speed = 1.4
 
@@ -55,6 +56,9 @@ pub type Play {
   momentum: F64 = 0.0,
   held: End? = none,
   until_repeat: F64 = 0.0,
+  // A drag asks for one notch at a time, so the hook may have to wait a moment for the next.
+  dragged: End? = none,
+  until_drag_stops: F64 = 0.0,
   until_slide: F64 = 0.0,
   wants_to_lower: Bool = false,
   was_asked_while_rising: Bool = false,
@@ -81,7 +85,15 @@ pub fn Play.progress(self) -> F64 { min(@elapsed / duration(@activity), 1.0) }
 pub fn Play.aim_at(edit self, notch: Notch) {
   claim @has_only_been_asked(old self)
 
+  if notch == @aim { return }
   @aim = notch
+  @dragged = @way_to_aim()
+  @until_drag_stops = drag_pause_time
+}
+
+fn Play.way_to_aim(self) -> End? {
+  if @aim == @game.stance.notch { return none }
+  if @aim > @game.stance.notch { :arm } else { :tail }
 }
 
 // Moves the aim one notch at once, and then on and on until `release`, except during a rise.
@@ -159,6 +171,9 @@ fn Play.tick(edit self, seconds: F64) {
   // A crane never slips while its hook is on the way to save it.
   claim if old @is_nearing_balance() { @game.stance.floor >= old @game.stance.floor }
 
+  // Nothing else keeps it up once it has teetered for long enough, unless its hook goes down.
+  claim if @pending is :slip(_) and @elapsed >= teeter_time { old @is_nearing_balance() }
+
   // No wait counts time that hasn't passed, or that was spent on something else.
   claim @elapsed == 0.0
     or (identical(@elapsed, old @elapsed + seconds)
@@ -176,9 +191,23 @@ fn Play.tick(edit self, seconds: F64) {
     }
   }
 
+  // This is asked before the hook slides, so that even the briefest turn back is seen.
+  is_being_saved = @is_being_saved()
   if @activity is not :lowering(_) { @slide_hook(seconds) }
   @elapsed += seconds
-  if @activity == :free { @act_freely(seconds) } else if @progress() >= 1.0 { @finish_activity() }
+  if @activity == :free {
+    @act_freely(seconds, is_being_saved)
+  } else if @progress() >= 1.0 {
+    @finish_activity()
+  }
+}
+
+// Whether the hook is on its way in the direction that would end a teeter.
+fn Play.is_being_saved(self) -> Bool {
+  claim result == @is_nearing_balance()
+
+  toward = @way_to_aim() else @held else @dragged else return false
+  @game.stance.is_steadied_by(toward, @game.plate.building, @game.load())
 }
 
 fn Play.slide_hook(edit self, seconds: F64) {
@@ -192,6 +221,8 @@ fn Play.slide_hook(edit self, seconds: F64) {
 
   @until_repeat -= seconds
   @until_slide -= seconds
+  @until_drag_stops -= seconds
+  if @until_drag_stops <= 0.0 { @dragged = none }
 
   // The hook waits out a rise. That time still counts, so it can set off at once afterward.
   if @activity == :rising { return }
@@ -200,12 +231,13 @@ fn Play.slide_hook(edit self, seconds: F64) {
     @nudge(toward)
   }
 
-  if @aim == @game.stance.notch or @until_slide > 0.0 { return }
+  way = @way_to_aim() else return
+  if @until_slide > 0.0 { return }
 
   // A hook that's waiting to go down stays over the first thing that it can catch.
   if @wants_to_lower and @game.next_catch() != :nothing { return }
   @until_slide = slide_time
-  if @game.slide(if @aim > @game.stance.notch { :arm } else { :tail }) {
+  if @game.slide(way) {
     @happenings.push(:slid)
   } else {
     @aim = @game.stance.notch
@@ -266,7 +298,7 @@ fn Play.has_slide_to_finish(self) -> Bool {
     and Notch.of(@aim + toward.direction) is not none
 }
 
-fn Play.act_freely(edit self, seconds: F64) {
+fn Play.act_freely(edit self, seconds: F64, is_being_saved: Bool) {
   proved require @activity == :free
   claim @announces_its_step(old self)
   claim @announces_its_catch(old self)
@@ -285,7 +317,7 @@ fn Play.act_freely(edit self, seconds: F64) {
       @has_sighed = true
       @happenings.push(:sighed)
     }
-    :slip(mishap) if @elapsed >= teeter_time => {
+    :slip(mishap) if @elapsed >= teeter_time and not is_being_saved => {
       @begin(:falling(@pace()))
       @game.step()
       @happenings.push(:slipped(mishap))
@@ -366,10 +398,11 @@ spec fn Play.sigh_so_far(self) -> F64 {
   if @pending == :rise { @elapsed } else { -longest_tick }
 }
 
-// The hook is asked to slide that way, and nothing blocks it.
+// The hook has further to go that way, or a key or a drag is about to ask for more. Nothing blocks
+// it.
 spec fn Play.is_on_its_way(self, toward: End) -> Bool {
   to_go = (@aim - @game.stance.notch) * toward.direction
-  (to_go > 0 or (to_go == 0 and @held == toward))
+  (to_go > 0 or (to_go == 0 and (@held else @dragged) == toward))
     and @game.stance.slid(toward, @game.plate.building, @game.load()) is not none
 }
 

@@ -81,13 +81,15 @@ type Teeter { play: Play, level: Notch, saving: End }
 
 // The crane has just begun to teeter at an edge, an awning or a snag, with its hook at an arm's
 // end.
-fn each_teeter() -> Teeter {
+fn each_teeter() -> Teeter? {
   var play = each_sigh(each(Floor(".=..."), Floor("~=~.."), Floor(".====", scaffolds: [4])))
   (level, saving) = (play.game.stance.notch, each(End.all))
   _ = wait_until(edit play, it => it.activity == :rising)
   play.aim_at(if saving == :arm { 1 } else { 14 })
-  _ = wait_until(edit play, it => it.pending is :slip(_))
-  Teeter { play, level, saving }
+  _ = wait_until(edit play, it => it.pending is :slip(_) | :lean)
+
+  // A light load crosses the awning on the left, and comes to the railing.
+  if play.pending == :lean { none } else { Teeter { play, level, saving } }
 }
 
 type Control = keyboard | slider | drag
@@ -109,7 +111,7 @@ fn slide(edit play: Play, control: Control, toward: End, notch: Notch) {
 }
 
 test "every control saves every teeter, up to its last moment" {
-  teeter = each_teeter()
+  teeter = each_teeter() else return
   var play = copy teeter.play
   _ = play.advance(0.88)
   slide(edit play, each(Control.all), teeter.saving, teeter.level)
@@ -118,19 +120,44 @@ test "every control saves every teeter, up to its last moment" {
 }
 
 test "a teeter that has had its time ends when the hook stops short or turns back" {
-  teeter = each_teeter()
+  teeter = each_teeter() else return
   var play = copy teeter.play
   short = teeter.level - teeter.saving.direction
-  if short == play.game.stance.notch { return }
+  notches = (short - play.game.stance.notch).abs()
+
+  // These are saved by their first notch, so there's no stopping short.
+  if notches == 0 or play.pending == :slip(:snag) { return }
   _ = play.advance(0.88)
   control = each(Control.all)
   slide(edit play, control, teeter.saving, short)
+
+  // One notch of the slider can't be told from the start of a drag, and has the same pause.
+  if control == :slider and notches == 1 { _ = play.advance(0.08) }
   expect play.game.stance.floor == 1
 
   turns_back = each(false, true)
   if turns_back { play.aim_at(short - teeter.saving.direction) }
   _ = play.advance(if control == :drag and turns_back { 0.001 } else { 3.0 * frame })
   expect play.game.stance.floor == 0
+}
+
+// Plate II's birdcage waits just beyond the scaffolding at paces 25 to 29.
+test "a load that's deep in scaffolding has time to come all the way out" {
+  var play = after_delivering(:terrace, 3)
+  play.aim_at(10)
+  _ = wait_until(edit play, it => it.game.stance.pace <= 14)
+  play.aim_at(14)
+  _ = wait_until(edit play, it => it.game.stance.hook_pace() == 30)
+  play.ask_to_lower()
+  _ = play.advance(frame)
+  play.aim_at(12)
+  _ = wait_until(edit play, it => it.pending == :slip(:snag))
+  _ = play.advance(0.88)
+
+  (notch, floor) = each((10, 3), (11, 2))
+  slide(edit play, each(Control.all), :tail, notch)
+  _ = play.advance(0.2)
+  expect play.game.stance.notch == notch and play.game.stance.floor == floor
 }
 
 test "a blocked hook gains no time, however hard it's dragged" {
