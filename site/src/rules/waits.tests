@@ -199,3 +199,43 @@ test "a crane that stands on an awning that won't bear it gains no time" {
   if each(true, false) { play.hold(:tail) } else { play.aim_at(4) }
   expect (wait_until(edit play, it => it.game.stance.floor == 2) - 0.3).abs() < 2.0 * frame
 }
+
+// Presses Lower after 0.3 seconds, and then every second, until four have passed.
+fn keep_lowering(edit play: Play) {
+  _ = play.advance(0.3)
+  for seconds in [1.0, 1.0, 1.0, 0.7] {
+    play.ask_to_lower()
+    _ = play.advance(seconds)
+  }
+}
+
+test "pressing Lower every second doesn't keep the bookcase on the awning" {
+  var play = sinking_with_the_bookcase()
+  keep_lowering(edit play)
+  expect play.game.stance.floor == 2 and play.game.load() == :bookcase
+}
+
+fn sighing_with_the_bathtub() -> Play {
+  var play = Play(Chapter.cottage.plate())
+  play.aim_at(5)
+  play.ask_to_lower()
+  _ = play.advance(0.5)
+  play.aim_at(3)
+  _ = wait_until(edit play, it => it.pending == :rise)
+  play
+}
+
+test "pressing Lower every second doesn't keep a level crane from rising" {
+  var play = sighing_with_the_bathtub()
+  keep_lowering(edit play)
+  expect play.game.stance.floor == 1
+}
+
+test "a sigh goes on from where it was, once the hook is up" {
+  var play = sighing_with_the_bathtub()
+  _ = play.advance(0.3)
+  play.ask_to_lower()
+  _ = play.advance(frame)
+  _ = wait_until(edit play, it => it.activity == :free)
+  expect (wait_until(edit play, it => it.activity == :rising) - 0.6).abs() < 2.0 * frame
+}
