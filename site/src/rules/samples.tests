@@ -46,6 +46,17 @@ pub fn balcony(thing: Thing, floor: Floor) -> Plate {
   }
 }
 
+// At the left end of floor 1, a hook at notch 1 can deliver, lift, deliver and then get a favor.
+pub fn busy_ledge() -> Plate {
+  Plate {
+    ..balcony(:bathtub, Floor(".=...")),
+    errands: [
+      errand(:bathtub, (0, 0), (1, 1)), errand(:stove, (1, 1), (1, 1)),
+      errand(:crib, (2, 4), (2, 4)),
+    ],
+  }
+}
+
 // Does what the route says to do next.
 pub fn steer(edit play: Play) {
   route = play.game.route() else return play.ask_to_lower()

@@ -2,8 +2,10 @@
 import ./balance { End, Notch, balancing_notch }
 import ./book { Chapter }
 import ./building { Floor }
+import ./game { Catch }
+import ./plate { Plate }
 import ./play { Play }
-import ./samples { balcony, steer }
+import ./samples { balcony, busy_ledge, steer }
 import ./things { Thing }
 
 const frame = 0.01
@@ -63,10 +65,10 @@ test "a key that's let go too soon keeps the crane up only until the hook stops"
   expect play.advance(frame) == [:slipped(:edge)]
 }
 
-// The crane is in the street with a thing of each weight, and has just begun to sigh.
-fn each_sigh(overhead: Floor) -> Play {
-  thing = each(Thing.piano, :bathtub, :bookcase, :clock, :armchair, :bicycle, :cello, :crib)
-  var play = Play(balcony(thing, overhead))
+// The crane has carried the first thing to the street's second bay, and has just begun to sigh.
+fn sighing_on(plate: Plate) -> Play {
+  thing = plate.errands[0].thing
+  var play = Play(plate)
   play.ask_to_lower()
   _ = play.advance(0.5)
   play.aim_at(balancing_notch(thing) + 1)
@@ -74,6 +76,12 @@ fn each_sigh(overhead: Floor) -> Play {
   play.aim_at(balancing_notch(thing))
   _ = wait_until(edit play, it => it.pending == :rise)
   play
+}
+
+// There's a thing of each weight.
+fn each_sigh(overhead: Floor) -> Play {
+  thing = each(Thing.piano, :bathtub, :bookcase, :clock, :armchair, :bicycle, :cello, :crib)
+  sighing_on(balcony(thing, overhead))
 }
 
 // `level` is the notch at which the load balances, and `saving` is the way to it.
@@ -238,4 +246,66 @@ test "a sigh goes on from where it was, once the hook is up" {
   _ = play.advance(frame)
   _ = wait_until(edit play, it => it.activity == :free)
   expect (wait_until(edit play, it => it.activity == :rising) - 0.6).abs() < 2.0 * frame
+}
+
+type Wait = sigh | teeter | bare_teeter | sinking
+
+fn each_wait() -> Play? {
+  match each(Wait.all) {
+    :sigh => each_sigh(Floor(".=..."))
+    :teeter => each_teeter()?.play
+    :bare_teeter => at_the_brink()
+    :sinking => sinking_with_the_bookcase()
+  }
+}
+
+test "however often it lowers for nothing, a crane waits 0.9 seconds in all with its hook up" {
+  set_time_limit(120s)
+  var play = each_wait() else return
+  (floor, frames_apart) = (play.game.stance.floor, each(130, 80, 1))
+  var frames = 0, time_up = 0.0, announcements = 0
+  while play.game.stance.floor == floor {
+    if frames % frames_apart == 0 { play.ask_to_lower() }
+    if play.activity == :free { time_up += frame }
+    announcements += play.advance(frame).count(it => it is :sighed | :teetered)
+    frames += 1
+    expect time_up < 0.9 + 1.5 * frame
+  }
+
+  // A sigh is heard once, and a teeter was heard as it began.
+  expect time_up >= 0.9 and frames > 200
+  expect announcements == if play.activity == :rising { 1 } else { 0 }
+}
+
+test "a wait goes on only if the crane is due the same step when the hook is up" {
+  var play = sinking_with_the_bookcase()
+  play.aim_at(5)
+  _ = play.advance(0.6)
+  play.ask_to_lower()
+  _ = wait_until(edit play, it => it.activity == :raising(:nothing))
+  play.aim_at(4)
+  _ = play.advance(0.1)
+  expect play.game.next_step() == :rise
+
+  (notch, floor, time_left) = each((5, 2, 0.3), (4, 4, 0.9))
+  play.aim_at(notch)
+  _ = wait_until(edit play, it => it.activity == :free)
+  expect (wait_until(edit play, it => it.game.stance.floor == floor) - time_left).abs()
+    < 2.0 * frame
+}
+
+test "after a delivery, a lift or a favor, even the same teeter begins afresh" {
+  var play = sighing_on(busy_ledge())
+  _ = wait_until(edit play, it => it.activity == :rising)
+  play.aim_at(1)
+  _ = wait_until(edit play, it => it.pending == :slip(:edge))
+  for outcome in [Catch.delivered(0), :lifted(1), :delivered(1), :favor(2)] {
+    _ = play.advance(0.85)
+    play.ask_to_lower()
+    _ = play.advance(frame)
+    expect play.activity == :lowering(outcome)
+    _ = wait_until(edit play, it => it.activity == :free)
+  }
+
+  expect (wait_until(edit play, it => it.game.stance.floor == 0) - 0.9).abs() < 2.0 * frame
 }
