@@ -35,6 +35,7 @@ The brief doesn't settle these. Each says what the game does now.
 
 - The bare hook has a weight too. It walks the crane to the right near the tip and to the left anywhere else, but never balances.
 - The crane stands still while its hook is down. A rise or a slip begins with a sigh or a teeter of 0.9 seconds, in which you can still change your mind.
+- A lowering that catches nothing only pauses a sigh or a teeter. Once the hook is up, the wait goes on from where it was, if the crane is still due the same rise or slip. After a lift, a delivery or a favor, any wait begins afresh.
 - A teeter doesn't run out while the hook is on its way in the direction that would save the crane, by a held key, the slider or a drag. That includes the pause before a held key repeats. A drag asks for one notch at a time, so it also includes the tenth of a second after a drag or the slider last asked for one.
 - If the hook stops short, is blocked or turns back, the crane slips as soon as it has teetered for 0.9 seconds in all. A crane that already stands on an awning that won't bear it gets no extra time.
 - Once the crane starts upward, its hook stays at the point of balance until it stands on the new floor. A slide that you ask for meanwhile shows on the slider, and begins as soon as the crane stands. A held key counts as one notch, and repeats only from then on. During a slip, the hook slides as usual.

@@ -79,6 +79,20 @@ test "a tap during the sigh keeps the crane in the street" {
   expect tab.name_of(css(".scene")) == "The crane, on floor 0 of 3"
 }
 
+test "a press of Space every second doesn't keep the crane from rising" {
+  set_time_limit(120s)
+  tab = open_game()
+  lift_the_bathtub(tab)
+  slide_to(tab, 3)
+  wait(625ms)
+  for _ in 0..4 {
+    tab.press("space")
+    wait(1s)
+  }
+
+  expect tab.name_of(css(".scene")) == "The crane, on floor 1 of 3"
+}
+
 test "the hook slides during a slip, and the plumb line follows it" {
   set_time_limit(120s)
   tab = open_game()

@@ -46,10 +46,11 @@ pub type Play {
   // The notch that the hook is sliding to.
   pub readonly aim: Notch,
   pub readonly activity: Activity = :free,
-  // The step that the crane is working up to, while it's free.
+  // The time spent on the activity.
+  elapsed: F64 = 0.0,
+  // The step that the crane is working up to, and the time spent on that while it was free.
   pub readonly pending: Step = :lean,
-  // The time spent on the activity, or on the pending step.
-  pub readonly elapsed: F64 = 0.0,
+  pub readonly waited: F64 = 0.0,
   // How far the crane is from the middle of its pace, up to half a pace either way.
   drift: F64 = 0.0,
   // The share of its full speed that the crane has gathered since it was last busy.
@@ -138,7 +139,7 @@ pub fn Play.advance(edit self, seconds: F64) -> List<Happening> {
   spec start = old @sigh_so_far()
   spec is_due_to_rise = old @is_poised() and 0.0 <= seconds <= 10.0 and start.abs() <= sigh_time
   claim if is_due_to_rise and not result.has(:rose) {
-    @is_sighing() and @elapsed >= start + seconds - 1e-6
+    @is_sighing() and @waited >= start + seconds - 1e-6
   }
 
   ticks = (seconds / longest_tick).ceil().to_int_clamped(1, 1000)
@@ -147,16 +148,16 @@ pub fn Play.advance(edit self, seconds: F64) -> List<Happening> {
     invariant if old @happenings.is_empty() { accounts_for(@happenings, old @game, @game) }
     invariant if done == 0 { identical(self, old self) }
     invariant if is_due_to_rise and done > 0 and times_in(@happenings, :rose) == 0 {
-      @is_sighing() and keeps_time(@elapsed, start, tick, done)
+      @is_sighing() and keeps_time(@waited, start, tick, done)
     }
 
     proof ticks_are_short(seconds, ticks)
     proof first_tick_keeps_time(start, tick)
-    proof next_tick_keeps_time(@elapsed, start, tick, done)
+    proof next_tick_keeps_time(@waited, start, tick, done)
     @tick(tick)
   }
 
-  proof ticks_add_up(@elapsed, start, seconds, ticks)
+  proof ticks_add_up(@waited, start, seconds, ticks)
   replace(edit @happenings, [])
 }
 
@@ -171,23 +172,36 @@ fn Play.tick(edit self, seconds: F64) {
   // A crane never slips while its hook is on the way to save it.
   claim if old @is_nearing_balance() { @game.stance.floor >= old @game.stance.floor }
 
-  // Nothing else keeps it up once it has teetered for long enough, unless its hook goes down.
-  claim if @pending is :slip(_) and @elapsed >= teeter_time { old @is_nearing_balance() }
+  // Nothing else keeps a wait going once it has had its time, not even a press of Lower.
+  claim if old @activity == :free {
+    match @pending {
+      :rise => not (@waited >= sigh_time)
+      :slip(_) => if @waited >= teeter_time { old @is_nearing_balance() }
+      else => true
+    }
+  }
 
   // No wait counts time that hasn't passed, or that was spent on something else.
+  claim @waited == 0.0 or @goes_on_waiting(old self, seconds)
   claim @elapsed == 0.0
-    or (identical(@elapsed, old @elapsed + seconds)
-      and @pending == old @pending
-      and identical(@activity, old @activity))
+    or (identical(@elapsed, old @elapsed + seconds) and identical(@activity, old @activity))
+
+  // A sigh or a teeter loses no time while it's still due there, unless the hook catches something.
+  claim if old @is_waiting()
+      and @game.stance.pace == old @game.stance.pace
+      and @game.next_step() == old @pending
+      and @activity is :free | :lowering(:nothing) | :raising(:nothing) {
+    @goes_on_waiting(old self, seconds)
+  }
 
   // A sigh that's left alone gains each tick's time, until it has enough.
   claim if old @is_poised() {
-    if old @pending == :rise and old @elapsed + seconds >= sigh_time {
+    if old @pending == :rise and old @waited + seconds >= sigh_time {
       @announces(:rose, old self)
     } else {
       @is_poised()
         and @pending == :rise
-        and identical(@elapsed, if old @pending == :rise { old @elapsed + seconds } else { 0.0 })
+        and identical(@waited, if old @pending == :rise { old @waited + seconds } else { 0.0 })
     }
   }
 
@@ -196,6 +210,7 @@ fn Play.tick(edit self, seconds: F64) {
   if @activity is not :lowering(_) { @slide_hook(seconds) }
   @elapsed += seconds
   if @activity == :free {
+    @waited += seconds
     @act_freely(seconds, is_being_saved)
   } else if @progress() >= 1.0 {
     @finish_activity()
@@ -250,8 +265,15 @@ fn Play.begin(edit self, activity: Activity) {
   proved require if activity == :rising { @game.is_level() }
   proved require if activity is :lowering(outcome) { outcome == @game.next_catch() }
 
+  // A lowering that catches nothing only pauses a sigh or a teeter, if that's still due.
+  is_pause =
+    activity == :lowering(:nothing) or @activity is :lowering(:nothing) | :raising(:nothing)
+  if not (is_pause and @pending is :rise | :slip(_) and @pending == @game.next_step()) {
+    @pending = :rest
+    @waited = 0.0
+  }
+
   @activity = activity
-  @pending = :rest
   @elapsed = 0.0
   @momentum = 0.0
 }
@@ -304,20 +326,30 @@ fn Play.act_freely(edit self, seconds: F64, is_being_saved: Bool) {
   claim @announces_its_catch(old self)
   claim @keeps_its_tally(old self)
 
-  if @lower_if_due() { return }
-  @work_up_to(@game.next_step())
+  step = @game.next_step()
+  if step == :rise and @pending == :rise and @waited >= stillness_time and not @has_sighed {
+    @has_sighed = true
+    @happenings.push(:sighed)
+  }
+
+  is_wait_over = step == @pending and match step {
+    :rise => @waited >= sigh_time
+    :slip(_) => @waited >= teeter_time and not is_being_saved
+    else => false
+  }
+
+  // A wait that's over can't be paused, or a press on every tick would put off its step for ever.
+  may_lower = not is_wait_over or @game.next_catch() != :nothing
+  if may_lower and @lower_if_due() { return }
+  @work_up_to(step)
   match @pending {
     :shuffle(end) => @shuffle(end, seconds)
-    :rise if @elapsed >= sigh_time => {
+    :rise if is_wait_over => {
       @game.step()
       @happenings.push(:rose)
       @begin(:rising)
     }
-    :rise if @elapsed >= stillness_time and not @has_sighed => {
-      @has_sighed = true
-      @happenings.push(:sighed)
-    }
-    :slip(mishap) if @elapsed >= teeter_time and not is_being_saved => {
+    :slip(mishap) if is_wait_over => {
       @begin(:falling(@pace()))
       @game.step()
       @happenings.push(:slipped(mishap))
@@ -330,7 +362,7 @@ fn Play.work_up_to(edit self, step: Step) {
   if step == @pending { return }
   @pending = step
   @has_sighed = false
-  @elapsed = 0.0
+  @waited = 0.0
   match step {
     :slip(_) => @happenings.push(:teetered)
     :tug => @happenings.push(:snagged)
@@ -364,6 +396,7 @@ spec fn Play.has_only_been_asked(self, earlier: Play) -> Bool {
     and identical(@activity, earlier.activity)
     and @pending == earlier.pending
     and identical(@elapsed, earlier.elapsed)
+    and identical(@waited, earlier.waited)
     and @happenings == earlier.happenings
     and @keeps_its_promise(earlier)
 }
@@ -390,12 +423,26 @@ spec fn Play.is_poised(self) -> Bool {
 }
 
 spec fn Play.is_sighing(self) -> Bool {
-  @is_poised() and @pending == :rise and -sigh_time <= @elapsed < sigh_time
+  @is_poised() and @pending == :rise and -sigh_time <= @waited < sigh_time
 }
 
 // A new sigh takes a tick to begin.
 spec fn Play.sigh_so_far(self) -> F64 {
-  if @pending == :rise { @elapsed } else { -longest_tick }
+  if @pending == :rise { @waited } else { -longest_tick }
+}
+
+// The crane is sighing or teetering, or has paused in that to lower its hook for nothing.
+spec fn Play.is_waiting(self) -> Bool {
+  @pending is :rise | :slip(_) and @activity is :free | :lowering(:nothing) | :raising(:nothing)
+}
+
+// It's the same wait, and has gained the tick's time only if the hook was up.
+spec fn Play.goes_on_waiting(self, earlier: Play, seconds: F64) -> Bool {
+  @pending == earlier.pending
+    and identical(
+      @waited,
+      if earlier.activity == :free { earlier.waited + seconds } else { earlier.waited },
+    )
 }
 
 // The hook has further to go that way, or a key or a drag is about to ask for more. Nothing blocks
@@ -432,7 +479,7 @@ spec fn Play.steps_as_worked_up_to(self, earlier: Play, seconds: F64) -> Bool {
   if to == from { return true }
   if to != from.stepped(earlier.game.plate.building, earlier.game.load()) { return false }
   step = from.next_step(earlier.game.plate.building, earlier.game.load())
-  waited = earlier.elapsed + seconds
+  waited = earlier.waited + seconds
   earlier.activity == :free and match step {
     :rise => earlier.pending == step and waited >= sigh_time and @activity == :rising
     :slip(_) => earlier.pending == step and waited >= teeter_time and @activity is :falling(_)

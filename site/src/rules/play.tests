@@ -314,12 +314,13 @@ type Fumbles = List<Fumble> where it.size <= 20
 
 // Each frame leaves the crane drawn on its own pace, and never stuck in what it's doing.
 fn pass_frame(edit play: Play) {
-  notch = play.game.stance.notch
+  (notch, was_free) = (play.game.stance.notch, play.activity == :free)
   _ = play.advance(0.1)
   expect (play.pace() - F64(play.game.stance.pace)).abs() <= 0.5
   if play.activity != :free { expect play.elapsed < 1.6 }
-  is_still = play.game.stance.notch == notch and play.held is none
-  if play.pending == :rise or (play.pending is :slip(_) and is_still) { expect play.elapsed < 0.9 }
+  is_still =
+    was_free and play.activity == :free and play.game.stance.notch == notch and play.held is none
+  if play.pending == :rise or (play.pending is :slip(_) and is_still) { expect play.waited < 0.9 }
 }
 
 fn play_well(edit play: Play, frames: Int) {

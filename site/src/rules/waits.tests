@@ -87,8 +87,7 @@ fn each_sigh(overhead: Floor) -> Play {
 // `level` is the notch at which the load balances, and `saving` is the way to it.
 type Teeter { play: Play, level: Notch, saving: End }
 
-// The crane has just begun to teeter at an edge, an awning or a snag, with its hook at an arm's
-// end.
+// The hook has been sent to an end of the arm, and the crane has just begun to teeter.
 fn each_teeter() -> Teeter? {
   var play = each_sigh(each(Floor(".=..."), Floor("~=~.."), Floor(".====", scaffolds: [4])))
   (level, saving) = (play.game.stance.notch, each(End.all))
@@ -263,17 +262,20 @@ test "however often it lowers for nothing, a crane waits 0.9 seconds in all with
   set_time_limit(120s)
   var play = each_wait() else return
   (floor, frames_apart) = (play.game.stance.floor, each(130, 80, 1))
-  var frames = 0, time_up = 0.0, announcements = 0
+  var frames = 0, time_up = 0.0, lowerings = 0, announcements = 0
   while play.game.stance.floor == floor {
     if frames % frames_apart == 0 { play.ask_to_lower() }
     if play.activity == :free { time_up += frame }
-    announcements += play.advance(frame).count(it => it is :sighed | :teetered)
+    happenings = play.advance(frame)
+    lowerings += happenings.count(it => it == :caught(:nothing))
+    announcements += happenings.count(it => it is :sighed | :teetered)
     frames += 1
     expect time_up < 0.9 + 1.5 * frame
   }
 
+  expect time_up >= 0.9 and lowerings > 0
+
   // A sigh is heard once, and a teeter was heard as it began.
-  expect time_up >= 0.9 and frames > 200
   expect announcements == if play.activity == :rising { 1 } else { 0 }
 }
 
