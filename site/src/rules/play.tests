@@ -30,6 +30,15 @@ test "letting go of one key doesn't stop the other" {
   expect play.game.stance.notch == 14
 }
 
+test "a held key goes on sliding the hook after a tap of the other" {
+  var play = Play(Chapter.cottage.plate())
+  play.hold(:arm)
+  _ = play.advance(0.1)
+  tap(edit play, :tail)
+  _ = play.advance(1.5)
+  expect play.game.stance.notch == 14
+}
+
 test "a level crane goes still, sighs and then rises" {
   var play = holding_bathtub()
   play.aim_at(3)
