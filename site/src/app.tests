@@ -67,6 +67,24 @@ test "a held key slides the hook until it's let go, and the browser keeps its ow
   expect tab.value("Slide the hook") == "13"
 }
 
+test "no tap of another key stops one that's held" {
+  set_time_limit(120s)
+  tab = open_game()
+  keys = [("right", "14"), ("d", "14"), ("left", "1"), ("a", "1")]
+  for (held, notch) in keys {
+    for (tapped, _) in keys {
+      if tapped == held { continue }
+      tab.key_down(held)
+      wait(100ms)
+      tab.press(tapped)
+      wait(1250ms)
+      tab.key_up(held)
+      expect (held, tapped, tab.value("Slide the hook")) == (held, tapped, notch)
+      slide_to(tab, 7)
+    }
+  }
+}
+
 test "the plate and its controls fit a phone, either way up" {
   tab = open_game()
   (width, height) = each((360, 640), (700, 360))

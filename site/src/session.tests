@@ -66,11 +66,12 @@ test "a teeter from notch 1 is saved by a late key or the slider, but not by the
     wait(600ms)
     if control == "slider" { slide_to(tab, 14) } else { tab.key_down(control) }
     wait(2s)
-    expect (position(tab), tab.value("Slide the hook")) == if control == "left" {
-      ("The crane, on floor 1 of 3", "1")
-    } else {
-      ("The crane, on floor 2 of 3", "14")
-    }
+    expect (position(tab), tab.value("Slide the hook"))
+      == if control == "left" {
+        ("The crane, on floor 1 of 3", "1")
+      } else {
+        ("The crane, on floor 2 of 3", "14")
+      }
 
     if control != "slider" { tab.key_up(control) }
     slide_to(tab, 1)
@@ -231,6 +232,37 @@ test "leaving for another tab stands back, and lets go of a held key" {
   tab.show()
   expect tab.attribute("Stand back", "aria-pressed") == "true"
   tab.click("Stand back")
+  wait(1s)
+  expect tab.value("Slide the hook") == "5"
+}
+
+test "standing back, the list of plates and leaving the tab each let go of both keys" {
+  set_time_limit(120s)
+  tab = open_game()
+  tab.key_down("right")
+  tab.key_down("left")
+  match each("Stand back", "Plates", "another tab") {
+    "Stand back" => tab.click("Stand back")
+    "Plates" => {
+      tab.click("Plates")
+      tab.key_up("left")
+      tab.key_up("right")
+      tab.click("Close")
+    }
+    else => {
+      tab.hide()
+      tab.show()
+    }
+  }
+
+  expect tab.value("Slide the hook") == "4"
+  tab.click("Stand back")
+  wait(1s)
+  expect tab.attribute("Stand back", "aria-pressed") == "false"
+  expect tab.value("Slide the hook") == "4"
+
+  // Neither is left to take over from a later key.
+  tab.press("d")
   wait(1s)
   expect tab.value("Slide the hook") == "5"
 }

@@ -39,6 +39,30 @@ test "a held key goes on sliding the hook after a tap of the other" {
   expect play.game.stance.notch == 14
 }
 
+// Each stroke presses a key, or lets it go if it's down, and then some milliseconds pass.
+test "the hook follows the latest key that's still down" (strokes: List<(End, u8)>) {
+  var play = Play(cottage()), down = List<End>()
+  for (key, milliseconds) in strokes {
+    if down.find(key) is some(at) {
+      _ = down.remove(at)
+      play.release(key)
+    } else {
+      down.push(key)
+      play.hold(key)
+    }
+
+    var left_alone = copy play
+    _ = left_alone.advance(1.5)
+    expect left_alone.game.stance.notch == match down.last() {
+      some(:tail) => 1
+      some(:arm) => 14
+      none => play.aim
+    }
+
+    _ = play.advance(F64(milliseconds) / 1000.0)
+  }
+}
+
 test "a level crane goes still, sighs and then rises" {
   var play = holding_bathtub()
   play.aim_at(3)
