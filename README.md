@@ -38,6 +38,7 @@ The brief doesn't settle these. Each says what the game does now.
 - A lowering that catches nothing only pauses a sigh or a teeter. Once the hook is up, the wait goes on from where it was, if the crane is still due the same rise or slip. After a lift, a delivery or a favor, any wait begins afresh.
 - A teeter doesn't run out while the hook is on its way in the direction that would save the crane, by a held key, the slider or a drag. That includes the pause before a held key repeats. A drag asks for one notch at a time, so it also includes the tenth of a second after a drag or the slider last asked for one.
 - If the hook stops short, is blocked or turns back, the crane slips as soon as it has teetered for 0.9 seconds in all. A crane that already stands on an awning that won't bear it gets no extra time.
+- While several keys are down, the latest wins. When it's let go, the one before it goes on sliding the hook from the next repeat, so its taking over adds no notch during a rise. Standing back, a dialog or leaving the tab lets go of them all.
 - Once the crane starts upward, its hook stays at the point of balance until it stands on the new floor. A slide that you ask for meanwhile shows on the slider, and begins as soon as the crane stands. A held key counts as one notch, and repeats only from then on. During a slip, the hook slides as usual.
 - Once Lower is pressed, a sliding hook stops over the first thing that it can catch, even if it has to wait there for the crane to land or for the hook to come up.
 - Lower, pressed during a rise, waits for the crane to stand. Then the hook goes down at the first thing that it can catch, even one right beneath it, and that ends its slide. Otherwise it goes down where it stops, which it hasn't while a held key is still sliding it.

@@ -2,6 +2,7 @@ import ./captions
 import ./controls { Controls }
 import ./notes { FieldNotes }
 import ./rules/balance { End }
+import ./rules/play { KeyPair }
 import ./session
 import ./stage { Stage }
 import ./toolbar { Toolbar }
@@ -10,7 +11,7 @@ view Page() {
   <main
     class="spread light"
     on.keydown={press(event)}
-    on.keyup={if end_for(event) is some(end) { session.release(end) }}
+    on.keyup={if sliding_key(event) is some((end, pair)) { session.release(end, pair) }}
   >
     <header class="title">
       <h1>"The Lesser Climbing Crane"</h1>
@@ -45,19 +46,21 @@ view Legend() {
   </div>
 }
 
-fn end_for(event: KeyEvent) -> End? {
+fn sliding_key(event: KeyEvent) -> (End, KeyPair)? {
   match event.code {
-    "ArrowLeft" | "KeyA" => :tail
-    "ArrowRight" | "KeyD" => :arm
+    "ArrowLeft" => (:tail, :arrows)
+    "ArrowRight" => (:arm, :arrows)
+    "KeyA" => (:tail, :letters)
+    "KeyD" => (:arm, :letters)
     else => none
   }
 }
 
 fn press(event: KeyEvent) {
   if event.ctrl or event.alt or event.meta or session.is_over { return }
-  if end_for(event) is some(end) {
+  if sliding_key(event) is some((end, pair)) {
     event.prevent_default()
-    if not event.repeat { session.hold(end) }
+    if not event.repeat { session.hold(end, pair) }
   } else if event.code is "Space" | "ArrowDown" | "KeyS" {
     event.prevent_default()
     if not event.repeat { session.lower() }

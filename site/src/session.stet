@@ -4,7 +4,7 @@ import ./captions
 import ./journal { Journal }
 import ./rules/balance { End, Notch }
 import ./rules/book { Chapter }
-import ./rules/play { Happening, Play }
+import ./rules/play { Happening, KeyPair, Play }
 import ./sound
 
 live saved = storage.slot("journal", Journal {})
@@ -53,7 +53,7 @@ pub fn stand_back() {
   @is_standing_back = not @game.is_finished()
 
   // A key that's let go in a dialog or in another window is never reported.
-  for end in End.all { release(end) }
+  @play.release_all()
 }
 
 pub fn toggle_standing_back() {
@@ -75,12 +75,12 @@ pub fn aim_at(notch: Notch) {
   @play.aim_at(notch)
 }
 
-pub fn hold(toward: End) {
+pub fn hold(toward: End, pair: KeyPair) {
   resume()
-  @play.hold(toward)
+  @play.hold(toward, pair: pair)
 }
 
-pub fn release(toward: End) { @play.release(toward) }
+pub fn release(toward: End, pair: KeyPair) { @play.release(toward, pair: pair) }
 
 pub fn lower() {
   resume()

@@ -41,6 +41,11 @@ pub type Happening =
   | slipped(Mishap)
   | caught(Catch)
 
+// Each direction has a key in both pairs.
+pub type KeyPair = arrows | letters
+
+type Key { toward: End, pair: KeyPair }
+
 pub type Play {
   pub readonly game: Game,
   // The notch that the hook is sliding to.
@@ -55,6 +60,8 @@ pub type Play {
   drift: F64 = 0.0,
   // The share of its full speed that the crane has gathered since it was last busy.
   momentum: F64 = 0.0,
+  // The last of these keys to be pressed is the one that's `held`, until the hook is blocked.
+  keys_down: List<Key> = [],
   held: End? = none,
   until_repeat: F64 = 0.0,
   // A drag asks for one notch at a time, so the hook may have to wait a moment for the next.
@@ -70,6 +77,8 @@ pub type Play {
   claim if @activity == :rising { @game.is_level() }
   // All the way down, the hook is bound for the catch that the rules give it.
   claim if @activity is :lowering(outcome) { outcome == @game.next_catch() }
+  // No key repeats but the latest that's still down.
+  claim @held is none or @held == @keys_down.last()?.toward
 
 pub fn Play.new(take plate: Plate) -> Play {
   claim result.happenings.is_empty()
@@ -98,18 +107,31 @@ fn Play.way_to_aim(self) -> End? {
 }
 
 // Moves the aim one notch at once, and then on and on until `release`, except during a rise.
-pub fn Play.hold(edit self, toward: End) {
+pub fn Play.hold(edit self, toward: End, pair: KeyPair = :arrows) {
   claim @has_only_been_asked(old self)
 
+  // Its last release may never have been reported.
+  @release(toward, pair: pair)
+  @keys_down.push(Key { toward, pair })
   @held = toward
   @until_repeat = first_repeat_time
   @nudge(toward)
 }
 
-pub fn Play.release(edit self, toward: End) {
-  claim @has_only_been_asked(old self)
+// An earlier key that's still down takes over, from the next repeat.
+pub fn Play.release(edit self, toward: End, pair: KeyPair = :arrows) {
+  claim @has_only_been_asked(old self) and @aim == old @aim
 
-  if @held == toward { @held = none }
+  at = @keys_down.find(Key { toward, pair }) else return
+  _ = @keys_down.remove(at)
+  if at == @keys_down.size { @held = @keys_down.last()?.toward }
+}
+
+pub fn Play.release_all(edit self) {
+  claim @has_only_been_asked(old self) and @aim == old @aim
+
+  @keys_down.clear()
+  @held = none
 }
 
 fn Play.nudge(edit self, toward: End) { @aim = Notch.of(@aim + toward.direction) else @aim }

@@ -40,20 +40,20 @@ test "a held key goes on sliding the hook after a tap of the other" {
 }
 
 // Each stroke presses a key, or lets it go if it's down, and then some milliseconds pass.
-test "the hook follows the latest key that's still down" (strokes: List<(End, u8)>) {
-  var play = Play(cottage()), down = List<End>()
+test "the hook follows the latest key that's still down" (strokes: List<(Key, u8)>) {
+  var play = Play(cottage()), down = List<Key>()
   for (key, milliseconds) in strokes {
     if down.find(key) is some(at) {
       _ = down.remove(at)
-      play.release(key)
+      play.release(key.toward, pair: key.pair)
     } else {
       down.push(key)
-      play.hold(key)
+      play.hold(key.toward, pair: key.pair)
     }
 
     var left_alone = copy play
     _ = left_alone.advance(1.5)
-    expect left_alone.game.stance.notch == match down.last() {
+    expect left_alone.game.stance.notch == match down.last()?.toward {
       some(:tail) => 1
       some(:arm) => 14
       none => play.aim
@@ -196,6 +196,29 @@ test "a key that's held through a rise repeats once the crane stands" {
   expect play.game.stance.notch == 5
   _ = play.advance(1.0)
   expect play.game.stance.notch == 14
+}
+
+test "a key that takes over during a rise adds no notch, and repeats once the crane stands" {
+  var play = rising_at(0)
+  play.hold(:arm)
+  tap(edit play, :tail)
+  _ = play.advance(1.1)
+  expect play.activity == :rising and play.aim == 3
+  _ = play.advance(1.2)
+  expect play.game.stance.notch == 14
+}
+
+test "the later key wins even while scaffolding blocks it, and then the earlier takes over" {
+  var play = holding_bathtub()
+  while play.game.stance.pace < 2 { _ = play.advance(0.01) }
+  play.hold(:tail)
+  play.hold(:arm)
+  _ = time_until(edit play, :snagged, 0.01)
+  _ = play.advance(0.5)
+  expect play.game.stance.notch == 7
+  play.release(:arm)
+  _ = play.advance(1.0)
+  expect play.game.stance.notch == 1
 }
 
 test "a tap that straddles the end of a rise is still one notch" {
