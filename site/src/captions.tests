@@ -65,6 +65,49 @@ test "once the lemon tree is home, the crane is sent down to the street for the 
   expect advice_for(game) == "The aquarium waits 1 floor down. To descend, walk off an edge."
 }
 
+const will_pass =
+  "Slide the hook in! On the arm's yellow half, this load will pass the scaffolding."
+
+const too_light =
+  "Slide the hook in! This load is too light to pass, so find a way round by another floor."
+
+fn slide_and_wander(edit game: Game, notch: Notch) {
+  while game.stance.notch != notch {
+    if not game.slide(if notch > game.stance.notch { :arm } else { :tail }) { break }
+  }
+
+  while game.next_step() is :shuffle(_) { game.step() }
+}
+
+fn snagged_with_first_thing(chapter: Chapter) -> Game {
+  var game = Game(chapter.plate())
+  make_next_catch(edit game)
+  slide_and_wander(edit game, 14)
+  expect game.next_step() == :tug
+  game
+}
+
+test "the snagged bicycle is said to be too light to pass" {
+  game = snagged_with_first_thing(:seaside)
+  expect game.load() == :bicycle and advice_for(game) == too_light
+}
+
+test "the snagged piano is said to pass on the yellow half, and does" {
+  var game = snagged_with_first_thing(:terrace)
+  expect game.load() == :piano and advice_for(game) == will_pass
+  slide_and_wander(edit game, 7)
+  expect game.stance.pace == 39
+}
+
+// The scaffolding on Plate II's floor 3 is at paces 25 to 29.
+test "the birdcage backs through scaffolding on the red half" {
+  var game = Game(Chapter.terrace.plate())
+  for _ in 0..7 { make_next_catch(edit game) }
+  expect game.load() == :birdcage and game.stance.hook_pace() >= 30
+  slide_and_wander(edit game, 8)
+  expect game.stance == Stance { floor: 3, pace: 10, notch: 8 }
+}
+
 fn expect_true_advice(game: Game) {
   if game.is_finished() or game.next_step() is :slip(_) | :tug { return }
   route = game.route()
