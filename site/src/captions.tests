@@ -1,6 +1,8 @@
 import ./rules/balance { End, Notch }
 import ./rules/book { Chapter }
-import ./rules/samples { cottage }
+import ./rules/building { Floor }
+import ./rules/samples { balcony, cottage }
+import ./rules/things { Thing }
 
 fn advice_for(game: Game) -> Text { advice(game, game.route()) }
 
@@ -97,6 +99,28 @@ test "the snagged piano is said to pass on the yellow half, and does" {
   expect game.load() == :piano and advice_for(game) == will_pass
   slide_and_wander(edit game, 7)
   expect game.stance.pace == 39
+}
+
+test "at a snag, a load is sent to the yellow half exactly when that gets it past" {
+  (thing, floor) = (each(Thing.all), each(0, 1))
+  var plate = balcony(thing, Floor("====="))
+  plate.building.floors[floor].scaffolds = [3]
+  var game = Game(plate)
+  game.lower()
+  slide_and_wander(edit game, balancing_notch(thing))
+  if floor == 1 { game.step() }
+  slide_and_wander(edit game, 14)
+  expect game.next_step() == if floor == 0 { :tug } else { :slip(:snag) }
+
+  var gets_past = false
+  for notch in 1..=7 {
+    var trial = copy game
+    slide_and_wander(edit trial, notch)
+    if trial.stance.pace >= 20 { gets_past = true }
+  }
+
+  expect advice_for(game).contains("yellow half") == gets_past
+  expect advice_for(game).contains("too light to pass") == not gets_past
 }
 
 // The scaffolding on Plate II's floor 3 is at paces 25 to 29.
