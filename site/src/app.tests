@@ -56,6 +56,23 @@ test "a crane that slips with a bare hook is helped by the neighbors" {
   expect tab.texts(css(".whereabouts")) == ["home", "aloft", "goes last"]
 }
 
+test "the advice at scaffolding says whether the load can pass" {
+  set_time_limit(120s)
+  (title, words) = each(
+    ("Marine Parade", "This load is too light to pass, so find a way round by another floor."),
+    ("Bellwether Terrace", "On the arm's yellow half, this load will pass the scaffolding."),
+  )
+  tab = open_game()
+  tab.click("Plates")
+  tab.click(css(".contents button", showing: title))
+  slide_to(tab, 14)
+  tab.press("space")
+  wait_for(tab, "It takes up the")
+  slide_to(tab, 14)
+  wait_for(tab, "The bent arm snags on the scaffolding.")
+  expect tab.texts(css(".advice")) == ["Slide the hook in! {words}"]
+}
+
 test "a held key slides the hook until it's let go, and the browser keeps its own shortcuts" {
   tab = open_game()
   tab.key_down("right")

@@ -1,6 +1,6 @@
 // What the naturalist says about the game.
 import ./rules/balance { balancing_notch, heavier_end, plumb_line }
-import ./rules/crane { Stance, Step }
+import ./rules/crane { Stance }
 import ./rules/game { Catch, Game }
 import ./rules/plate { Errand }
 import ./rules/play { Activity, Happening }
@@ -91,7 +91,7 @@ pub fn reading(game: Game, activity: Activity) -> Text {
 // What to do next. `route` is the game's own, which is passed in since it's slow to find.
 pub fn advice(game: Game, route: List<Stance>?) -> Text {
   if game.is_finished() { return game.plate.ending }
-  if warning(game.next_step()) is some(words) { return words }
+  if warning(game) is some(words) { return words }
   if game.carried is some(errand) {
     return delivery_advice(game.plate.errands[errand], game.stance)
   }
@@ -113,10 +113,12 @@ pub fn advice(game: Game, route: List<Stance>?) -> Text {
   "Slide the hook over the {errand.thing.label}. Near the tip, it walks the crane to the right."
 }
 
-fn warning(step: Step) -> Text? {
-  match step {
+fn warning(game: Game) -> Text? {
+  match game.next_step() {
+    :tug | :slip(:snag) if game.load() is some(thing) and thing.is_heavy() =>
+      "Slide the hook in! On the arm's yellow half, this load will pass the scaffolding."
     :tug | :slip(:snag) =>
-      "Slide the hook in! A load passes scaffolding only on the arm's yellow half."
+      "Slide the hook in! This load is too light to pass, so find a way round by another floor."
     :slip(:edge) => "It teeters at the edge. To save it, tip it the other way!"
     :slip(:awning) => "That awning won't bear this load!"
     :rise | :rest | :lean | :shuffle(_) => none
