@@ -40,8 +40,12 @@ test "a held key goes on sliding the hook after a tap of the other" {
 }
 
 // Each stroke presses a key, or lets it go if it's down, and then some milliseconds pass.
-test "the hook follows the latest key that's still down" (strokes: List<(Key, u8)>) {
-  var play = Play(cottage()), down = List<Key>()
+test "the hook follows the latest key that's still down" (
+  is_blocked: Bool,
+  strokes: List<(Key, u8)>,
+) {
+  var play = if is_blocked { against_scaffolding() } else { Play(cottage()) }
+  var down = List<Key>()
   for (key, milliseconds) in strokes {
     if down.find(key) is some(at) {
       _ = down.remove(at)
@@ -53,11 +57,15 @@ test "the hook follows the latest key that's still down" (strokes: List<(Key, u8
 
     var left_alone = copy play
     _ = left_alone.advance(1.5)
-    expect left_alone.game.stance.notch == match down.last()?.toward {
+    wanted = match down.last()?.toward {
       some(:tail) => 1
       some(:arm) => 14
       none => play.aim
     }
+
+    // Scaffolding may stop a load on its way out along the red half.
+    notch = left_alone.game.stance.notch
+    expect notch == wanted or (is_blocked and 7 <= notch < wanted)
 
     _ = play.advance(F64(milliseconds) / 1000.0)
   }
@@ -208,9 +216,25 @@ test "a key that takes over during a rise adds no notch, and repeats once the cr
   expect play.game.stance.notch == 14
 }
 
-test "the later key wins even while scaffolding blocks it, and then the earlier takes over" {
+// The bathtub is at notch 7, and scaffolding keeps it from the next.
+fn against_scaffolding() -> Play {
   var play = holding_bathtub()
   while play.game.stance.pace < 2 { _ = play.advance(0.01) }
+  play.aim_at(7)
+  while play.game.stance.notch < 7 { _ = play.advance(0.01) }
+  play
+}
+
+test "a tap into scaffolding doesn't stop a key that's drawing the hook in" {
+  var play = against_scaffolding()
+  tap(edit play, :arm)
+  play.hold(:tail)
+  tap(edit play, :arm)
+  expect play.advance(1.0).has(:snagged) and play.game.stance.notch == 1
+}
+
+test "the later key wins even while scaffolding blocks it, and then the earlier takes over" {
+  var play = against_scaffolding()
   play.hold(:tail)
   play.hold(:arm)
   _ = time_until(edit play, :snagged, 0.01)
