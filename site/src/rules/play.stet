@@ -60,7 +60,7 @@ pub type Play {
   drift: F64 = 0.0,
   // The share of its full speed that the crane has gathered since it was last busy.
   momentum: F64 = 0.0,
-  // The last of these keys to be pressed is the one that's `held`, until the hook is blocked.
+  // The last of these keys to be pressed is the one that's `held`, until its way is blocked.
   keys_down: List<Key> = [],
   held: End? = none,
   until_repeat: F64 = 0.0,
@@ -278,7 +278,7 @@ fn Play.slide_hook(edit self, seconds: F64) {
     @happenings.push(:slid)
   } else {
     @aim = @game.stance.notch
-    @held = none
+    if @held == way { @held = none }
     @happenings.push(:snagged)
   }
 }
