@@ -195,12 +195,8 @@ fn Play.tick(edit self, seconds: F64) {
   claim if old @is_nearing_balance() { @game.stance.floor >= old @game.stance.floor }
 
   // Nothing else keeps a wait going once it has had its time, not even a press of Lower.
-  claim if old @activity == :free {
-    match @pending {
-      :rise => not (@waited >= sigh_time)
-      :slip(_) => if @waited >= teeter_time { old @is_nearing_balance() }
-      else => true
-    }
+  claim if old @activity == :free and @is_overdue() {
+    @pending is :slip(_) and old @is_nearing_balance()
   }
 
   // No wait counts time that hasn't passed, or that was spent on something else.
@@ -347,6 +343,7 @@ fn Play.act_freely(edit self, seconds: F64, is_being_saved: Bool) {
   claim @announces_its_step(old self)
   claim @announces_its_catch(old self)
   claim @keeps_its_tally(old self)
+  claim if @is_overdue() { @pending is :slip(_) and is_being_saved }
 
   step = @game.next_step()
   if step == :rise and @pending == :rise and @waited >= stillness_time and not @has_sighed {
@@ -456,6 +453,10 @@ spec fn Play.sigh_so_far(self) -> F64 {
 // The crane is sighing or teetering, or has paused in that to lower its hook for nothing.
 spec fn Play.is_waiting(self) -> Bool {
   @pending is :rise | :slip(_) and @activity is :free | :lowering(:nothing) | :raising(:nothing)
+}
+
+spec fn Play.is_overdue(self) -> Bool {
+  (@pending == :rise and @waited >= sigh_time) or (@pending is :slip(_) and @waited >= teeter_time)
 }
 
 // It's the same wait, and has gained the tick's time only if the hook was up.

@@ -18,5 +18,6 @@ pub table Thing | label: Str      | kilograms: Int {
   crib          | "crib"          | 4
 }
 
-// A heavy thing is too much for an awning, and enough to walk the crane through scaffolding from the arm's yellow half.
+// A heavy thing is too much for an awning, and enough to walk the crane through scaffolding from
+// the arm's yellow half.
 pub fn Thing.is_heavy(self) -> Bool { @kilograms > 20 }
