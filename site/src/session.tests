@@ -78,6 +78,26 @@ test "a teeter from notch 1 is saved by a late key or the slider, but not by the
   }
 }
 
+test "an unhurried drag saves a teeter from notch 1" {
+  set_time_limit(180s)
+  tab = open_game()
+  deliver_the_bathtub(tab)
+  deliver_the_armchair(tab)
+  slide_to(tab, 1)
+  wait_for(tab, "It teeters at the edge.")
+  wait(500ms)
+  tab.set_frame_rate(30)
+  tab.point_at(css(".scene"), 300, 300)
+  tab.pointer_down()
+  for notches in 1..=13 {
+    tab.point_at(css(".scene"), 300.0 + 22.0 * F64(notches), 300)
+    wait(70ms)
+  }
+
+  expect position(tab) == "The crane, on floor 2 of 3" and tab.value("Slide the hook") == "14"
+  expect not tab.has_text(css(".advice"), "It teeters")
+}
+
 test "a favor is counted at the end of its plate, and in the list of plates" {
   set_time_limit(180s)
   tab = open_game()
