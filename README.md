@@ -18,19 +18,6 @@ It's written in Stet, whose pages are experimental. It needs Node 22.15 or later
 
 Lift something, and bring the plumb line to its mark beneath a stone ledge. Then lower the load to its owner from the floor above their window. **Show the way** pencils in a route. In the list of **Plates**, the one that you're climbing takes you back to that climb. The browser remembers which plates you've finished, but not a climb that's under way.
 
-## Questions for the owner
-
-The brief doesn't settle these. Each says what the game does now.
-
-1. **Should scaffolding snag a load that backs into it?** It catches only one that's moving right. On Plate II, the birdcage goes left through it on the red half, though a caption says that a load passes only on the yellow half. If it snagged both ways, the buildings would need checking for dead ends.
-2. **Should Lower put off a slip?** Each lowering starts a sigh or a teeter afresh. So a player who keeps pressing it can stand on Plate III's awning with the 58 kg bookcase for as long as they like. The wait could go on from where it was.
-3. **Should a held key be quick enough to save any teeter?** From notch 1, it takes just over a teeter's length to tip a bare hook the other way, where the slider has 0.4 seconds to spare. Keys can do it by pressing Lower first. Also, a tap of the opposite key ends a held key's slide.
-4. **Should a climb outlast a reload, or a look at another plate?** Either ends it without asking, as Start over does.
-5. **Should the roof be out of reach until things are given away?** The bathtub can ride straight to Plate I's roof, though that finishes nothing.
-6. **Should a level crane's arm be straight?** A load on the red half bends the tip, even while it's level and rising.
-7. **Should a slip between two equally near footings go toward the heavier end?** It goes left. That can happen at one pace each on Plates III and IV.
-8. **Should the bobs jump to a new reading?** They swing to it, and so trail the words by a fraction of a second.
-
 ## What the brief left open
 
 - The bare hook has a weight too. It walks the crane to the right near the tip and to the left anywhere else, but never balances.
@@ -43,9 +30,14 @@ The brief doesn't settle these. Each says what the game does now.
 - Once Lower is pressed, a sliding hook stops over the first thing that it can catch, even if it has to wait there for the crane to land or for the hook to come up.
 - Lower, pressed during a rise, waits for the crane to stand. Then the hook goes down at the first thing that it can catch, even one right beneath it, and that ends its slide. Otherwise it goes down where it stops, which it hasn't while a held key is still sliding it.
 - A floor to grip is a stone ledge over the mast. An awning can't be gripped, and bears only loads under 20 kg.
-- Scaffolding catches a load that's pushed rightward into it on the red half of the arm. If the crane keeps tugging, it slips.
-- A load is let go only at its owner's window. The roof's errand stays under a dust sheet until the others are home. After that one, the crane sleeps.
+- Scaffolding catches a load that's pushed rightward into it on the red half of the arm. If the crane keeps tugging, it slips. Nothing snags leftward, so backing away always frees the crane.
+- A load over 20 kg can pass scaffolding on the yellow half. A lighter one can't walk the crane rightward from there, and has to go round by another floor. The advice at a snag says which.
+- A slip between two equally near footings goes left.
+- A load is let go only at its owner's window. The roof's errand stays under a dust sheet until the others are home. After that one, the crane sleeps. An earlier load may ride to the roof, though that finishes nothing.
 - If a bare hook can reach nothing, lowering it asks the neighbors to float the next thing over. That's a *favor*, and the list of plates keeps your fewest.
+- A reload or another plate ends a climb without asking, as Start over does.
+- A load on the red half bends the arm's tip, whether or not the crane is level.
+- The bobs swing to a new reading, and so trail the words by a fraction of a second.
 
 ## What's proved
 
@@ -71,9 +63,13 @@ These hold for any building. They say nothing of a call that panics or never end
 
 **In real time**
 
-- A control only asks for something, and nothing moves until time passes. The slide or the lowering that follows may then end a sigh or a teeter.
+- A control only asks for something, and nothing moves until time passes. The slide or the catch that follows may then end a sigh or a teeter.
+- No key repeats but the latest that's still down, and letting go of one asks for no notch. Keeping track of which are down is only tested.
 - If a standing crane is level, has a floor to grip and is left alone, it goes up once it has sighed. Each frame either raises it or counts in full toward the sigh, less a fiftieth of a second at the start and a microsecond a frame for rounding. That's for frames of up to ten seconds, and the page's are at most a quarter of one.
-- The crane takes no step but the one that the rules above give it, and that it has worked up to. It rises or slips only after a whole sigh or teeter.
+- The crane takes no step but the one that the rules above give it, and that it has worked up to. It rises or slips only after a whole sigh or teeter, not counting time with its hook down.
+- Lowering for nothing gives back none of a sigh or a teeter, if the crane is still due that step.
+- A crane whose ledge bears it never slips while its hook is on its way toward the point of balance. That's while nothing blocks the hook, and it has further to go, or a key or a drag is about to ask for more. How long a key or a drag counts for is only tested.
+- Nothing else keeps a standing crane sighing or teetering past its 0.9 seconds.
 - The crane is level for the whole of every rise, whatever you ask of its hook.
 - If Lower is pressed while the hook is over something that it can catch, it stays over that until it has caught it, whatever you ask meanwhile.
 - The catch that the hook goes down for is the one that the rules give it, the one that's made and the one that's announced. Nothing changes hands without one.
@@ -91,9 +87,9 @@ A frame is cut into ticks, and the rules about steps, catches and announcements 
 
 - **Every building can be finished.** For each of the six, a test checks that every thing can be carried home from every floor, pace and notch. Others finish each one without a favor, and after random blunders, both move by move and in real time. One player acts only every 0.4 seconds.
 - That the search ends, and that its route is a shortest one. It's compared with a plain search on generated buildings.
-- How long a sigh and a teeter last, and the timing of held keys. Also that a shuffle, a teeter, a rise, a fall and a lowering each come to an end.
-- That the hook goes where it's asked and nowhere else, and that a slide or a Lower which is asked for during a rise is carried out after it.
-- The advice under the plate. After generated moves, it has to name the right floor, and to say "Lower the hook" only when that works.
+- How long a sigh and a teeter last, and the timing of held keys and drags. A key, the slider and a drag each save a teeter at its last moment, at an edge, an awning or a snag, with a load of each weight. Also that a shuffle, a teeter, a rise, a fall and a lowering each come to an end.
+- That the hook goes where it's asked and nowhere else, and that a slide or a Lower which is asked for during a rise is carried out after it. After generated presses and releases, it has to follow the latest key that's still down.
+- The advice under the plate. After generated moves, it has to name the right floor, and to say "Lower the hook" only when that works. At a snag, it's compared with what each load can do from the yellow half.
 - That the whole crane stays in view while it's followed, on each frame of all six plates, in three shapes of window.
 - The angles of the bobs. The crane's pose is tried with every load at every notch. On the page, the bob under the plate is measured at all 14 notches with the bathtub, and the crane's own at six readings.
 - The painting. On all six plates, pixels are compared with the plan for every ledge, awning, gap, scaffold, post and owner's window, and something has to be painted where each thing waits. No window may hide a scaffold's timber. Plate I's crane, lit windows and penciled route are read back too. The rest, such as whether a cello looks like one, was only looked at.
