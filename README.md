@@ -75,7 +75,7 @@ These hold for any building. They say nothing of a call that panics or never end
 - The catch that the hook goes down for is the one that the rules give it, the one that's made and the one that's announced. Nothing changes hands without one.
 - Each rise, shuffle and slip is announced to the page as what it is, and none is announced that didn't happen.
 
-A frame is cut into ticks, and the rules about steps, catches and announcements are proved of each tick. Of a whole frame, it's proved that the announcements add up to its change of floor, its favors and its deliveries.
+A frame is cut into ticks, and the rules about waits, steps, catches and announcements are proved of each tick. Of a whole frame, it's proved that the announcements add up to its change of floor, its favors and its deliveries.
 
 **The plumb line**
 
