@@ -15,8 +15,42 @@ It's written in Stet, whose pages are experimental. It needs Node 22.15 or later
 | Slide the hook | ← → or A D | Drag across the picture, or use the slider |
 | Lower the hook | Space, ↓ or S | Tap the picture, or press Lower |
 | Pause, and see the whole building | P | Stand back |
+| Go back to a sketch | Z | Turn back |
 
-Lift something, and bring the plumb line to its mark beneath a stone ledge. Then lower the load to its owner from the floor above their window. **Show the way** pencils in a route. In the list of **Plates**, the one that you're climbing takes you back to that climb. The browser remembers which plates you've finished, but not a climb that's under way.
+Lift something, and bring the plumb line to its mark beneath a stone ledge. Then lower the load to its owner from the floor above their window. **Show the way** pencils in a route. The browser remembers which **Plates** you've finished, and how far you've got with each of the others.
+
+## The sketchbook
+
+These must always hold:
+
+- Turning back or reopening gives one whole moment that this climb really had: crane, load, lit windows and favors together.
+- Every building can be finished, with everything delivered, from every sketch.
+- Only finishing a plate changes its record.
+
+**Sketches.** One is made when a climb begins, and at each lift, delivery and favor. It holds the crane's floor and pace, the hook's notch, the load, what's home, the count of favors and the caption.
+
+**Lingering**
+
+- After any delivery but a plate's last, the hook stays down, so the crane stands still and the caption stays. The advice still says what will happen once the hook is up, even if that's a teeter.
+- Asking for a slide brings the hook up. So does Lower, which sends it down again only for a lift or a favor.
+- The crane doesn't linger if a sliding key is still down, or a slide was asked for on the way down.
+- A key asks for a slide even at the arm's end, or if another takes it back. The slider and a drag have to ask for another notch.
+
+**Turning back**
+
+- It restores the latest sketch. If the climb already matches that, caption aside, it tears that one out and restores the one before. The first is never torn out.
+- Part of a pace makes no difference to a match, and nor does a hook that's down or a slide that hasn't begun. So while the crane lingers, one press undoes the delivery.
+- It drops whatever was under way or asked for, including held keys and a drag of the picture or the slider. Afterward the hook is up, and you're standing back.
+- It does nothing once the last thing is home, or behind a dialog. At the frontispiece it works, and turns that too. Holding Z counts as one press.
+
+**Keeping**
+
+- Each plate keeps its own sketches, and reopens at its latest, standing back with the hook up. Choosing the plate that's already open leaves its climb as it is.
+- The list of plates says how many things are home on each plate that has more than its first sketch.
+- Start over, or finishing, clears that plate's sketches and no other's. Start over doesn't ask first.
+- A saved climb that's damaged, or doesn't fit its plate, is dropped whole. That costs no record, and no other plate's climb.
+- If the browser won't save, the climbs last until the page is left.
+- Two tabs on one plate each play their own climb. The one that's kept is the last to have gained or lost a sketch.
 
 ## What the brief left open
 
@@ -35,7 +69,6 @@ Lift something, and bring the plumb line to its mark beneath a stone ledge. Then
 - A slip between two equally near footings goes left.
 - A load is let go only at its owner's window. The roof's errand stays under a dust sheet until the others are home. After that one, the crane sleeps. An earlier load may ride to the roof, though that finishes nothing.
 - If a bare hook can reach nothing, lowering it asks the neighbors to float the next thing over. That's a *favor*, and the list of plates keeps your fewest.
-- A reload or another plate ends a climb without asking, as Start over does.
 - A load on the red half bends the arm's tip, whether or not the crane is level.
 - The bobs swing to a new reading, and so trail the words by a fraction of a second.
 
