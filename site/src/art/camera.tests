@@ -49,7 +49,7 @@ test "the whole crane stays in view on every frame of every plate, whatever the 
   (width, height) = each((330.0, 370.0), (870.0, 600.0), (1400.0, 350.0))
   var film = Film(each(Chapter.all), width, height)
   while not film.play.game.is_finished() {
-    if film.play.activity == :free { steer(edit film.play) }
+    if film.play.activity is :free | :lingering(_) { steer(edit film.play) }
     for _ in 0..2 { film.show_frame() }
   }
 }

@@ -53,6 +53,7 @@ fn paint_dust_sheet(edit brush: Brush) {
 fn depth(play: Play) -> F64 {
   match play.activity {
     :lowering(_) => ease(play.progress())
+    :lingering(_) => 1.0
     :raising(_) => 1.0 - ease(play.progress())
     else => 0.0
   }
@@ -61,7 +62,7 @@ fn depth(play: Play) -> F64 {
 pub fn hook_point(play: Play, pose: Pose) -> Point {
   raised = raised_hook(pose)
   match play.activity {
-    :lowering(outcome) | :raising(outcome) =>
+    :lowering(outcome) | :lingering(outcome) | :raising(outcome) =>
       raised.toward(lowest_point(outcome, play.game.plate, raised), depth(play))
     else => raised
   }

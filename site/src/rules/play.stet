@@ -17,10 +17,17 @@ const drag_pause_time = 0.1
 const longest_tick = 0.02
 const time_to_full_speed = 1.4
 
-pub type Activity = free | rising | falling(from_pace: F64) | lowering(Catch) | raising(Catch)
+// While the crane is `lingering`, its hook stays down at the window where it has left something.
+pub type Activity =
+  | free
+  | rising
+  | falling(from_pace: F64)
+  | lowering(Catch)
+  | lingering(Catch)
+  | raising(Catch)
 
 table duration(activity: Activity) -> F64 {
-  :free                    => 1.0
+  :free or :lingering(_)   => 1.0
   :rising                  => 1.2
   :falling(_)              => 1.6
   :lowering(:delivered(_)) => 0.8
@@ -70,6 +77,8 @@ pub type Play {
   until_slide: F64 = 0.0,
   wants_to_lower: Bool = false,
   was_asked_while_rising: Bool = false,
+  // Since the hook last started down, the player has asked for something that ends a lingering.
+  wants_to_go_on: Bool = false,
   has_sighed: Bool = false,
   happenings: List<Happening> = [],
 }
@@ -94,9 +103,11 @@ pub fn Play.progress(self) -> F64 { min(@elapsed / duration(@activity), 1.0) }
 
 pub fn Play.aim_at(edit self, notch: Notch) {
   claim @has_only_been_asked(old self)
+  claim @wants_to_go_on == (old @wants_to_go_on or notch != old @aim)
 
   if notch == @aim { return }
   @aim = notch
+  @wants_to_go_on = true
   @dragged = @way_to_aim()
   @until_drag_stops = drag_pause_time
 }
@@ -108,12 +119,13 @@ fn Play.way_to_aim(self) -> End? {
 
 // Moves the aim one notch at once, and then on and on until `release`, except during a rise.
 pub fn Play.hold(edit self, toward: End, pair: KeyPair = :arrows) {
-  claim @has_only_been_asked(old self)
+  claim @has_only_been_asked(old self) and @wants_to_go_on
 
   // Its last release may never have been reported.
   @release(toward, pair: pair)
   @keys_down.push(Key { toward, pair })
   @held = toward
+  @wants_to_go_on = true
   @until_repeat = first_repeat_time
   @nudge(toward)
 }
@@ -141,11 +153,15 @@ fn Play.nudge(edit self, toward: End) { @aim = Notch.of(@aim + toward.direction)
 pub fn Play.ask_to_lower(edit self) {
   claim @has_only_been_asked(old self)
   claim @promised_catch() == @game.next_catch()
+  claim if @activity is :lingering(_) {
+    @wants_to_go_on and @wants_to_lower == (old @wants_to_lower or @game.next_catch() != :nothing)
+  }
 
   if @game.is_finished() or @activity is :lowering(_) { return }
+  if @activity is :lingering(_) { @wants_to_go_on = true }
 
-  // A press while the hook is coming up is taken for a stutter, unless there's something to catch.
-  if @activity is :raising(_) and @game.next_catch() == :nothing { return }
+  // A hook that isn't up yet goes down again only if there's something to catch.
+  if @activity is :lingering(_) | :raising(_) and @game.next_catch() == :nothing { return }
   @wants_to_lower = true
   @was_asked_while_rising = @activity == :rising
 }
@@ -190,6 +206,7 @@ fn Play.tick(edit self, seconds: F64) {
   claim @announces_its_catch(old self)
   claim @keeps_its_tally(old self)
   claim @keeps_its_promise(old self)
+  claim @lingers_as_asked(old self)
 
   // A crane never slips while its hook is on the way to save it.
   claim if old @is_nearing_balance() { @game.stance.floor >= old @game.stance.floor }
@@ -225,11 +242,13 @@ fn Play.tick(edit self, seconds: F64) {
 
   // This is asked before the hook slides, so that even the briefest turn back is seen.
   is_being_saved = @is_being_saved()
-  if @activity is not :lowering(_) { @slide_hook(seconds) }
+  if @activity is not :lowering(_) | :lingering(_) { @slide_hook(seconds) }
   @elapsed += seconds
   if @activity == :free {
     @waited += seconds
     @act_freely(seconds, is_being_saved)
+  } else if @activity is :lingering(outcome) {
+    if @wants_to_go_on { @begin(:raising(outcome)) }
   } else if @progress() >= 1.0 {
     @finish_activity()
   }
@@ -302,6 +321,11 @@ fn Play.finish_activity(edit self) {
   @begin(:raising(outcome))
   @game.lower()
   @happenings.push(:caught(outcome))
+
+  is_in_a_hurry = @wants_to_go_on or not @keys_down.is_empty()
+  if outcome is :delivered(_) and not @game.is_finished() and not is_in_a_hurry {
+    @activity = :lingering(outcome)
+  }
 }
 
 fn Play.finish_rise(edit self) {
@@ -325,6 +349,7 @@ fn Play.lower_if_due(edit self) -> Bool {
   outcome = @game.next_catch()
   if outcome == :nothing and @has_slide_to_finish() { return false }
   @wants_to_lower = false
+  @wants_to_go_on = false
   @aim = @game.stance.notch
   @begin(:lowering(outcome))
   true
@@ -431,6 +456,20 @@ spec fn Play.keeps_its_promise(self, earlier: Play) -> Bool {
   promised == :nothing or @promised_catch() == promised or @announces(:caught(promised), earlier)
 }
 
+// The crane lingers after any delivery but the last, unless a key is down or a slide was asked for.
+// Then nothing moves and nothing is said, and the hook comes up only once the player asks.
+spec fn Play.lingers_as_asked(self, earlier: Play) -> Bool {
+  match earlier.activity {
+    :lingering(made) => identical(@game, earlier.game)
+      and @happenings == earlier.happenings
+      and @activity == (if earlier.wants_to_go_on { :raising(made) } else { :lingering(made) })
+    :lowering(:delivered(_)) if @activity != earlier.activity => (@activity is :lingering(_))
+      == (not @game.is_finished() and earlier.keys_down.is_empty() and not earlier.wants_to_go_on)
+    :lowering(_) => @activity is not :lingering(_) and @wants_to_go_on == earlier.wants_to_go_on
+    else => @activity is not :lingering(_) and not (@activity is :lowering(_) and @wants_to_go_on)
+  }
+}
+
 // The crane is on its feet, level and beneath stone, and nothing is being asked of its hook.
 spec fn Play.is_poised(self) -> Bool {
   @activity == :free
@@ -526,7 +565,7 @@ spec fn Play.announces_its_step(self, earlier: Play) -> Bool {
 spec fn Play.announces_its_catch(self, earlier: Play) -> Bool {
   if earlier.activity is :lowering(made) and @activity != earlier.activity {
     @game.has_caught(made, earlier.game)
-      and @activity == :raising(made)
+      and (@activity == :raising(made) or @activity == :lingering(made))
       and every told: Catch { @announces(:caught(told), earlier) == (told == made) }
   } else {
     @game.has_caught(:nothing, earlier.game)

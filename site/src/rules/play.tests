@@ -1,5 +1,5 @@
 import ./book { Chapter }
-import ./samples { cottage, steer }
+import ./samples { busy_ledge, cottage, steer }
 
 fn holding_bathtub() -> Play {
   var play = Play(cottage())
@@ -315,7 +315,7 @@ test "a standing crane lowers its hook without waiting for a held key" {
 test "Lower, pressed over the armchair while the hook is coming up and sliding, lifts it" {
   var play = rising_at(16)
   play.ask_to_lower()
-  while play.activity != :raising(:delivered(0)) { _ = play.advance(0.01) }
+  while play.activity != :lingering(:delivered(0)) { _ = play.advance(0.01) }
   play.hold(:arm)
   _ = play.advance(0.25)
   expect play.game.next_catch() == :lifted(1)
@@ -331,6 +331,90 @@ test "Lower, pressed as the hook is about to slide off the bathtub, lifts it" {
   expect play.game.next_catch() == :lifted(0)
   play.ask_to_lower()
   expect play.advance(2.0).filter(it => it is :caught(_)) == [:caught(:lifted(0))]
+}
+
+// The hook has just started down to Mr. Oddie's window, at notch 3.
+fn delivering_the_bathtub() -> Play {
+  var play = rising_at(16)
+  play.ask_to_lower()
+  wait_to_stand(edit play)
+  expect play.activity == :lowering(:delivered(0))
+  play
+}
+
+test "after a delivery, nothing moves until a slide or Lower is asked for" {
+  var play = delivering_the_bathtub()
+  pace = play.pace()
+  expect play.advance(1.0) == [:caught(:delivered(0))]
+  play.aim_at(3)
+  play.release_all()
+  for _ in 0..30 { expect play.advance(1.0) == [] }
+  expect play.activity == :lingering(:delivered(0)) and play.pace() == pace
+
+  match each("key", "slider", "Lower") {
+    "key" => tap(edit play, :tail)
+    "slider" => play.aim_at(2)
+    else => play.ask_to_lower()
+  }
+
+  _ = play.advance(0.02)
+  expect play.activity == :raising(:delivered(0))
+  expect not play.advance(2.0).any(it => it is :caught(_))
+  expect play.activity == :free and play.pace() < pace
+}
+
+test "a slide that's asked for on the way down prevents lingering, even if it's taken back" {
+  var play = delivering_the_bathtub()
+  if each(true, false) {
+    for end in End.all { tap(edit play, end) }
+  } else {
+    play.aim_at(2)
+    play.aim_at(each(2, 3))
+  }
+
+  while not play.advance(0.01).has(:caught(:delivered(0))) {}
+  expect play.activity == :raising(:delivered(0))
+}
+
+test "a key that was pressed before the hook went down prevents lingering only while it's held" {
+  var play = rising_at(7)
+  play.hold(:arm)
+  play.ask_to_lower()
+  while play.activity is not :lowering(_) { _ = play.advance(0.01) }
+  is_held = each(true, false)
+  if not is_held { play.release(:arm) }
+
+  // A second press of Lower on the way down is a stutter.
+  play.ask_to_lower()
+  _ = play.advance(1.0)
+  expect play.activity == if is_held { :raising(:delivered(0)) } else { :lingering(:delivered(0)) }
+}
+
+test "Lower takes a lingering hook up and down again, for a lift or a favor" {
+  var play = Play(busy_ledge())
+  for outcome in [Catch.lifted(1), :favor(2)] {
+    while play.activity is not :lingering(_) {
+      if play.activity == :free { steer(edit play) }
+      _ = play.advance(0.1)
+    }
+
+    play.ask_to_lower()
+    expect play.advance(0.7) == [] and play.activity is :raising(_)
+    _ = play.advance(0.2)
+    expect play.activity == :lowering(outcome)
+  }
+}
+
+test "the crane lingers after every delivery but a plate's last" {
+  set_time_limit(120s)
+  var play = Play(each(Chapter.all).plate()), lingerings = 0
+  while not play.game.is_finished() {
+    if play.activity is :free | :lingering(_) { steer(edit play) }
+    _ = play.advance(0.1)
+    if play.activity is :lingering(_) { lingerings += 1 }
+  }
+
+  expect lingerings == play.game.plate.errands.size - 1 and play.activity is :raising(_)
 }
 
 test "a tap interrupts a sigh, up to its last moment" {
@@ -369,7 +453,10 @@ test "every building can be finished in real time, without a favor" {
   is_eager = each(false, true)
   for _ in 0..6000 {
     if play.game.is_finished() { break }
-    if play.activity == :free or (is_eager and play.activity == :rising) { steer(edit play) }
+    if play.activity is :free | :lingering(_) or (is_eager and play.activity == :rising) {
+      steer(edit play)
+    }
+
     _ = play.advance(0.1)
   }
 
@@ -382,7 +469,7 @@ test "a player who acts only every 0.4 seconds can finish every building without
   var play = Play(each(Chapter.all).plate())
   for _ in 0..1500 {
     if play.game.is_finished() { break }
-    if play.activity == :free { steer(edit play) }
+    if play.activity is :free | :lingering(_) { steer(edit play) }
     _ = play.advance(0.4)
   }
 
@@ -397,7 +484,7 @@ fn pass_frame(edit play: Play) {
   (notch, was_free) = (play.game.stance.notch, play.activity == :free)
   _ = play.advance(0.1)
   expect (play.pace() - F64(play.game.stance.pace)).abs() <= 0.5
-  if play.activity != :free { expect play.elapsed < 1.6 }
+  if play.activity is not :free | :lingering(_) { expect play.elapsed < 1.6 }
   is_still =
     was_free and play.activity == :free and play.game.stance.notch == notch and play.held is none
   if play.pending == :rise or (play.pending is :slip(_) and is_still) { expect play.waited < 0.9 }
@@ -406,7 +493,7 @@ fn pass_frame(edit play: Play) {
 fn play_well(edit play: Play, frames: Int) {
   for _ in 0..frames {
     if play.game.is_finished() { return }
-    if play.activity == :free { steer(edit play) }
+    if play.activity is :free | :lingering(_) { steer(edit play) }
     pass_frame(edit play)
   }
 }

@@ -63,5 +63,5 @@ pub fn steer(edit play: Play) {
   here = play.game.stance
   slides = route.find_where(it => it.pace != here.pace or it.floor != here.floor) else route.size
   play.aim_at(route[slides - 1].notch)
-  if route.size == 1 { play.ask_to_lower() }
+  if route.size == 1 or play.activity is :lingering(_) { play.ask_to_lower() }
 }

@@ -25,7 +25,7 @@ fn wait_until(edit play: Play, is_so: fn(Play) -> Bool) -> F64 {
 fn after_delivering(chapter: Chapter, count: Int) -> Play {
   var play = Play(chapter.plate())
   while play.game.home_count() < count {
-    if play.activity == :free { steer(edit play) }
+    if play.activity is :free | :lingering(_) { steer(edit play) }
     _ = play.advance(0.1)
   }
 
@@ -306,6 +306,10 @@ test "after a delivery, a lift or a favor, even the same teeter begins afresh" {
     play.ask_to_lower()
     _ = play.advance(frame)
     expect play.activity == :lowering(outcome)
+
+    // This keeps the crane from lingering, and can't move a hook that's at notch 1.
+    play.hold(:tail)
+    play.release(:tail)
     _ = wait_until(edit play, it => it.activity == :free)
   }
 
