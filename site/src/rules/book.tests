@@ -67,7 +67,7 @@ test "every building can be finished without a favor" {
   expect game.home_count() == game.plate.errands.size and game.favors == 0
 }
 
-type Blunder = slide(End, Notch) | wander(u8) | lower
+type Blunder = slide(End, Notch) | wander(u8) | lower | turn_back
 
 test "no blunder spoils a building" (chapter: Chapter, blunders: List<Blunder>) {
   set_time_limit(120s)
@@ -77,6 +77,7 @@ test "no blunder spoils a building" (chapter: Chapter, blunders: List<Blunder>) 
       :slide(end, notches) => for _ in 0..notches { _ = game.slide(end) }
       :wander(steps) => for _ in 0..steps { game.step() }
       :lower => game.lower()
+      :turn_back => game.turn_back()
     }
   }
 

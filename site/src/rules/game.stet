@@ -6,6 +6,8 @@ import ./plate { Errand, Plate }
 import ./routes
 import ./things { Thing }
 
+part sketches
+
 // Errands are named by their positions in the plate's list.
 pub type Game {
   pub readonly plate: Plate,
@@ -13,6 +15,7 @@ pub type Game {
   pub readonly carried: Int?,
   pub readonly is_home: List<Bool>,
   pub readonly favors: Int,
+  pub readonly sketches: List<Sketch>,
 }
   claim 0 <= @stance.floor <= @plate.building.roof()
   claim 0 <= @stance.pace < @plate.building.paces()
@@ -23,6 +26,8 @@ pub type Game {
   claim if @is_home[@is_home.size - 1] {
     @stance.floor == @plate.building.roof() and every i in 0..@is_home.size { @is_home[i] }
   }
+  // There's always a sketch to turn back to.
+  claim @sketches.size >= 1 and every sketch in @sketches { sketch.fits(@plate) }
 
 // What comes of lowering the hook. A `favor` is a thing that the neighbors pass to the crane.
 pub type Catch = lifted(Int) | favor(Int) | delivered(Int) | nothing
@@ -31,9 +36,12 @@ pub fn Game.new(take plate: Plate) -> Game {
   claim result.plate == old plate and result.stance.floor == 0
   claim result.carried is none and result.favors == 0
   claim every is_done in result.is_home { not is_done }
+  claim result.sketches.size == 1 and result.matches(result.latest_sketch())
 
   is_home = List.filled(plate.errands.size, false)
-  Game { plate, stance: Stance { floor: 0, pace: 0, notch: 4 }, carried: none, is_home, favors: 0 }
+  stance = Stance { floor: 0, pace: 0, notch: 4 }
+  first = Sketch { stance, carried: none, is_home, favors: 0, cause: none }
+  Game { plate, stance, carried: none, is_home, favors: 0, sketches: [first] }
 }
 
 // Whether an errand is still to do, and may be begun. The last stays under a dust sheet until the
@@ -242,7 +250,17 @@ pub fn Game.lower(edit self) {
   // Each favor is counted once, and nothing else is.
   claim @favors == old @favors + (if old @next_catch() is :favor(_) { 1 } else { 0 })
 
-  match @next_catch() {
+  // A lift, a delivery or a favor adds one sketch, of that very moment, and spoils no other.
+  claim if old @next_catch() == :nothing {
+    @sketches == old @sketches
+  } else {
+    @sketches == old @sketches + [@latest_sketch()]
+      and @matches(@latest_sketch())
+      and @latest_sketch().cause == old @next_catch()
+  }
+
+  outcome = @next_catch()
+  match outcome {
     :lifted(errand) => @carried = errand
     :favor(errand) => {
       @carried = errand
@@ -252,6 +270,8 @@ pub fn Game.lower(edit self) {
       @carried = none
       @is_home[errand] = true
     }
-    :nothing => {}
+    :nothing => return
   }
+
+  @sketches.push(@sketch(outcome))
 }

@@ -92,8 +92,28 @@ pub type Play {
 pub fn Play.new(take plate: Plate) -> Play {
   claim result.happenings.is_empty()
 
-  game = Game(plate)
+  Play.of(Game(plate))
+}
+
+pub fn Play.of(take game: Game) -> Play {
+  claim identical(result.game, old game) and result.is_at_rest()
+
   Play { aim: game.stance.notch, game }
+}
+
+pub fn Play.turn_back(edit self) {
+  claim if old @game.is_finished() {
+    identical(self, old self)
+  } else {
+    @is_at_rest()
+      and @game.matches(@game.latest_sketch())
+      and (old @game.sketches).starts_with(@game.sketches)
+  }
+
+  if @game.is_finished() { return }
+  var game = @game
+  game.turn_back()
+  self = Play.of(game)
 }
 
 pub fn Play.pace(self) -> F64 { F64(@game.stance.pace) + @drift }
@@ -433,6 +453,18 @@ fn Play.paces_a_second(self) -> F64 {
 }
 
 // The rest of this file is what the claims mean. `earlier` is the play as it was before a call.
+
+// The hook is up, and nothing is under way or asked for.
+spec fn Play.is_at_rest(self) -> Bool {
+  @activity == :free
+    and @pending is not :rise | :slip(_)
+    and @waited == 0.0
+    and @aim == @game.stance.notch
+    and not @wants_to_lower
+    and @keys_down.is_empty()
+    and @dragged is none
+    and @happenings.is_empty()
+}
 
 // A control changes only what's wanted of the hook. It moves nothing, and cuts no wait short.
 spec fn Play.has_only_been_asked(self, earlier: Play) -> Bool {

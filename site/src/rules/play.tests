@@ -476,7 +476,7 @@ test "a player who acts only every 0.4 seconds can finish every building without
   expect play.game.is_finished() and play.game.favors == 0
 }
 
-type Fumble = aim(Notch) | hold(End) | release(End) | lower | wait(u8) | play_well(u8)
+type Fumble = aim(Notch) | hold(End) | release(End) | lower | turn_back | wait(u8) | play_well(u8)
 type Fumbles = List<Fumble> where it.size <= 20
 
 // Each frame leaves the crane drawn on its own pace, and never stuck in what it's doing.
@@ -507,6 +507,7 @@ test "no fumbling in real time spoils a building" (chapter: Chapter, fumbles: Fu
       :hold(end) => play.hold(end)
       :release(end) => play.release(end)
       :lower => play.ask_to_lower()
+      :turn_back => play.turn_back()
       :wait(frames) => for _ in 0..frames { pass_frame(edit play) }
       :play_well(frames) => play_well(edit play, frames)
     }

@@ -1,0 +1,137 @@
+// Sketches, as they're made and turned back to in real time.
+import ./balance { End, Notch }
+import ./book { Chapter }
+import ./crane { Stance }
+import ./game { Game }
+import ./play { Play }
+import ./samples { steer }
+
+fn play_until(edit play: Play, is_so: fn(Game) -> Bool) {
+  for _ in 0..6000 {
+    if is_so(play.game) { break }
+    if play.activity is :free | :lingering(_) { steer(edit play) }
+    _ = play.advance(0.1)
+  }
+
+  expect is_so(play.game)
+}
+
+test "turning back undoes a shuffle, then the aquarium's lift, and then nothing" {
+  var play = Play(Chapter.townhouse.plate())
+  play.aim_at(14)
+  while play.game.next_catch() == :nothing { _ = play.advance(0.02) }
+  lifted_at = copy play.game.stance
+  play.ask_to_lower()
+  _ = play.advance(2.5)
+  expect lifted_at.notch == 14 and play.game.stance.pace > lifted_at.pace + 2
+
+  play.turn_back()
+  expect play.game.stance == lifted_at and play.game.load() == :aquarium
+  for _ in 0..2 {
+    play.turn_back()
+    expect play.game.stance == Stance { floor: 0, pace: 0, notch: 4 }
+    expect play.game == Game(Chapter.townhouse.plate())
+  }
+}
+
+test "a sketch has the notch of its catch, though the hook slides on in the same frame" {
+  var play = Play(Chapter.cottage.plate())
+  play.aim_at(5)
+  play.ask_to_lower()
+  _ = play.advance(0.25)
+  play.aim_at(14)
+  _ = play.advance(0.25)
+  expect play.game.stance.notch > 6 and play.game.latest_sketch().stance.notch == 5
+}
+
+test "a finished plate can't be turned back" {
+  var play = Play(Chapter.cottage.plate())
+  play_until(edit play, it => it.is_finished())
+  finished = copy play
+  play.turn_back()
+  expect play == finished
+}
+
+// Takes no time, and asks for a favor if nothing is in reach.
+fn make_next_catch(edit game: Game) {
+  for stance in game.route() else [] {
+    if stance.notch != game.stance.notch {
+      _ = game.slide(if stance.notch > game.stance.notch { :arm } else { :tail })
+    } else if stance != game.stance {
+      game.step()
+    }
+  }
+
+  game.lower()
+}
+
+type Move = aim(Notch) | hold(End) | lower | turn_back | wait(u8) | play_well(u8)
+type Moves = List<Move> where it.size <= 16
+
+type Glimpse { stance: Stance, carried: Int?, is_home: List<Bool>, favors: Int }
+
+fn glimpse(game: Game) -> Glimpse {
+  Glimpse { stance: game.stance, carried: game.carried, is_home: game.is_home, favors: game.favors }
+}
+
+// A play, and a plain model of its sketchbook that's kept by watching each tick.
+type Watched { play: Play, seen: List<Glimpse> }
+
+fn Watched.new(chapter: Chapter, moves: [Move]) -> Watched {
+  play = Play(chapter.plate())
+  var watched = Watched { seen: [glimpse(play.game)], play }
+  for move in moves { watched.make(move) }
+  watched
+}
+
+fn Watched.make(edit self, move: Move) {
+  match move {
+    :aim(notch) => @play.aim_at(notch)
+    :hold(end) => @play.hold(end)
+    :lower => @play.ask_to_lower()
+    :turn_back => @turn_back()
+    :wait(frames) => for _ in 0..frames { @pass_frame() }
+    :play_well(frames) => for _ in 0..frames {
+      @play.release_all()
+      if @play.activity is :free | :lingering(_) { steer(edit @play) }
+      @pass_frame()
+    }
+  }
+
+  expect @play.game.sketches.size == @seen.size
+}
+
+fn Watched.pass_frame(edit self) {
+  for _ in 0..5 {
+    load = copy @play.game.carried
+    _ = @play.advance(0.02)
+    if @play.game.carried != load { @seen.push(glimpse(@play.game)) }
+  }
+}
+
+fn Watched.turn_back(edit self) {
+  if @play.game.is_finished() { return }
+  if @seen.size > 1 and @seen.last() == glimpse(@play.game) { _ = @seen.pop() }
+  @play.turn_back()
+  expect @seen.last() == glimpse(@play.game)
+
+  // Nothing is left to slide or lower the hook, or to cut a sigh or a teeter short.
+  var left_alone = copy @play
+  _ = left_alone.advance(0.85)
+  expect left_alone.activity == :free and left_alone.game.stance.notch == @play.game.stance.notch
+  expect left_alone.game.sketches == @play.game.sketches
+}
+
+test "turning back gives each moment of the climb, and it can be finished from them all" (
+  chapter: Chapter,
+  moves: Moves,
+) {
+  set_time_limit(180s)
+  var watched = Watched(chapter, moves)
+  for _ in 0..=watched.seen.size {
+    watched.turn_back()
+    var game = copy watched.play.game
+    for _ in 0..2 * game.plate.errands.size { make_next_catch(edit game) }
+    expect game.is_home.all(is_done => is_done)
+  }
+}
