@@ -56,6 +56,9 @@ fn sliding_key(event: KeyEvent) -> (End, KeyPair)? {
   }
 }
 
+// Many keyboards have Z in another place, and some have none.
+fn is_z(event: KeyEvent) -> Bool { event.key is "z" | "Z" or event.code == "KeyZ" }
+
 fn press(event: KeyEvent) {
   if event.ctrl or event.alt or event.meta or session.is_over { return }
   if sliding_key(event) is some((end, pair)) {
@@ -66,5 +69,7 @@ fn press(event: KeyEvent) {
     if not event.repeat { session.lower() }
   } else if event.code == "KeyP" and not event.repeat {
     session.toggle_standing_back()
+  } else if is_z(event) and not event.repeat {
+    session.turn_back()
   }
 }

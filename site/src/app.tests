@@ -107,8 +107,10 @@ test "the plate and its controls fit a phone, either way up" {
   (width, height) = each((360, 640), (700, 360))
   tab.resize(width, height)
   wait(300ms)
-  button = tab.bounding_box("Lower the hook")
-  expect not tab.overflows_horizontally(css("html")) and button.y + button.height <= F64(height)
+  for label in ["Lower the hook", "Turn back"] {
+    button = tab.bounding_box(label)
+    expect not tab.overflows_horizontally(css("html")) and button.y + button.height <= F64(height)
+  }
 }
 
 test "the frontispiece is turned by its button's keys, or by touching the hook" {

@@ -20,6 +20,11 @@ pub fn remark(happening: Happening, game: Game) -> Text? {
   }
 }
 
+// The caption of the latest sketch.
+pub fn sketched_remark(game: Game) -> Text {
+  remark_on_catch(game.latest_sketch().cause else return opening, game)
+}
+
 fn remark_on_catch(outcome: Catch, game: Game) -> Text {
   errands = game.plate.errands
   match outcome {
@@ -98,7 +103,7 @@ pub fn advice(game: Game, route: List<Stance>?) -> Text {
 
   goal = route?.last()?.under_hook()
   errand = game.plate.errands.first_where(it => goal == it.start)
-    else return "Nothing is within reach. Lower the hook, and the neighbors will help."
+    else return "Nothing is within reach. Turn back, or lower the hook and the neighbors will help."
   if goal == game.stance.under_hook() {
     return "Lower the hook now, to lift the {errand.thing.label}."
   }

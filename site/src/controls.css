@@ -1,6 +1,7 @@
 .controls {
   display: grid;
-  grid-template-columns: 17.5rem 1fr auto;
+  grid-template-columns: 17.5rem 1fr;
+  grid-auto-flow: column;
   gap: 0.25rem 1rem;
   align-items: center;
 }
@@ -13,10 +14,12 @@
 .bob { fill: var(--ochre); transition: rotate 140ms ease-out }
 
 .arm { gap: 0; font-weight: normal; font-style: italic; color: var(--faded-ink) }
+.arm > span { white-space: nowrap }
 .keys { margin-left: 0.4rem; font-style: normal }
 .keys kbd { margin-left: 0.2rem; background: none; color: inherit; border: 1px solid; opacity: 0.8 }
 .outcome { line-height: 1.2 }
 .large { min-height: 3rem; padding-inline: 1.25rem; font-size: 1.1rem }
+.turn-back { padding-inline: 0.6rem; font-size: 0.95rem; white-space: nowrap }
 
 /* The slider is drawn as the crane's arm, with one bay of lattice to a notch. */
 .arm input {
@@ -50,10 +53,19 @@
   background: var(--madder);
 }
 
-@media (max-width: 640px), (max-width: 1000px) and (max-height: 480px) {
-  .controls { grid-template-columns: 1fr auto; column-gap: 0.75rem }
-  .plumb-line { grid-column: 1 / -1; justify-content: center }
+/* These leave the slider its length. */
+@media (max-width: 1240px) {
+  .controls { grid-template-columns: 15.5rem 1fr; column-gap: 0.75rem }
   .plumb-line svg { width: 4.2rem }
-  .plumb-line p { width: 12rem }
+  .large { flex-direction: column; gap: 0; padding-block: 0.2rem }
+  .large .keys, .large kbd { margin: 0 }
+}
+
+@media (max-width: 640px), (max-width: 1000px) and (max-height: 480px) {
+  .controls { grid-template-columns: 1fr auto; grid-auto-flow: row }
+  .plumb-line { height: 3.1rem; line-height: 1.1 }
+  .plumb-line:has(+ .outcome) { grid-column: 1 / -1; justify-content: center }
+  .plumb-line svg { width: 3.6rem }
+  .turn-back { grid-area: 1 / 2; min-height: 2.75rem }
   .keys { display: none }
 }

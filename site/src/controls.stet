@@ -1,5 +1,5 @@
-// The strip beneath the plate: the plumb line, the arm to slide the hook along, and a button to
-// lower it.
+// The strip beneath the plate: the plumb line, the arm to slide the hook along, and buttons to
+// lower it and to turn back.
 import ./art/pose { scale_angle, scale_ticks }
 import ./captions
 import ./rules/balance { Notch, last_notch, plumb_line }
@@ -35,8 +35,10 @@ view Hook() {
     <span>
       "Slide the hook" <span class="keys" aria-hidden="true"><kbd>"←"</kbd><kbd>"→"</kbd></span>
     </span>
+    // Turning back replaces the slider, which is the only way to end a drag of it.
     <input
       type="range"
+      key={session.turns_back}
       aria-label="Slide the hook"
       min="1"
       max={last_notch}
@@ -46,6 +48,17 @@ view Hook() {
   </label>
   <button class="primary large" aria-label="Lower the hook" on.click={session.lower()}>
     "Lower" <span class="keys"><kbd>"Space"</kbd></span>
+  </button>
+  <button
+    class="turn-back large"
+    aria-label="Turn back"
+    on.keydown.space={event.stop_propagation()}
+    on.click={
+      session.turn_back()
+      Window.focus("stage")
+    }
+  >
+    "Turn back" <span class="keys"><kbd>"Z"</kbd></span>
   </button>
 }
 

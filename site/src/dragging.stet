@@ -9,6 +9,12 @@ type Drag { pointer: Int, from_x: F64, from_y: F64, from_notch: Notch, is_tap: B
 
 var drag: Drag? = none
 
+task let_go_on_turning_back {
+  restart on session.turns_back
+
+  @drag = none
+}
+
 // The newest finger takes over, so one whose end was never reported can't block the rest.
 pub fn press(event: PointerEvent) {
   if event.button != 0 { return }

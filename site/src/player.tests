@@ -11,6 +11,7 @@ pub fn open_game() -> BrowserTab {
 
 pub fn reading(tab: BrowserTab) -> Text { tab.texts(css(".reading"))[0] }
 pub fn remark(tab: BrowserTab) -> Text { tab.texts(css(".remark"))[0] }
+pub fn whereabouts(tab: BrowserTab) -> List<Text> { tab.texts(css(".whereabouts")) }
 pub fn slide_to(tab: BrowserTab, notch: Int) { tab.type("Slide the hook", "{notch}") }
 
 // This is 0 if the bob is on its mark, -1 if it's to the left and 1 if it's to the right.
@@ -47,4 +48,32 @@ pub fn deliver_the_bathtub(tab: BrowserTab) {
   start_to_rise(tab)
   slide_to(tab, 5)
   lower_when_told(tab, "Mr. Oddie has got in with his hat on.")
+}
+
+pub fn heading(tab: BrowserTab) -> Text { tab.texts(css(".plate > h2"))[0] }
+pub fn position(tab: BrowserTab) -> Text { tab.name_of(css(".scene")) }
+
+pub fn deliver_the_armchair(tab: BrowserTab) {
+  slide_to(tab, 13)
+  lower_when_told(tab, "It takes up the armchair")
+  slide_to(tab, 8)
+  wait(3s)
+  slide_to(tab, 6)
+  wait_for(tab, "draws itself up")
+  slide_to(tab, 7)
+  lower_when_told(tab, "She gives it the window.")
+}
+
+pub fn deliver_the_crib(tab: BrowserTab) {
+  slide_to(tab, 12)
+  wait(1s)
+  lower_when_told(tab, "It takes up the crib")
+  take_the_crib_up(tab)
+}
+
+pub fn take_the_crib_up(tab: BrowserTab) {
+  slide_to(tab, 10)
+  wait_for(tab, "Bring the hook above the Linnets, to the left.")
+  slide_to(tab, 8)
+  lower_when_told(tab, "The crane lets go very slowly.")
 }

@@ -17,6 +17,9 @@ pub var remark: Text = captions.opening
 // Counts the times that a plate has been opened, so that the views know to start afresh.
 pub var attempt = 0
 
+// Counts the times that a climb has been turned back, so that they know to drop what was under way.
+pub var turns_back = 0
+
 // While the player stands back, time stops and the whole plate shows. Touching the hook ends that.
 pub var is_standing_back = true
 
@@ -47,6 +50,15 @@ pub fn turn_to(opened: Chapter) {
 pub fn start_over() {
   open(@chapter)
   turn_to(@chapter)
+}
+
+pub fn turn_back() {
+  if @game.is_finished() { return }
+  turn_frontispiece()
+  @play.turn_back()
+  @remark = captions.sketched_remark(@game)
+  @turns_back += 1
+  stand_back()
 }
 
 pub fn stand_back() {

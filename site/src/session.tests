@@ -1,38 +1,11 @@
 import test_tabs { BrowserTab, css, open_blank_tab, open_tab, wait }
 import ./player {
-  deliver_the_bathtub, lift_the_bathtub, lower_when_told, open_game, slide_to, wait_for,
+  deliver_the_armchair, deliver_the_bathtub, deliver_the_crib, heading, lift_the_bathtub,
+  lower_when_told, open_game, position, slide_to, take_the_crib_up, wait_for,
 }
 import ./rules/book { Chapter }
 
 with test_tabs
-
-fn heading(tab: BrowserTab) -> Text { tab.texts(css(".plate > h2"))[0] }
-fn position(tab: BrowserTab) -> Text { tab.name_of(css(".scene")) }
-
-fn deliver_the_armchair(tab: BrowserTab) {
-  slide_to(tab, 13)
-  lower_when_told(tab, "It takes up the armchair")
-  slide_to(tab, 8)
-  wait(3s)
-  slide_to(tab, 6)
-  wait_for(tab, "draws itself up")
-  slide_to(tab, 7)
-  lower_when_told(tab, "She gives it the window.")
-}
-
-fn deliver_the_crib(tab: BrowserTab) {
-  slide_to(tab, 12)
-  wait(1s)
-  lower_when_told(tab, "It takes up the crib")
-  take_the_crib_up(tab)
-}
-
-fn take_the_crib_up(tab: BrowserTab) {
-  slide_to(tab, 10)
-  wait_for(tab, "Bring the hook above the Linnets, to the left.")
-  slide_to(tab, 8)
-  lower_when_told(tab, "The crane lets go very slowly.")
-}
 
 test "finishing a plate ends on the roof, is remembered, and leads to the next" {
   set_time_limit(180s)

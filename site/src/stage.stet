@@ -33,7 +33,7 @@ fn animate(canvas: HTMLCanvasElement) {
   pen = canvas.get_context("2d") else return
   var last_frame = await Window.next_frame()
   var scene = Scene(session.chapter, sharpness_for(fit(canvas)))
-  var pose = Pose(session.play), lamps = Lamps(session.game)
+  var pose = Pose(session.play), lamps = Lamps(session.game), turns_back = session.turns_back
   var camera = wanted_camera(pose, fit(canvas))
   loop {
     now = await Window.next_frame()
@@ -44,6 +44,12 @@ fn animate(canvas: HTMLCanvasElement) {
     screen = fit(canvas)
     if scene.sharpness < sharpness_for(screen) {
       scene = Scene(session.chapter, sharpness_for(screen))
+    }
+
+    if turns_back != session.turns_back {
+      turns_back = session.turns_back
+      pose = Pose(session.play)
+      lamps = Lamps(session.game)
     }
 
     pose.follow(session.play, seconds)

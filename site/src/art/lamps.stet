@@ -5,7 +5,9 @@ const seconds_to_light = 2.0
 
 pub data Lamps { glows: List<F64> }
 
-pub fn Lamps.new(game: Game) -> Lamps { Lamps { glows: List.filled(game.is_home.size, 0.0) } }
+pub fn Lamps.new(game: Game) -> Lamps {
+  Lamps { glows: game.is_home.map(is_home => if is_home { 1.0 } else { 0.0 }) }
+}
 
 pub fn Lamps.follow(edit self, game: Game, seconds: F64) {
   for i, is_home in game.is_home {

@@ -33,7 +33,8 @@ pub data Pose {
 }
 
 pub fn Pose.new(play: Play) -> Pose {
-  Pose { feet: Point(pace_x(play.pace()), 0), reach: F64(play.game.stance.notch) }
+  stance = play.game.stance
+  Pose { feet: Point(pace_x(play.pace()), floor_y(stance.floor)), reach: F64(stance.notch) }
 }
 
 pub fn Pose.hips(self) -> Point { @feet.moved(0, roosting_drop * ease(@roost) - leg_length) }
