@@ -17,3 +17,9 @@ pub fn Picture.color(self, point: Point) -> TestColor {
   pixel = @camera.on_screen(point, @screen)
   @tab.color_at(css(".scene"), pixel.x, pixel.y)
 }
+
+// This is for Plate I, where both the lamplight and the crane are yellow.
+pub fn is_yellow_at(tab: BrowserTab, x: F64, y: F64) -> Bool {
+  color = Picture(tab, :cottage).color(Point(x, y))
+  color.g - color.b > 50
+}

@@ -4,7 +4,9 @@ import ./captions
 import ./journal { Journal }
 import ./rules/balance { End, Notch }
 import ./rules/book { Chapter }
+import ./rules/game { Game }
 import ./rules/play { Happening, KeyPair, Play }
+import ./shelf
 import ./sound
 
 live saved = storage.slot("journal", Journal {})
@@ -34,8 +36,8 @@ task open_at_bookmark { open(@journal.bookmark) }
 
 fn open(opened: Chapter) {
   @chapter = opened
-  @play = Play(opened.plate())
-  @remark = captions.opening
+  @play = Play.of(shelf.reopen(opened))
+  @remark = captions.sketched_remark(@game)
   @attempt += 1
   @is_standing_back = true
 }
@@ -48,6 +50,7 @@ pub fn turn_to(opened: Chapter) {
 }
 
 pub fn start_over() {
+  shelf.keep(@chapter, Game(@chapter.plate()))
   open(@chapter)
   turn_to(@chapter)
 }
@@ -55,7 +58,9 @@ pub fn start_over() {
 pub fn turn_back() {
   if @game.is_finished() { return }
   turn_frontispiece()
+  sketch_count = @game.sketches.size
   @play.turn_back()
+  if @game.sketches.size < sketch_count { shelf.keep(@chapter, @game) }
   @remark = captions.sketched_remark(@game)
   @turns_back += 1
   stand_back()
@@ -108,6 +113,7 @@ pub fn advance(seconds: F64) {
 fn note(happening: Happening) {
   if captions.remark(happening, @game) is some(words) { @remark = words }
   if not @journal.is_muted { sound.announce(happening, @game) }
+  if happening is :caught(outcome) and outcome != :nothing { shelf.keep(@chapter, @game) }
   if happening is :caught(:delivered(_)) and @game.is_finished() {
     (finished, favors) = (@chapter, @game.favors)
     @saved.change(it => it.record(finished, favors))

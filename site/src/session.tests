@@ -138,7 +138,7 @@ fn progress(tab: BrowserTab) -> (Text, Text, List<Text>) {
 }
 
 // The buttons are found on the page, so that a new one is tried too.
-test "no button ends a climb, except Start over and those of other plates" {
+test "no button in the toolbar ends a climb but Start over, and nor does its own plate's" {
   set_time_limit(120s)
   tab = open_game()
   deliver_the_bathtub(tab)

@@ -1,7 +1,6 @@
 // Lingering and turning back, on the page.
 import test_tabs { BrowserTab, css, wait }
-import ./art/shapes { Point }
-import ./picture { Picture }
+import ./picture { is_yellow_at }
 import ./player {
   deliver_the_bathtub, lift_the_bathtub, lower_when_told, open_game, position, reading, remark,
   slide_to, start_to_rise, take_the_crib_up, wait_for, whereabouts,
@@ -13,12 +12,6 @@ const opening = "A juvenile, at the foot of a building, wondering."
 const dent = "The armchair still has the dent of Mr. Adeyemi in it. She gives it the window."
 
 fn advice(tab: BrowserTab) -> Text { tab.texts(css(".advice"))[0] }
-
-// Both the lamplight and the crane are yellow.
-fn is_yellow_at(tab: BrowserTab, x: F64, y: F64) -> Bool {
-  color = Picture(tab, :cottage).color(Point(x, y))
-  color.g - color.b > 50
-}
 
 // The armchair has just gone in at notch 10, from the left end of floor 2.
 fn lingering_at_the_brink() -> BrowserTab {

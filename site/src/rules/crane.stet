@@ -1,4 +1,5 @@
 // How the crane moves. The player slides its hook, and it takes every step by itself.
+import json { Json }
 import ./balance { End, Notch, counterweight_moment, hanging_kilograms, heavier_end, last_notch }
 import ./building { Building, Place, bay_at, bay_paces }
 import ./things { Thing }
@@ -8,6 +9,7 @@ pub const first_sagging_notch = 8
 
 // Where the crane stands, and where its hook is.
 pub data Stance { floor: Int, pace: Int, notch: Notch }
+Stance is Json
 
 pub type Mishap = edge | awning | snag
 

@@ -1,4 +1,5 @@
 // One attempt at a plate: where the crane is, what it carries, and what has got home.
+import json { Json }
 import ./balance { End, heavier_end }
 import ./building { Place }
 import ./crane { Stance, Step }
@@ -31,6 +32,7 @@ pub type Game {
 
 // What comes of lowering the hook. A `favor` is a thing that the neighbors pass to the crane.
 pub type Catch = lifted(Int) | favor(Int) | delivered(Int) | nothing
+Catch is Json
 
 pub fn Game.new(take plate: Plate) -> Game {
   claim result.plate == old plate and result.stance.floor == 0

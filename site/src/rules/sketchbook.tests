@@ -1,4 +1,4 @@
-// Sketches, as they're made and turned back to in real time.
+// Sketches, as they're made, turned back to and reopened.
 import ./balance { End, Notch }
 import ./book { Chapter }
 import ./crane { Stance }
@@ -134,4 +134,80 @@ test "turning back gives each moment of the climb, and it can be finished from t
     for _ in 0..2 * game.plate.errands.size { make_next_catch(edit game) }
     expect game.is_home.all(is_done => is_done)
   }
+}
+
+test "any climb that isn't finished reopens at its latest sketch" (chapter: Chapter, moves: Moves) {
+  set_time_limit(180s)
+  watched = Watched(chapter, moves)
+  reopened = Game.reopen(chapter.plate(), watched.play.game.sketches)
+  expect reopened.map(glimpse)
+    == if watched.play.game.is_finished() { none } else { watched.seen.last() }
+}
+
+fn after_catches(chapter: Chapter, count: Int) -> Game {
+  var game = Game(chapter.plate())
+  for _ in 0..count { make_next_catch(edit game) }
+  game
+}
+
+test "a climb reopens after each catch but its last, and only on a plate that it fits" {
+  set_time_limit(120s)
+  chapter = each(Chapter.all)
+  var game = Game(chapter.plate())
+  while not game.is_finished() {
+    make_next_catch(edit game)
+    for other in Chapter.all {
+      // Plates II and III have their first things in one place, so their first lifts look the same.
+      is_alike = game.sketches.size == 2 and [chapter, other].all(it => it is :terrace | :seaside)
+      fits = (other == chapter or is_alike) and not game.is_finished()
+      expect Game.reopen(other.plate(), game.sketches).map(glimpse)
+        == if fits { some(glimpse(game)) } else { none }
+    }
+  }
+}
+
+test "a climb reopens on an awning that's about to give way" {
+  var game = after_catches(:seaside, 6)
+  while game.slide(:tail) {}
+  while game.stance.pace > 27 { game.step() }
+  while game.slide(:arm) {}
+  while game.stance.pace < 27 { game.step() }
+  game.lower()
+  expect game.load() == :bookcase and game.next_step() == :slip(:awning)
+  expect Game.reopen(game.plate, game.sketches) == game
+}
+
+test "a climb doesn't reopen if any of its sketches is damaged" {
+  set_time_limit(120s)
+  var sketches = copy after_catches(:terrace, 4).sketches
+  at = each(0..5)
+  match each(0..12) {
+    0 => sketches[at].stance.floor = each(9, 4, -1, Int.max_value())
+    1 => sketches[at].stance.pace = each(40, -1, Int.max_value(), Int.min_value())
+    2 => sketches[at].is_home = [false, false, false, true]
+    3 => sketches[at].is_home[2] = true
+    4 => sketches[at].is_home.push(false)
+    5 => sketches[at].is_home = []
+    6 => sketches[at].carried = each(2, 4, -1)
+    7 => sketches[at].favors = each(1, -1)
+    8 => sketches[at].cause = :lifted(9)
+    9 => _ = sketches.remove(min(at, 3))
+    10 => sketches.insert(at, copy sketches[at])
+    else => sketches.clear()
+  }
+
+  expect Game.reopen(Chapter.terrace.plate(), sketches) is none
+}
+
+test "a climb doesn't reopen in the air, or where the crane couldn't have got to" {
+  // From pace 14, a hook at notch 11 is over Mrs. Adeyemi's window, but there's no ledge.
+  var in_the_air = copy after_catches(:cottage, 4).sketches
+  in_the_air[4].stance = Stance { floor: 2, pace: 14, notch: 11 }
+  expect Game.reopen(Chapter.cottage.plate(), in_the_air) is none
+
+  // A bare hook can't climb to the armchair.
+  var too_soon = copy after_catches(:cottage, 3).sketches
+  too_soon.remove_range(1, 3)
+  too_soon[1].is_home[0] = false
+  expect Game.reopen(Chapter.cottage.plate(), too_soon) is none
 }

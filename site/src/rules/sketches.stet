@@ -4,8 +4,11 @@ part of game
 // `cause` is the catch that had just been made, and so gives the caption. A climb's first sketch
 // has none.
 pub data Sketch { stance: Stance, carried: Int?, is_home: List<Bool>, favors: Int, cause: Catch? }
+Sketch is Json
 
 pub fn Game.latest_sketch(self) -> read Sketch { @sketches[@sketches.size - 1] }
+
+pub fn Game.is_under_way(self) -> Bool { @sketches.size > 1 and not @is_finished() }
 
 fn Game.sketch(self, cause: Catch?) -> Sketch {
   Sketch { stance: @stance, carried: @carried, is_home: @is_home, favors: @favors, cause }
@@ -31,6 +34,30 @@ pub fn Game.turn_back(edit self) {
   @carried = sketch.carried
   @is_home = sketch.is_home
   @favors = sketch.favors
+}
+
+// The unfinished climb that made these sketches, at the latest of them. It makes each catch again
+// by the rules, and returns none unless the same sketches come of that.
+pub fn Game.reopen(take plate: Plate, sketches: [Sketch]) -> Game? {
+  claim if result is some(reopened) {
+    reopened.plate == old plate
+      and reopened.sketches == sketches
+      and reopened.matches(reopened.latest_sketch())
+      and not reopened.is_finished()
+  }
+
+  if sketches.is_empty() { return none }
+  var game = Game(plate)
+  for sketch in sketches[1..] {
+    stance = sketch.stance
+    if game.plate.building.ledge(stance.floor, stance.pace) == :gap { return none }
+    if game.route_to(stance.under_hook()) is none { return none }
+    game.stance = stance
+    game.lower()
+    if game.latest_sketch() != sketch or game.is_finished() { return none }
+  }
+
+  if game.sketches == sketches { game } else { none }
 }
 
 // The rest of this file is what the claims mean.
