@@ -40,6 +40,8 @@ fn remark_on_catch(outcome: Catch, game: Game) -> Text {
   }
 }
 
+pub fn tally(game: Game) -> Text { "{game.home_count()} of {game.plate.errands.size} home" }
+
 // The plumb line, in words.
 pub fn reading(game: Game, activity: Activity) -> Text {
   spec heavier = heavier_end(game.load(), game.stance.notch)

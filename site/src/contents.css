@@ -13,5 +13,6 @@ h2 { text-align: center }
   text-align: left;
 }
 
-.numeral { color: var(--madder) }
-.record { font-size: 0.9rem; font-style: italic; color: var(--faded-ink) }
+.numeral, .count { color: var(--madder) }
+.standing { font-size: 0.9rem; font-style: italic; text-align: right }
+.record { color: var(--faded-ink) }

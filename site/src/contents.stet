@@ -1,9 +1,12 @@
 // The list of plates, any of which can be opened.
 import widgets/dialog
+import ./captions
 import ./rules/book { Chapter }
 import ./session
 
 pub view Contents(on.close) {
+  var climbs = Chapter.all.map(chapter => session.climb_on(chapter))
+
   fn choose(chapter: Chapter) {
     session.turn_to(chapter)
     on.close()
@@ -13,12 +16,15 @@ pub view Contents(on.close) {
     <h2>"List of plates"</h2>
     <ol class="contents">
       for chapter in Chapter.all {
-        title = chapter.plate().title
+        climb = @climbs[Int(chapter)]
         <li>
           <button class="plain" autofocus={chapter == session.chapter} on.click={choose(chapter)}>
             <div class="numeral">{chapter.numeral}</div>
-            <div>{title}</div>
-            <div class="record">{record(session.journal.fewest_favors(chapter))}</div>
+            <div>{climb.plate.title}</div>
+            <div class="standing">
+              <div class="record">{record(session.journal.fewest_favors(chapter))}</div>
+              if climb.is_under_way() { <div class="count">{captions.tally(climb)}</div> }
+            </div>
           </button>
         </li>
       }

@@ -2,6 +2,7 @@
 import browser
 import ./art/belongings
 import ./art/brush { Brush }
+import ./captions
 import ./rules/game { Game }
 import ./rules/things { Thing }
 import ./session
@@ -15,7 +16,7 @@ pub view FieldNotes() {
   </section>
   <section>
     <h2>
-      "Moving in" <span class="tally">"{game.home_count()} of {game.plate.errands.size} home"</span>
+      "Moving in" <span class="tally">{captions.tally(game)}</span>
     </h2>
     <ul class="errands">
       for i, errand in game.plate.errands {

@@ -42,6 +42,10 @@ fn open(opened: Chapter) {
   @is_standing_back = true
 }
 
+pub fn climb_on(wanted: Chapter) -> Game {
+  if wanted == @chapter { @game } else { shelf.reopen(wanted) }
+}
+
 // Turning to the plate that's being climbed leaves the climb as it is.
 pub fn turn_to(opened: Chapter) {
   turn_frontispiece()

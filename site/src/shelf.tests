@@ -30,8 +30,9 @@ fn lift_the_piano(tab: BrowserTab) {
 // What the list of plates says of the first three.
 fn listed(tab: BrowserTab) -> List<Text> {
   tab.click("Plates")
-  lines = tab.texts(css(".record"))
+  lines = tab.texts(css(".standing"))
   tab.click("Close")
+  expect lines[3..].all(line => line == "not yet climbed")
   lines[..3]
 }
 
@@ -61,9 +62,11 @@ test "each plate keeps its climb until it's started over, even if the browser wo
   tab.set_storage_full(each(false, true))
   deliver_the_bathtub(tab)
   lift_the_piano(tab)
-  expect listed(tab) == ["climbed with 1 favor", "not yet climbed", "not yet climbed"]
+  expect listed(tab)
+    == ["climbed with 1 favor 1 of 3 home", "not yet climbed 0 of 4 home", "not yet climbed"]
 
   tab.click("Start over")
+  expect listed(tab) == ["climbed with 1 favor 1 of 3 home", "not yet climbed", "not yet climbed"]
   turn_to(tab, :cottage)
   expect whereabouts(tab) == ["home", "waiting", "goes last"]
   tab.press("z")
@@ -94,7 +97,7 @@ test "finishing clears that plate's sketches, and no other's" {
   deliver_the_armchair(tab)
   deliver_the_crib(tab)
   if not is_full { come_back(tab) }
-  expect listed(tab) == ["climbed unaided", "not yet climbed", "not yet climbed"]
+  expect listed(tab) == ["climbed unaided", "not yet climbed 0 of 4 home", "not yet climbed"]
   turn_to(tab, :cottage)
   expect whereabouts(tab) == ["waiting", "waiting", "goes last"]
   turn_to(tab, :terrace)
@@ -129,7 +132,7 @@ test "an old journal still loads, and a damaged climb costs nothing but itself" 
     expect tally(tab) == "0 of 4 home" and whereabouts(tab)[0] == "waiting"
   }
 
-  expect listed(tab) == ["not yet climbed", "climbed with 2 favors", "not yet climbed"]
+  expect listed(tab) == ["not yet climbed 1 of 3 home", "climbed with 2 favors", "not yet climbed"]
   turn_to(tab, :cottage)
   expect tally(tab) == "1 of 3 home"
 }
