@@ -36,12 +36,12 @@ test "a ledge is painted just where the crane can stand" {
 test "the bathtub leaves the street for its window, which lights while the others stay dark" {
   set_time_limit(120s)
   tab = open_game()
-  expect is_green(color(tab, 135, -18)) and not is_yellow(color(tab, 300, -97))
+  expect is_green(color(tab, 135, -18)) and not is_yellow(color(tab, 333, -104))
   deliver_the_bathtub(tab)
   wait(1s)
   stand_back(tab)
-  expect not is_green(color(tab, 135, -18)) and is_green(color(tab, 315, -79))
-  expect is_yellow(color(tab, 300, -97))
+  expect not is_green(color(tab, 135, -18)) and is_green(color(tab, 325, -77))
+  expect is_yellow(color(tab, 333, -104))
   expect not is_yellow(color(tab, 480, -277)) and not is_yellow(color(tab, 210, -457))
 }
 

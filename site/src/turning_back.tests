@@ -1,6 +1,7 @@
 // Lingering and turning back, on the page.
 import test_tabs { BrowserTab, css, wait }
-import ./picture { is_yellow_at }
+import ./art/shapes { Point }
+import ./picture { Picture, is_yellow_at }
 import ./player {
   deliver_the_bathtub, lift_the_bathtub, lower_when_told, open_game, position, reading, remark,
   slide_to, start_to_rise, take_the_crib_up, wait_for, whereabouts,
@@ -43,6 +44,14 @@ test "the crane lingers at the brink for as long as it's left, and a held key wa
   wait(30s)
   expect position(tab) == "The crane, on floor 2 of 3"
   expect remark(tab) == dent and reading(tab) == "Tail heavier, no load"
+
+  // These are in her window: her green coat, the pink armchair, the hook's pulley and the light.
+  tab.press("p")
+  wait(3s)
+  picture = Picture(tab, :cottage)
+  (coat, chair) = (picture.color(Point(477, -256)), picture.color(Point(505, -266)))
+  expect coat.g > coat.r and chair.r - chair.g > 35 and chair.g - chair.b < 30
+  expect picture.color(Point(502, -296)).g < 170 and picture.color(Point(490, -295)).g > 220
 
   tab.key_down("right")
   wait_for(tab, "Lower the hook now, to lift the crib.")

@@ -12,8 +12,9 @@ import ./shapes { Point, Rect, ease, mix }
 import ./sheet { Sheet }
 import ./specimen { raised_hook }
 
-// A thing looks smaller once it's inside a room.
-pub const indoor_size = 0.62
+// A thing looks smaller once it's inside a room, where it stands to one side of its owner.
+pub const indoor_size = 0.52
+pub const indoor_x = 10.0
 const hook_length = 23.0
 const sling_length = 60.0
 
@@ -73,7 +74,7 @@ fn lowest_point(outcome: Catch, plate: Plate, raised: Point) -> Point {
     :lifted(errand) =>
       ledge_point(plate.errands[errand].start).moved(0, -hook_length - sling_length)
     :delivered(errand) =>
-      sill_point(plate.errands[errand].home).moved(0, -hook_length - sling_length * indoor_size)
+      sill_point(plate.errands[errand].home).moved(indoor_x, -hook_length - sling_length * indoor_size)
     :favor(_) | :nothing => raised.moved(0, 20)
   }
 }

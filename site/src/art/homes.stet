@@ -4,7 +4,7 @@ import ../rules/building { Place }
 import ../rules/game { Game }
 import ../rules/plate { Likeness, Plate }
 import ./brush { Brush, Pigment }
-import ./cargo { indoor_size }
+import ./cargo { indoor_size, indoor_x }
 import ./facade { front_door, window_path }
 import ./lamps { Lamps }
 import ./layout { sill_point }
@@ -81,12 +81,12 @@ pub fn Homes.draw(
     sill = sill_point(errand.home)
     @waiting.stamp(pen, x: sill.x, y: sill.y)
     @lit.stamp(pen, x: sill.x, y: sill.y, opacity: ease(lamps.glows[i], to: 0.3))
-    if game.is_home[i] {
-      pictures[i].stamp(pen, x: sill.x, y: sill.y, size: indoor_size)
-    } else {
-      if game.carried == i { draw_wave(pen, sill, age) }
-      @owners[Int(errand.likeness)].stamp(pen, x: sill.x, y: sill.y, size: 1.25)
-    }
+    if game.is_home[i] { pictures[i].stamp(pen, x: sill.x + indoor_x, y: sill.y, size: indoor_size) }
+    if game.carried == i { draw_wave(pen, sill, age) }
+
+    // An owner steps aside for their thing, and far enough to look past a scaffold's brace.
+    aside = 18.0 * ease(lamps.glows[i], to: 0.15)
+    @owners[Int(errand.likeness)].stamp(pen, x: sill.x - aside, y: sill.y, size: 1.25)
   }
 }
 
