@@ -8,7 +8,7 @@ import ./cargo { indoor_size, indoor_x }
 import ./facade { front_door, window_path }
 import ./lamps { Lamps }
 import ./layout { sill_point }
-import ./quick { fill, label, stroke }
+import ./quick { fill, stroke }
 import ./shapes { Point, Rect, ease, oval }
 import ./sheet { Sheet }
 
@@ -87,13 +87,6 @@ pub fn Homes.draw(
     // An owner steps aside for their thing, and far enough to look past a scaffold's brace.
     aside = 18.0 * ease(lamps.glows[i], to: 0.15)
     @owners[Int(errand.likeness)].stamp(pen, x: sill.x - aside, y: sill.y, size: 1.25)
-  }
-}
-
-pub fn draw_names(pen: CanvasRenderingContext2D, game: Game) {
-  for i, errand in game.plate.errands {
-    middle = sill_point(errand.home).moved(0, -84)
-    label(pen, errand.owner, middle, if game.carried == i { :madder } else { :ink })
   }
 }
 

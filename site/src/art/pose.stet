@@ -6,7 +6,7 @@ import ../rules/play { Play, sigh_time }
 import ./layout { floor_y, pace_x, story_height }
 import ./shapes { Point, ease, mix }
 
-const standing_height = 120.0
+pub const standing_height = 120.0
 const leg_length = 36.0
 
 // With nothing left to carry, the crane folds its legs and goes to sleep.

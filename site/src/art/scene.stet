@@ -7,9 +7,10 @@ import ./brush { Brush }
 import ./camera { Camera, Screen }
 import ./cargo { Cargo, hook_point }
 import ./facade
-import ./homes { Homes, draw_names }
+import ./homes { Homes }
 import ./lamps { Lamps }
 import ./layout { plate_area }
+import ./names
 import ./pose { Pose }
 import ./quick { fill }
 import ./scaffolding { Scaffolding }
@@ -66,12 +67,12 @@ pub fn Scene.draw(
   @draw_setting(pen, plate_area(play.game.plate.building), lamps.dusk())
   @homes.draw(pen, play.game, lamps, @cargo.pictures, pose.age)
   @scaffolding.draw(pen, play.game.plate.building)
-  draw_names(pen, play.game)
 
   hook = hook_point(play, pose)
   @cargo.draw_waiting(pen, play, hook, @specimen.umbrella)
   @specimen.draw(pen, pose, hook)
   @cargo.draw_carried(pen, play, pose, hook)
+  names.draw(pen, play.game, pose, camera, screen)
 }
 
 fn begin_frame(pen: CanvasRenderingContext2D, camera: Camera, screen: Screen) {

@@ -6,9 +6,9 @@ import ../rules/building { Ledge, Place }
 with test_tabs
 
 // The window is tall, so that even the observatory's planks are several pixels thick.
-fn open_plate(chapter: Chapter) -> Picture {
+fn open_plate(chapter: Chapter, width: Int = 1500, height: Int = 1500) -> Picture {
   tab = open_blank_tab()
-  tab.resize(1500, 1500)
+  tab.resize(width, height)
   tab.visit("/")
   tab.set_frame_rate(4)
   tab.click("Plates")
@@ -130,4 +130,24 @@ test "the scaffolding outside Ms. Quill's window still shows once her lamp is li
   tab.resize(1500, 1500)
   wait(3s)
   expect shows_plank_across(Picture(tab, :warehouse), Place { floor: 0, bay: 7 })
+}
+
+// Returns the height, in the screen's pixels, of the slip of paper that's beneath a point.
+fn slip_pixels(picture: Picture, top: Point, zoom: F64) -> Int {
+  is_paper = List.filled_by((150.0 * zoom).to_int_clamped(1, 100), i => {
+    it = picture.color(top.moved(0, F64(i) / zoom))
+    is_solid(it) and it.r == 250 and it.g == 244
+  })
+
+  (is_paper.find_last_where(it => it) else -1) - (is_paper.find(true) else 0) + 1
+}
+
+test "on a phone, each of Plate VI's owners has a full-sized name beside their window" {
+  set_time_limit(300s)
+  picture = open_plate(:observatory, width: 360, height: 640)
+  for errand in Chapter.observatory.plate().errands {
+    // The crane is in the way of the porter's, which begins at the tip of its arm.
+    margins: List<F64> = if errand.home.floor == 1 { [226.0] } else { [-11.0, 101.0] }
+    expect margins.any(x => slip_pixels(picture, point_in(errand.home, x, 15), 0.192) >= 12)
+  }
 }

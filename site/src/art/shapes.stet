@@ -32,6 +32,13 @@ pub fn Rect.at(self, across: F64, down: F64) -> Point {
   Point(@x + @width * across, @y + @height * down)
 }
 
+// The area that the two have in common.
+pub fn Rect.overlap(self, other: Rect) -> F64 {
+  across = min(@x + @width, other.x + other.width) - max(@x, other.x)
+  down = min(@y + @height, other.y + other.height) - max(@y, other.y)
+  max(across, 0.0) * max(down, 0.0)
+}
+
 pub fn bounds(shape: [Point]) -> Rect {
   var low = shape[0], high = shape[0]
   for point in shape {
