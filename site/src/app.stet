@@ -1,11 +1,15 @@
 import ./captions
 import ./controls { Controls }
+import ./journal
 import ./notes { FieldNotes }
 import ./rules/balance { End }
 import ./rules/play { KeyPair }
 import ./session
 import ./stage { Stage }
 import ./toolbar { Toolbar }
+
+// Only finishing a plate changes its record.
+claim never uses journal.Journal.record except [session.record_finish]
 
 view Page() {
   <main

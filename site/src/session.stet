@@ -118,10 +118,14 @@ fn note(happening: Happening) {
   if captions.remark(happening, @game) is some(words) { @remark = words }
   if not @journal.is_muted { sound.announce(happening, @game) }
   if happening is :caught(outcome) and outcome != :nothing { shelf.keep(@chapter, @game) }
-  if happening is :caught(:delivered(_)) and @game.is_finished() {
-    (finished, favors) = (@chapter, @game.favors)
-    @saved.change(it => it.record(finished, favors))
-  }
+  if happening is :caught(:delivered(_)) and @game.is_finished() { record_finish(@chapter, @game) }
+}
+
+fn record_finish(finished: Chapter, climb: Game) {
+  proved require climb.is_finished()
+
+  favors = climb.favors
+  @saved.change(it => it.record(finished, favors))
 }
 
 // The crane never stands still by itself, so it mustn't wander off while the player is elsewhere.

@@ -73,8 +73,8 @@ fn lowest_point(outcome: Catch, plate: Plate, raised: Point) -> Point {
   match outcome {
     :lifted(errand) =>
       ledge_point(plate.errands[errand].start).moved(0, -hook_length - sling_length)
-    :delivered(errand) =>
-      sill_point(plate.errands[errand].home).moved(indoor_x, -hook_length - sling_length * indoor_size)
+    :delivered(errand) => sill_point(plate.errands[errand].home)
+      .moved(indoor_x, -hook_length - sling_length * indoor_size)
     :favor(_) | :nothing => raised.moved(0, 20)
   }
 }

@@ -81,7 +81,10 @@ pub fn Homes.draw(
     sill = sill_point(errand.home)
     @waiting.stamp(pen, x: sill.x, y: sill.y)
     @lit.stamp(pen, x: sill.x, y: sill.y, opacity: ease(lamps.glows[i], to: 0.3))
-    if game.is_home[i] { pictures[i].stamp(pen, x: sill.x + indoor_x, y: sill.y, size: indoor_size) }
+    if game.is_home[i] {
+      pictures[i].stamp(pen, x: sill.x + indoor_x, y: sill.y, size: indoor_size)
+    }
+
     if game.carried == i { draw_wave(pen, sill, age) }
 
     // An owner steps aside for their thing, and far enough to look past a scaffold's brace.

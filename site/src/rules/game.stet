@@ -228,6 +228,7 @@ pub spec fn Game.has_caught(self, outcome: Catch, earlier: Game) -> Bool {
 pub fn Game.lower(edit self) {
   claim @stance == old @stance and @plate == old @plate
   claim @has_caught(old @next_catch(), old self)
+  claim @has_sketched(old @next_catch(), old self)
 
   // A window lights exactly when its own thing is lowered to it, and never goes dark again.
   claim every i in 0..@is_home.size {
@@ -251,15 +252,6 @@ pub fn Game.lower(edit self) {
 
   // Each favor is counted once, and nothing else is.
   claim @favors == old @favors + (if old @next_catch() is :favor(_) { 1 } else { 0 })
-
-  // A lift, a delivery or a favor adds one sketch, of that very moment, and spoils no other.
-  claim if old @next_catch() == :nothing {
-    @sketches == old @sketches
-  } else {
-    @sketches == old @sketches + [@latest_sketch()]
-      and @matches(@latest_sketch())
-      and @latest_sketch().cause == old @next_catch()
-  }
 
   outcome = @next_catch()
   match outcome {

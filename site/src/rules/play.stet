@@ -86,6 +86,8 @@ pub type Play {
   claim if @activity == :rising { @game.is_level() }
   // All the way down, the hook is bound for the catch that the rules give it.
   claim if @activity is :lowering(outcome) { outcome == @game.next_catch() }
+  // It never lingers once the plate is finished.
+  claim if @activity is :lingering(_) { not @game.is_finished() }
   // No key repeats but the latest that's still down.
   claim @held is none or @held == @keys_down.last()?.toward
 
@@ -227,6 +229,7 @@ fn Play.tick(edit self, seconds: F64) {
   claim @keeps_its_tally(old self)
   claim @keeps_its_promise(old self)
   claim @lingers_as_asked(old self)
+  claim @sketches_its_catch(old self)
 
   // A crane never slips while its hook is on the way to save it.
   claim if old @is_nearing_balance() { @game.stance.floor >= old @game.stance.floor }
@@ -285,6 +288,7 @@ fn Play.is_being_saved(self) -> Bool {
 fn Play.slide_hook(edit self, seconds: F64) {
   proved require @activity is not :lowering(_)
   claim @game.stance == @takeoff(old self) and @game.has_caught(:nothing, old @game)
+  claim @game.sketches == old @game.sketches
   claim @game.plate == old @game.plate and @happenings.starts_with(old @happenings)
   claim @keeps_its_tally(old self)
   claim every told: Happening {
@@ -319,6 +323,7 @@ fn Play.slide_hook(edit self, seconds: F64) {
 }
 
 fn Play.begin(edit self, activity: Activity) {
+  proved require activity is not :lingering(_)
   proved require if activity == :rising { @game.is_level() }
   proved require if activity is :lowering(outcome) { outcome == @game.next_catch() }
 
@@ -602,6 +607,15 @@ spec fn Play.announces_its_catch(self, earlier: Play) -> Bool {
   } else {
     @game.has_caught(:nothing, earlier.game)
       and every told: Catch { not @announces(:caught(told), earlier) }
+  }
+}
+
+// A catch is sketched on the very tick that it's made, and nothing else is.
+spec fn Play.sketches_its_catch(self, earlier: Play) -> Bool {
+  if earlier.activity is :lowering(made) and @activity != earlier.activity {
+    @game.has_sketched(made, earlier.game)
+  } else {
+    @game.sketches == earlier.game.sketches
   }
 }
 

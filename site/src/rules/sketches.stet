@@ -70,6 +70,14 @@ pub spec fn Game.matches(self, sketch: Sketch) -> Bool {
     and @favors == sketch.favors
 }
 
+// A lift, a delivery or a favor adds one sketch, of that very moment, and spoils no other.
+pub spec fn Game.has_sketched(self, outcome: Catch, earlier: Game) -> Bool {
+  if outcome == :nothing { return @sketches == earlier.sketches }
+  @sketches == earlier.sketches + [@latest_sketch()]
+    and @matches(@latest_sketch())
+    and @latest_sketch().cause == outcome
+}
+
 // A game that's put as the sketch has it keeps all of a Game's claims.
 spec fn Sketch.fits(self, plate: Plate) -> Bool {
   @stance.is_on(plate.building)
