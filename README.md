@@ -70,11 +70,13 @@ These must always hold:
 - A load is let go only at its owner's window. The roof's errand stays under a dust sheet until the others are home. After that one, the crane sleeps. An earlier load may ride to the roof, though that finishes nothing.
 - If a bare hook can reach nothing, lowering it asks the neighbors to float the next thing over. That's a *favor*, and the list of plates keeps your fewest.
 - A load on the red half bends the arm's tip, whether or not the crane is level.
+- When a window lights, its owner steps aside and stays there with their thing.
+- An owner's name is never smaller than 12 pixels, and is drawn in front of the crane. When you stand back and there's no room above the window, it moves along its story, with a line to the window. It hides no ledge, owner or waiting thing, and avoids the crane and scaffolding where it can.
 - The bobs swing to a new reading, and so trail the words by a fraction of a second.
 
 ## What's proved
 
-These hold for any building. They say nothing of a call that panics or never ends, though a step and a slide are proved not to panic. They stop short of the page: no claim covers what it draws, or how it hands keys and time to the game.
+These hold for any building. They say nothing of a call that panics or never ends, though a step and a slide are proved not to panic. They stop short of the page: no claim covers what it draws, or how it hands keys and time to the game. Only those under **Sketches** cover turning back, which is the one way to undo what the others promise.
 
 **One move**
 
@@ -110,6 +112,15 @@ These hold for any building. They say nothing of a call that panics or never end
 
 A frame is cut into ticks, and the rules about waits, steps, catches and announcements are proved of each tick. Of a whole frame, it's proved that the announcements add up to its change of floor, its favors and its deliveries.
 
+**Sketches**
+
+- A climb begins with one. Each lift, delivery and favor adds one, of the game on that very tick, and no other tick or control of the hook changes them.
+- Turning back puts the crane, the hook, the load, what's home and the favors all as one of the climb's own sketches has them. It tears out the latest exactly when the climb already matches it and it isn't the first. It leaves a finished plate as it is.
+- Afterward the hook is up, with no sigh, teeter, slide, Lower or held key left over. Ending a drag on the page, and the caption, are only tested.
+- A climb that reopens is unfinished, has just the sketches that it was given, and matches the latest. Which climbs are accepted is only tested.
+- The crane lingers after a delivery exactly when it isn't the last, no key is down, and no slide has been asked for since the hook started down. Then nothing moves or is announced, and the hook starts up on the tick after a slide or Lower is asked for. That Lower asks to go down again only if there's something to catch.
+- The page records a finish only for a finished climb, and saving a plate's sketches writes to that plate's key alone. That nothing else touches a record is only tested.
+
 **The plumb line**
 
 - Its reading is zero exactly when the crane is level. Otherwise it's the hook's distance from balance, on the heavier side.
@@ -118,15 +129,17 @@ A frame is cut into ticks, and the rules about waits, steps, catches and announc
 
 ## What's only tested
 
-- **Every building can be finished.** For each of the six, a test checks that every thing can be carried home from every floor, pace and notch. Others finish each one without a favor, and after random blunders, both move by move and in real time. One player acts only every 0.4 seconds.
+- **Every building can be finished.** For each of the six, a test checks that every thing can be carried home from every floor, pace and notch. Others finish each one without a favor, and after random blunders, both move by move and in real time. One player acts only every 0.4 seconds. Generated climbs are turned back through each of their sketches, beside a plain model of the sketchbook, and finished from every one.
+- That every unfinished climb reopens, and that a damaged one doesn't. Reopening makes each catch again by the rules, from a ledge, over a place that the hook could reach. So damage goes unnoticed only if it passes that, as a crane that's moved by one pace may.
 - That the search ends, and that its route is a shortest one. It's compared with a plain search on generated buildings.
 - How long a sigh and a teeter last, and the timing of held keys and drags. A key, the slider and a drag each save a teeter at its last moment, at an edge, an awning or a snag, with a load of each weight. Also that a shuffle, a teeter, a rise, a fall and a lowering each come to an end.
 - That the hook goes where it's asked and nowhere else, and that a slide or a Lower which is asked for during a rise is carried out after it. After generated presses and releases, it has to follow the latest key that's still down.
 - The advice under the plate. After generated moves, it has to name the right floor, and to say "Lower the hook" only when that works. At a snag, it's compared with what each load can do from the yellow half.
 - That the whole crane stays in view while it's followed, on each frame of all six plates, in three shapes of window.
 - The angles of the bobs. The crane's pose is tried with every load at every notch. On the page, the bob under the plate is measured at all 14 notches with the bathtub, and the crane's own at six readings.
-- The painting. On all six plates, pixels are compared with the plan for every ledge, awning, gap, scaffold, post and owner's window, and something has to be painted where each thing waits. No window may hide a scaffold's timber. Plate I's crane, lit windows and penciled route are read back too. The rest, such as whether a cello looks like one, was only looked at.
-- The page: its keys, dragging, captions, lists and saving, that only Start over and the other plates' buttons end a climb, and whole games of Plate I with and without a favor.
+- That names stay large, whole and out of the way, on all six plates, in six sizes of picture, with the crane all over the building. Plate VI's are also read back on a phone's screen.
+- The painting. On all six plates, pixels are compared with the plan for every ledge, awning, gap, scaffold, post and owner's window, and something has to be painted where each thing waits. No window may hide a scaffold's timber. Plate I's crane, lingering hook, lit windows, one owner with her thing, and penciled route are read back too. The rest, such as whether a cello looks like one, was only looked at.
+- The page: its keys, dragging, captions, lists and saving, that no button in the toolbar but Start over ends a climb, and whole games of Plate I with and without a favor. Also turning back, reloading, two tabs, damaged saves and a browser that won't save.
 - The sound is run by the page tests, but nobody has listened to it.
 
 ## What's checked when a plate is built
@@ -135,9 +148,9 @@ Its plan has only known marks, its floors are equally wide and each have some st
 
 ## The code
 
-- site/src/rules has the game, with no vars or views. book.stet there has the buildings and their people, and proofs/ there has the lemmas about the search and about time.
+- site/src/rules has the game, with no vars or views. book.stet there has the buildings and their people, sketches.stet has turning back and reopening, and proofs/ there has the lemmas about the search and about time.
 - site/src/art paints it. There are no image files in the picture: each wash is painted once, off the screen, when a plate opens.
-- The rest of site/src is the page, whose state is in session.stet.
+- The rest of site/src is the page, whose state is in session.stet. It saves the records by journal.stet, and the sketches by shelf.stet.
 - proofs/found is written by `stet prove`, and saves it the longest searches.
 
 The page uses Stet's look and its dialog. It leaves out widgets/shortcuts, which doesn't hear a key being let go, and widgets/toasts, since captions belong in a fixed place under the plate. Its two lists are short illustrated ones with nothing to sort, so they don't use extra/data_table.
