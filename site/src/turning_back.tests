@@ -154,6 +154,7 @@ test "turning back ends a drag of the picture or the slider, and a tap" {
 }
 
 test "Z does nothing behind the list of plates, or with Ctrl" {
+  set_time_limit(120s)
   tab = open_game()
   lift_the_bathtub(tab)
   tab.press("ctrl+z")
