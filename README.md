@@ -26,20 +26,33 @@ These must always hold:
 - Turning back or reopening gives one whole moment that this climb really had: crane, load, lit windows and favors together.
 - Every building can be finished, with everything delivered, from every sketch.
 - Only finishing a plate changes its record.
+- A player who has already asked for a slide loses no time to a wait with a new load.
+- Waiting changes nothing of the load, what's home, the favors or the sketches.
+- A slide always ends a wait.
 
 **Sketches.** One is made when a climb begins, and at each lift, delivery and favor. It holds the crane's floor and pace, the hook's notch, the load, what's home, the count of favors and the caption.
 
 **Lingering**
 
-- After any delivery but a plate's last, the hook stays down, so the crane stands still and the caption stays. The advice still says what will happen once the hook is up, even if that's a teeter.
+- After any delivery but a plate's last, the hook stays down, so the crane stands still and the caption stays. The advice says what will happen once the hook is up.
 - Asking for a slide brings the hook up. So does Lower, which sends it down again only for a lift or a favor.
 - The crane doesn't linger if a sliding key is still down, or a slide was asked for on the way down.
 - A key asks for a slide even at the arm's end, or if another takes it back. The slider and a drag have to ask for another notch.
 
+**Waiting with a new load**
+
+- After a lift or a favor, the thing comes up on the hook, and the crane waits where it is. The caption stays, and the plumb line and the advice are those for the new load.
+- It waits whatever step is due, so even a level crane beneath stone, or one on an awning that won't bear it, stays until it's asked to go on.
+- Asking for a slide ends the wait at once, by the same rules as for lingering. So does Lower, which sends the hook down only if there's a delivery to make. Standing back and the list of plates don't end it.
+- There's no wait if a sliding key is still down when the load is up, or a slide was asked for since the hook started down. A held key asks again each time that it repeats, which it does on the way up but not on the way down.
+- Lower, pressed while the load is coming up, goes ahead with no wait if there's a delivery to make. Otherwise it does nothing, and the crane still waits.
+- While the crane lingers or waits at an edge that it would teeter over, the advice is "It will teeter when it goes on. Tip it the other way!" While the hook is coming up, it's still "It teeters at the edge…".
+- Turning back and reopening begin no wait.
+
 **Turning back**
 
 - It restores the latest sketch. If the climb already matches that, caption aside, it tears that one out and restores the one before. The first is never torn out.
-- Part of a pace makes no difference to a match, and nor does a hook that's down or a slide that hasn't begun. So while the crane lingers, one press undoes the delivery.
+- Part of a pace makes no difference to a match, and nor does a hook that's down or a slide that hasn't begun. So while the crane lingers or waits, one press undoes the delivery, the lift or the favor.
 - It drops whatever was under way or asked for, including held keys and a drag of the picture or the slider. Afterward the hook is up, and you're standing back.
 - It does nothing once the last thing is home, or behind a dialog. At the frontispiece it works, and turns that too. Holding Z counts as one press.
 
@@ -56,7 +69,7 @@ These must always hold:
 
 - The bare hook has a weight too. It walks the crane to the right near the tip and to the left anywhere else, but never balances.
 - The crane stands still while its hook is down. A rise or a slip begins with a sigh or a teeter of 0.9 seconds, in which you can still change your mind.
-- A lowering that catches nothing only pauses a sigh or a teeter. Once the hook is up, the wait goes on from where it was, if the crane is still due the same rise or slip. After a lift, a delivery or a favor, any wait begins afresh.
+- A lowering that catches nothing only pauses a sigh or a teeter. Once the hook is up, that goes on from where it was, if the crane is still due the same rise or slip. After a lift, a delivery or a favor, any sigh or teeter begins afresh.
 - A teeter doesn't run out while the hook is on its way in the direction that would save the crane, by a held key, the slider or a drag. That includes the pause before a held key repeats. A drag asks for one notch at a time, so it also includes the tenth of a second after a drag or the slider last asked for one.
 - If the hook stops short, is blocked or turns back, the crane slips as soon as it has teetered for 0.9 seconds in all. A crane that already stands on an awning that won't bear it gets no extra time.
 - While several keys are down, the latest wins. When it's let go, the one before it goes on sliding the hook from the next repeat, so its taking over adds no notch during a rise. Standing back, a dialog or leaving the tab lets go of them all.
