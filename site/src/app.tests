@@ -1,6 +1,7 @@
 import test_tabs { css, open_tab, wait }
 import ./player {
-  bob_side, deliver_the_bathtub, lift_the_bathtub, open_game, reading, remark, slide_to, wait_for,
+  bob_side, deliver_the_bathtub, go_on, lift_the_bathtub, open_game, reading, remark, slide_to,
+  wait_for,
 }
 
 with test_tabs
@@ -36,7 +37,7 @@ test "the plumb line hangs toward the heavier end, and says how far off the hook
 test "a load that's lowered in the wrong place stays on the hook" {
   tab = open_game()
   lift_the_bathtub(tab)
-  wait(500ms)
+  go_on(tab)
   tab.click("Lower the hook")
   wait(1s)
   expect remark(tab) == "It will let go only from above the right window."

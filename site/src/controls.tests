@@ -1,6 +1,6 @@
 import test_tabs { BrowserTab, css, wait }
 import ./player {
-  bob_side, lift_the_bathtub, open_game, reading, slide_to, start_to_rise, wait_for,
+  bob_side, go_on, lift_the_bathtub, open_game, reading, slide_to, start_to_rise, wait_for,
 }
 
 with test_tabs
@@ -56,7 +56,8 @@ test "a slide and a press of Space during a rise take the bathtub home from the 
   set_time_limit(120s)
   tab = open_game()
   lift_the_bathtub(tab)
-  wait(2250ms)
+  go_on(tab)
+  wait(1875ms)
   slide_to(tab, 3)
   wait_for(tab, "Level, and rising")
   slide_to(tab, 12)

@@ -37,6 +37,12 @@ pub fn lift_the_bathtub(tab: BrowserTab) {
   lower_when_told(tab, "It takes up the bathtub for Mr. Oddie")
 }
 
+// Lets a new load come up, and ends the wait without moving the hook.
+pub fn go_on(tab: BrowserTab) {
+  wait(625ms)
+  tab.press("space")
+}
+
 // Returns just as the crane starts upward from the street, with its mast in the first bay.
 pub fn start_to_rise(tab: BrowserTab) {
   lift_the_bathtub(tab)

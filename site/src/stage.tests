@@ -2,7 +2,8 @@ import test_tabs { BrowserTab, TestColor, css, wait }
 import ./art/shapes { Point }
 import ./picture { Picture }
 import ./player {
-  deliver_the_bathtub, lift_the_bathtub, open_game, reading, slide_to, start_to_rise, wait_for,
+  deliver_the_bathtub, go_on, lift_the_bathtub, open_game, reading, slide_to, start_to_rise,
+  wait_for,
 }
 
 with test_tabs
@@ -190,6 +191,7 @@ test "the crane's own bob hangs at the same angles as the one under the plate" {
   expect_bob_at(tab, 9, [(1, -2.9, -39.0), (8, -2.3, -22.6)])
   tab.press("space")
   wait_for(tab, "It takes up the bathtub")
+  go_on(tab)
   wait(9s)
   expect_bob_at(tab, 613, [(3, 0.0, 0.0), (4, 0.9, 9.3), (5, 1.7, 16.4), (14, 2.9, 40.1)])
 }

@@ -3,8 +3,8 @@ import test_tabs { BrowserTab, css, wait }
 import ./art/shapes { Point }
 import ./picture { Picture, is_yellow_at }
 import ./player {
-  deliver_the_bathtub, lift_the_bathtub, lower_when_told, open_game, position, reading, remark,
-  slide_to, start_to_rise, take_the_crib_up, wait_for, whereabouts,
+  deliver_the_bathtub, go_on, lift_the_bathtub, lower_when_told, open_game, position, reading,
+  remark, slide_to, start_to_rise, take_the_crib_up, wait_for, whereabouts,
 }
 
 with test_tabs
@@ -140,6 +140,7 @@ test "turning back ends a drag of the picture or the slider, and a tap" {
   set_time_limit(120s)
   tab = open_game()
   lift_the_bathtub(tab)
+  go_on(tab)
   (target, travel) = each((css(".scene"), 60.0), (css(".arm input"), 60.0), (css(".scene"), 0.0))
   tab.point_at(target, 120, 20)
   tab.pointer_down()

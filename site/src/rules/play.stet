@@ -18,6 +18,7 @@ const longest_tick = 0.02
 const time_to_full_speed = 1.4
 
 // While the crane is `lingering`, its hook stays down at the window where it has left something.
+// While it's `waiting_with_load`, its hook is up with the thing that it has just been given.
 pub type Activity =
   | free
   | rising
@@ -25,16 +26,17 @@ pub type Activity =
   | lowering(Catch)
   | lingering(Catch)
   | raising(Catch)
+  | waiting_with_load
 
 table duration(activity: Activity) -> F64 {
-  :free or :lingering(_)   => 1.0
-  :rising                  => 1.2
-  :falling(_)              => 1.6
-  :lowering(:delivered(_)) => 0.8
-  :lowering(:favor(_))     => 1.6
-  :lowering(_)             => 0.3
-  :raising(:delivered(_))  => 0.8
-  :raising(_)              => 0.4
+  :free or :lingering(_) or :waiting_with_load => 1.0
+  :rising                                      => 1.2
+  :falling(_)                                  => 1.6
+  :lowering(:delivered(_))                     => 0.8
+  :lowering(:favor(_))                         => 1.6
+  :lowering(_)                                 => 0.3
+  :raising(:delivered(_))                      => 0.8
+  :raising(_)                                  => 0.4
 }
 
 // Something that the page may want to mark with a sound or a caption.
@@ -77,7 +79,7 @@ pub type Play {
   until_slide: F64 = 0.0,
   wants_to_lower: Bool = false,
   was_asked_while_rising: Bool = false,
-  // Since the hook last started down, the player has asked for something that ends a lingering.
+  // Since the hook last started down, the player has asked for a slide, or used Lower to go on.
   wants_to_go_on: Bool = false,
   has_sighed: Bool = false,
   happenings: List<Happening> = [],
@@ -129,9 +131,15 @@ pub fn Play.aim_at(edit self, notch: Notch) {
 
   if notch == @aim { return }
   @aim = notch
-  @wants_to_go_on = true
+  @go_on()
   @dragged = @way_to_aim()
   @until_drag_stops = drag_pause_time
+}
+
+// A waiting crane has its hook up already, so it's free at once, and ready for the next control.
+fn Play.go_on(edit self) {
+  @wants_to_go_on = true
+  if @activity == :waiting_with_load { @activity = :free }
 }
 
 fn Play.way_to_aim(self) -> End? {
@@ -145,9 +153,9 @@ pub fn Play.hold(edit self, toward: End, pair: KeyPair = :arrows) {
 
   // Its last release may never have been reported.
   @release(toward, pair: pair)
+  @go_on()
   @keys_down.push(Key { toward, pair })
   @held = toward
-  @wants_to_go_on = true
   @until_repeat = first_repeat_time
   @nudge(toward)
 }
@@ -180,10 +188,11 @@ pub fn Play.ask_to_lower(edit self) {
   }
 
   if @game.is_finished() or @activity is :lowering(_) { return }
-  if @activity is :lingering(_) { @wants_to_go_on = true }
 
-  // A hook that isn't up yet goes down again only if there's something to catch.
-  if @activity is :lingering(_) | :raising(_) and @game.next_catch() == :nothing { return }
+  // A hook that has only just been down goes down again only if there's something to catch.
+  has_just_been_down = @activity is :lingering(_) | :raising(_) | :waiting_with_load
+  if @activity is :lingering(_) | :waiting_with_load { @go_on() }
+  if has_just_been_down and @game.next_catch() == :nothing { return }
   @wants_to_lower = true
   @was_asked_while_rising = @activity == :rising
 }
@@ -263,6 +272,8 @@ fn Play.tick(edit self, seconds: F64) {
     }
   }
 
+  if @activity == :waiting_with_load { return }
+
   // This is asked before the hook slides, so that even the briefest turn back is seen.
   is_being_saved = @is_being_saved()
   if @activity is not :lowering(_) | :lingering(_) { @slide_hook(seconds) }
@@ -304,6 +315,7 @@ fn Play.slide_hook(edit self, seconds: F64) {
   if @activity == :rising { return }
   if @held is some(toward) and @until_repeat <= 0.0 {
     @until_repeat = repeat_time
+    @wants_to_go_on = true
     @nudge(toward)
   }
 
@@ -342,16 +354,21 @@ fn Play.begin(edit self, activity: Activity) {
 
 fn Play.finish_activity(edit self) {
   if @activity == :rising { return @finish_rise() }
+  if @activity is :raising(:lifted(_) | :favor(_)) and not (@is_in_a_hurry() or @wants_to_lower) {
+    return @begin(:waiting_with_load)
+  }
+
   :lowering(outcome) = @activity else return @begin(:free)
   @begin(:raising(outcome))
   @game.lower()
   @happenings.push(:caught(outcome))
 
-  is_in_a_hurry = @wants_to_go_on or not @keys_down.is_empty()
-  if outcome is :delivered(_) and not @game.is_finished() and not is_in_a_hurry {
+  if outcome is :delivered(_) and not @game.is_finished() and not @is_in_a_hurry() {
     @activity = :lingering(outcome)
   }
 }
+
+fn Play.is_in_a_hurry(self) -> Bool { @wants_to_go_on or not @keys_down.is_empty() }
 
 fn Play.finish_rise(edit self) {
   @begin(:free)

@@ -1,10 +1,10 @@
 import ./book { Chapter }
-import ./samples { busy_ledge, cottage, steer }
+import ./samples { busy_ledge, cottage, is_steerable, lift_and_go_on, steer }
 
 fn holding_bathtub() -> Play {
   var play = Play(cottage())
-  play.ask_to_lower()
-  _ = play.advance(0.8)
+  lift_and_go_on(edit play)
+  _ = play.advance(0.08)
   play
 }
 
@@ -129,8 +129,7 @@ test "a press while the hook is coming up counts, if there's something to catch"
 fn level_at(pace: Int) -> Play {
   var play = Play(Chapter.cottage.plate())
   play.aim_at(5)
-  play.ask_to_lower()
-  _ = play.advance(0.8)
+  lift_and_go_on(edit play)
   while play.game.stance.pace < pace { _ = play.advance(0.01) }
   play.aim_at(3)
   while play.game.stance.notch != 3 { _ = play.advance(0.01) }
@@ -394,7 +393,7 @@ test "Lower takes a lingering hook up and down again, for a lift or a favor" {
   var play = Play(busy_ledge())
   for outcome in [Catch.lifted(1), :favor(2)] {
     while play.activity is not :lingering(_) {
-      if play.activity == :free { steer(edit play) }
+      if is_steerable(play) { steer(edit play) }
       _ = play.advance(0.1)
     }
 
@@ -409,7 +408,7 @@ test "the crane lingers after every delivery but a plate's last" {
   set_time_limit(120s)
   var play = Play(each(Chapter.all).plate()), lingerings = 0
   while not play.game.is_finished() {
-    if play.activity is :free | :lingering(_) { steer(edit play) }
+    if is_steerable(play) { steer(edit play) }
     _ = play.advance(0.1)
     if play.activity is :lingering(_) { lingerings += 1 }
   }
@@ -453,9 +452,7 @@ test "every building can be finished in real time, without a favor" {
   is_eager = each(false, true)
   for _ in 0..6000 {
     if play.game.is_finished() { break }
-    if play.activity is :free | :lingering(_) or (is_eager and play.activity == :rising) {
-      steer(edit play)
-    }
+    if is_steerable(play) or (is_eager and play.activity == :rising) { steer(edit play) }
 
     _ = play.advance(0.1)
   }
@@ -469,7 +466,7 @@ test "a player who acts only every 0.4 seconds can finish every building without
   var play = Play(each(Chapter.all).plate())
   for _ in 0..1500 {
     if play.game.is_finished() { break }
-    if play.activity is :free | :lingering(_) { steer(edit play) }
+    if is_steerable(play) { steer(edit play) }
     _ = play.advance(0.4)
   }
 
@@ -493,7 +490,7 @@ fn pass_frame(edit play: Play) {
 fn play_well(edit play: Play, frames: Int) {
   for _ in 0..frames {
     if play.game.is_finished() { return }
-    if play.activity is :free | :lingering(_) { steer(edit play) }
+    if is_steerable(play) { steer(edit play) }
     pass_frame(edit play)
   }
 }

@@ -57,11 +57,26 @@ pub fn busy_ledge() -> Plate {
   }
 }
 
+pub fn is_steerable(play: Play) -> Bool {
+  play.activity is :free | :lingering(_) | :waiting_with_load
+}
+
 // Does what the route says to do next.
 pub fn steer(edit play: Play) {
   route = play.game.route() else return play.ask_to_lower()
   here = play.game.stance
   slides = route.find_where(it => it.pace != here.pace or it.floor != here.floor) else route.size
   play.aim_at(route[slides - 1].notch)
-  if route.size == 1 or play.activity is :lingering(_) { play.ask_to_lower() }
+  if route.size == 1 or play.activity is :lingering(_) | :waiting_with_load { play.ask_to_lower() }
+}
+
+// Lifts the next thing that the hook is over, and goes on as soon as the crane waits with it.
+pub fn lift_and_go_on(edit play: Play) {
+  play.ask_to_lower()
+  for _ in 0..300 {
+    if play.activity != :waiting_with_load { _ = play.advance(0.01) }
+  }
+
+  expect play.activity == :waiting_with_load
+  play.ask_to_lower()
 }

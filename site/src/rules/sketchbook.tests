@@ -4,12 +4,12 @@ import ./book { Chapter }
 import ./crane { Stance }
 import ./game { Game }
 import ./play { Play }
-import ./samples { steer }
+import ./samples { is_steerable, lift_and_go_on, steer }
 
 fn play_until(edit play: Play, is_so: fn(Game) -> Bool) {
   for _ in 0..6000 {
     if is_so(play.game) { break }
-    if play.activity is :free | :lingering(_) { steer(edit play) }
+    if is_steerable(play) { steer(edit play) }
     _ = play.advance(0.1)
   }
 
@@ -21,8 +21,8 @@ test "turning back undoes a shuffle, then the aquarium's lift, and then nothing"
   play.aim_at(14)
   while play.game.next_catch() == :nothing { _ = play.advance(0.02) }
   lifted_at = copy play.game.stance
-  play.ask_to_lower()
-  _ = play.advance(2.5)
+  lift_and_go_on(edit play)
+  _ = play.advance(1.8)
   expect lifted_at.notch == 14 and play.game.stance.pace > lifted_at.pace + 2
 
   play.turn_back()
@@ -93,7 +93,7 @@ fn Watched.make(edit self, move: Move) {
     :wait(frames) => for _ in 0..frames { @pass_frame() }
     :play_well(frames) => for _ in 0..frames {
       @play.release_all()
-      if @play.activity is :free | :lingering(_) { steer(edit @play) }
+      if is_steerable(@play) { steer(edit @play) }
       @pass_frame()
     }
   }

@@ -5,7 +5,7 @@ import ./building { Floor }
 import ./game { Catch }
 import ./plate { Plate }
 import ./play { Play }
-import ./samples { balcony, busy_ledge, steer }
+import ./samples { balcony, busy_ledge, is_steerable, lift_and_go_on, steer }
 import ./things { Thing }
 
 const frame = 0.01
@@ -25,7 +25,7 @@ fn wait_until(edit play: Play, is_so: fn(Play) -> Bool) -> F64 {
 fn after_delivering(chapter: Chapter, count: Int) -> Play {
   var play = Play(chapter.plate())
   while play.game.home_count() < count {
-    if play.activity is :free | :lingering(_) { steer(edit play) }
+    if is_steerable(play) { steer(edit play) }
     _ = play.advance(0.1)
   }
 
@@ -69,8 +69,7 @@ test "a key that's let go too soon keeps the crane up only until the hook stops"
 fn sighing_on(plate: Plate) -> Play {
   thing = plate.errands[0].thing
   var play = Play(plate)
-  play.ask_to_lower()
-  _ = play.advance(0.5)
+  lift_and_go_on(edit play)
   play.aim_at(balancing_notch(thing) + 1)
   _ = wait_until(edit play, it => it.game.stance.pace == 5)
   play.aim_at(balancing_notch(thing))
@@ -193,7 +192,7 @@ fn sinking_with_the_bookcase() -> Play {
   _ = wait_until(edit play, it => it.game.stance.pace <= 24)
   play.aim_at(14)
   _ = wait_until(edit play, it => it.game.stance.pace == 27)
-  play.ask_to_lower()
+  lift_and_go_on(edit play)
   _ = wait_until(edit play, it => it.pending == :slip(:awning))
   expect play.game.load() == :bookcase and play.game.stance.notch == 14
   expect play.game.stance.floor == 3 and play.game.stance.pace == 27

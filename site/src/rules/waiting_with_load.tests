@@ -1,0 +1,213 @@
+// The wait after a lift or a favor: when it begins, what it leaves alone, and what ends it.
+import ./balance { End, Notch }
+import ./book { Chapter }
+import ./building { Floor }
+import ./game { Catch }
+import ./play { Play }
+import ./samples { balcony, busy_ledge, is_steerable, steer, yard }
+
+const frame = 0.01
+
+fn pass_until(edit play: Play, is_so: fn(Play) -> Bool) {
+  for _ in 0..6000 {
+    if not is_so(play) { _ = play.advance(frame) }
+  }
+
+  expect is_so(play)
+}
+
+// Follows the route, and lets go of the hook as it starts down for that catch.
+fn steer_to(edit play: Play, outcome: Catch) {
+  while play.activity != :lowering(outcome) {
+    if is_steerable(play) { steer(edit play) }
+    _ = play.advance(0.05)
+  }
+}
+
+fn let_load_up(edit play: Play) {
+  pass_until(edit play, it => it.activity is not :lowering(_) | :raising(_))
+}
+
+fn tap(edit play: Play, toward: End) {
+  play.hold(toward)
+  play.release(toward)
+}
+
+// On Plate I, the hook has just started down for the bathtub, at notch 5.
+fn lifting_the_bathtub() -> Play {
+  var play = Play(Chapter.cottage.plate())
+  play.aim_at(5)
+  play.ask_to_lower()
+  pass_until(edit play, it => it.activity == :lowering(:lifted(0)))
+  play
+}
+
+fn expect_to_wait(edit play: Play) {
+  let_load_up(edit play)
+  before = copy play
+  for _ in 0..30 { expect play.advance(1.0) == [] }
+  expect play.activity == :waiting_with_load and play == before
+}
+
+test "the crane waits after each lift along the routes, and one turn back undoes the lift" {
+  set_time_limit(120s)
+  var play = Play(each(Chapter.all).plate())
+  for errand in 0..play.game.plate.errands.size {
+    steer_to(edit play, :lifted(errand))
+    (pace, sketches) = (play.pace(), copy play.game.sketches)
+    expect_to_wait(edit play)
+    expect play.pace() == pace and play.game.carried == errand
+
+    var undone = copy play
+    undone.turn_back()
+    expect undone.game.carried is none and undone.game.sketches == sketches
+    expect undone.activity == :free
+  }
+}
+
+test "it waits after a favor, and one turn back undoes that" {
+  var play = Play(busy_ledge())
+  steer_to(edit play, :favor(2))
+  expect_to_wait(edit play)
+  expect play.game.load() == :crib and play.game.favors == 1
+  play.turn_back()
+  expect play.game.carried is none and play.game.favors == 0
+}
+
+test "a key, the slider or Lower ends the wait at once, and nothing else does" {
+  var play = lifting_the_bathtub()
+  let_load_up(edit play)
+  play.aim_at(5)
+  play.release(:arm)
+  play.release_all()
+  expect_to_wait(edit play)
+
+  (control, notch) = each(("key", 6), ("key taken back", 5), ("slider", 7), ("Lower", 5))
+  match control {
+    "key" => tap(edit play, :arm)
+    "key taken back" => for end in End.all { tap(edit play, end) }
+    "slider" => play.aim_at(7)
+    else => play.ask_to_lower()
+  }
+
+  expect play.activity == :free
+  expect not play.advance(2.0).any(it => it is :caught(_))
+  expect play.game.stance.notch == notch and play.game.stance.pace > 2
+}
+
+test "a key ends the wait even at the arm's end" {
+  var play = Play(Chapter.townhouse.plate())
+  play.aim_at(14)
+  pass_until(edit play, it => it.game.next_catch() != :nothing)
+  play.ask_to_lower()
+  _ = play.advance(frame)
+  expect_to_wait(edit play)
+  expect play.aim == 14
+  tap(edit play, :arm)
+  expect play.advance(1.0).has(:stepped)
+}
+
+test "a slide that's asked for on the way down or up prevents the wait, even if it's taken back" {
+  var play = lifting_the_bathtub()
+  _ = play.advance(each(0.0, 0.28, 0.35, 0.68))
+  if each(true, false) {
+    for end in End.all { tap(edit play, end) }
+  } else {
+    play.aim_at(7)
+    play.aim_at(each(7, 5))
+  }
+
+  let_load_up(edit play)
+  expect play.activity == :free
+}
+
+// The key repeats 0.2 seconds after it's pressed, not counting the hook's 0.3 on its way down.
+test "a key that's pressed before the lift and let go during it prevents the wait only by repeating" {
+  var play = Play(Chapter.cottage.plate())
+  play.hold(:arm)
+  play.ask_to_lower()
+  (held_for, waits) = each((0.2, true), (0.45, true), (0.55, false), (0.8, false))
+  _ = play.advance(held_for)
+  play.release(:arm)
+  _ = play.advance(1.0)
+  expect play.game.load() == :bathtub and (play.game.stance.notch == 5) == waits
+  expect play.activity == if waits { :waiting_with_load } else { :free }
+}
+
+test "a key that's still down when the load is up prevents the wait, even at the arm's end" {
+  var play = Play(balcony(:bathtub, Floor("=====")))
+  play.aim_at(1)
+  _ = play.advance(0.2)
+  play.hold(:tail)
+  play.ask_to_lower()
+  _ = play.advance(frame)
+  let_load_up(edit play)
+  expect play.activity == :free and play.game.load() == :bathtub and play.aim == 1
+}
+
+test "a second press of Lower on the way down or up is a stutter, and the crane still waits" {
+  var play = lifting_the_bathtub()
+  _ = play.advance(each(0.1, 0.5))
+  play.ask_to_lower()
+  expect_to_wait(edit play)
+}
+
+// The stove waits right above its own window.
+test "Lower makes a delivery, whether it's pressed during the wait or before" {
+  var play = Play(busy_ledge())
+  steer_to(edit play, :lifted(1))
+  if each(true, false) { expect_to_wait(edit play) } else { _ = play.advance(0.5) }
+  play.ask_to_lower()
+  let_load_up(edit play)
+  _ = play.advance(frame)
+  expect play.activity == :lowering(:delivered(1))
+}
+
+test "a Lower that follows a slide in the same frame isn't taken for the end of the wait" {
+  var play = lifting_the_bathtub()
+  expect_to_wait(edit play)
+  play.aim_at(7)
+  play.ask_to_lower()
+  expect play.advance(1.0).has(:caught(:nothing))
+}
+
+test "a level crane beneath stone waits too, and then rises after a whole sigh" {
+  var play = Play(balcony(:bookcase, Floor("==...")))
+  play.ask_to_lower()
+  _ = play.advance(frame)
+  expect_to_wait(edit play)
+  expect play.game.next_step() == :rise
+  play.ask_to_lower()
+  expect play.advance(0.89) == [:sighed] and play.advance(0.05) == [:rose]
+}
+
+type Touch = aim(Notch) | hold(End) | release(End) | lower | wait(u8)
+type Touches = List<Touch> where it.size <= 8
+
+test "whatever is pressed during a lift, a crane that waits can be turned back or slid away" (
+  is_key_down: Bool,
+  touches: Touches,
+) {
+  var play = Play(yard(:clock))
+  if is_key_down { play.hold(:tail) }
+  play.ask_to_lower()
+  _ = play.advance(frame)
+  var has_asked = false
+  for touch in touches {
+    if touch is :hold(_) or (touch is :aim(notch) and notch != play.aim) { has_asked = true }
+    match touch {
+      :aim(notch) => play.aim_at(notch)
+      :hold(end) => play.hold(end)
+      :release(end) => play.release(end)
+      :lower => play.ask_to_lower()
+      :wait(frames) => _ = play.advance(F64(frames) * frame)
+    }
+
+    if play.activity != :waiting_with_load { continue }
+    expect not has_asked
+    var undone = copy play, slid = copy play
+    undone.turn_back()
+    tap(edit slid, :arm)
+    expect undone.game.carried is none and slid.advance(frame) == [:slid]
+  }
+}
