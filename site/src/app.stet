@@ -43,7 +43,7 @@ view Legend() {
         <p class="advice">"You may move nothing but its hook."</p>
       } else {
         <p class="remark" role="status">{session.remark}</p>
-        <p class="advice">{captions.advice(session.game, session.route)}</p>
+        <p class="advice">{captions.advice(session.game, session.play.activity, session.route)}</p>
       }
     </div>
     <Controls/>

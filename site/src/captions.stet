@@ -96,9 +96,9 @@ pub fn reading(game: Game, activity: Activity) -> Text {
 }
 
 // What to do next. `route` is the game's own, which is passed in since it's slow to find.
-pub fn advice(game: Game, route: List<Stance>?) -> Text {
+pub fn advice(game: Game, activity: Activity, route: List<Stance>?) -> Text {
   if game.is_finished() { return game.plate.ending }
-  if warning(game) is some(words) { return words }
+  if warning(game, activity) is some(words) { return words }
   if game.carried is some(errand) {
     return delivery_advice(game.plate.errands[errand], game.stance)
   }
@@ -120,12 +120,14 @@ pub fn advice(game: Game, route: List<Stance>?) -> Text {
   "Slide the hook over the {errand.thing.label}. Near the tip, it walks the crane to the right."
 }
 
-fn warning(game: Game) -> Text? {
+fn warning(game: Game, activity: Activity) -> Text? {
   match game.next_step() {
     :tug | :slip(:snag) if game.load() is some(thing) and thing.is_heavy() =>
       "Slide the hook in! On the arm's yellow half, this load will pass the scaffolding."
     :tug | :slip(:snag) =>
       "Slide the hook in! This load is too light to pass, so find a way round by another floor."
+    :slip(:edge) if activity is :lingering(_) | :waiting_with_load =>
+      "It will teeter when it goes on. Tip it the other way!"
     :slip(:edge) => "It teeters at the edge. To save it, tip it the other way!"
     :slip(:awning) => "That awning won't bear this load!"
     :rise | :rest | :lean | :shuffle(_) => none

@@ -4,7 +4,7 @@ import ./rules/building { Floor }
 import ./rules/samples { balcony, cottage }
 import ./rules/things { Thing }
 
-fn advice_for(game: Game) -> Text { advice(game, game.route()) }
+fn advice_for(game: Game) -> Text { advice(game, :free, game.route()) }
 
 test "the reading and the advice follow a delivery" {
   var game = Game(cottage())
@@ -135,7 +135,7 @@ test "the birdcage backs through scaffolding on the red half" {
 fn expect_true_advice(game: Game) {
   if game.is_finished() or game.next_step() is :slip(_) | :tug { return }
   route = game.route()
-  words = advice(game, route)
+  words = advice(game, :free, route)
   expect words.contains("the neighbors will help") == (game.next_catch() is :favor(_))
   goal = route?.last()?.under_hook() else return
 
@@ -144,6 +144,20 @@ fn expect_true_advice(game: Game) {
   distance = floors_up.abs().with_noun("floor", "floors")
   expect words.contains(" {distance} up.") == (floors_up > 0)
   expect words.contains(" {distance} down.") == (floors_up < 0)
+}
+
+// Lingering and waiting change the warning at an edge, and no other advice.
+fn expect_advice_while_still(game: Game) {
+  route = game.route()
+  usual = advice(game, :free, route)
+  for activity in [Activity.lingering(:delivered(0)), :waiting_with_load] {
+    expect advice(game, activity, route)
+      == if usual.starts_with("It teeters at the edge.") {
+        "It will teeter when it goes on. Tip it the other way!"
+      } else {
+        usual
+      }
+  }
 }
 
 type Move = slide(End, Notch) | wander(u8) | lower | make_next_catch
@@ -164,5 +178,6 @@ test "wherever the crane gets to, the advice says which floor to go to, and when
     }
 
     expect_true_advice(game)
+    expect_advice_while_still(game)
   }
 }

@@ -11,6 +11,7 @@ pub fn open_game() -> BrowserTab {
 
 pub fn reading(tab: BrowserTab) -> Text { tab.texts(css(".reading"))[0] }
 pub fn remark(tab: BrowserTab) -> Text { tab.texts(css(".remark"))[0] }
+pub fn advice(tab: BrowserTab) -> Text { tab.texts(css(".advice"))[0] }
 pub fn whereabouts(tab: BrowserTab) -> List<Text> { tab.texts(css(".whereabouts")) }
 pub fn slide_to(tab: BrowserTab, notch: Int) { tab.type("Slide the hook", "{notch}") }
 

@@ -3,16 +3,14 @@ import test_tabs { BrowserTab, css, wait }
 import ./art/shapes { Point }
 import ./picture { Picture, is_yellow_at }
 import ./player {
-  deliver_the_bathtub, go_on, lift_the_bathtub, lower_when_told, open_game, position, reading,
-  remark, slide_to, start_to_rise, take_the_crib_up, wait_for, whereabouts,
+  advice, deliver_the_bathtub, go_on, lift_the_bathtub, lower_when_told, open_game, position,
+  reading, remark, slide_to, start_to_rise, take_the_crib_up, wait_for, whereabouts,
 }
 
 with test_tabs
 
 const opening = "A juvenile, at the foot of a building, wondering."
 const dent = "The armchair still has the dent of Mr. Adeyemi in it. She gives it the window."
-
-fn advice(tab: BrowserTab) -> Text { tab.texts(css(".advice"))[0] }
 
 // The armchair has just gone in at notch 10, from the left end of floor 2.
 fn lingering_at_the_brink() -> BrowserTab {
@@ -56,6 +54,16 @@ test "the crane lingers at the brink for as long as it's left, and a held key wa
   tab.key_down("right")
   wait_for(tab, "Lower the hook now, to lift the crib.")
   expect position(tab) == "The crane, on floor 2 of 3" and tab.value("Slide the hook") == "14"
+}
+
+test "a crane that lingers at the brink is said to teeter only once it goes on" {
+  set_time_limit(180s)
+  tab = lingering_at_the_brink()
+  wait(2s)
+  expect advice(tab) == "It will teeter when it goes on. Tip it the other way!"
+  tab.click("Lower the hook")
+  wait(1s)
+  expect advice(tab) == "It teeters at the edge. To save it, tip it the other way!"
 }
 
 test "a favor that's undone isn't counted, and a finished plate can't be turned back" {
