@@ -121,6 +121,20 @@ test "a slide that's asked for on the way down or up prevents the wait, even if 
   expect play.activity == :free
 }
 
+// The counts of frames were taken before the crane had learned to wait.
+test "a player who holds a key, or asks on the way down or up, loses not a frame" {
+  (asks_at, notch, slid_by) = each((0, 14, 114), (10, 7, 41), (50, 7, 55))
+  var play = Play(Chapter.cottage.plate())
+  if asks_at == 0 { play.hold(:arm) } else { play.aim_at(5) }
+  play.ask_to_lower()
+  for frames in 1..=184 {
+    if frames == asks_at { play.aim_at(notch) }
+    _ = play.advance(frame)
+    expect (play.game.stance.notch == notch) == (frames >= slid_by)
+    expect (play.game.stance.pace == 3) == (frames == 184)
+  }
+}
+
 // The key repeats 0.2 seconds after it's pressed, not counting the hook's 0.3 on its way down.
 test "a key that's pressed before the lift and let go during it prevents the wait only by repeating" {
   var play = Play(Chapter.cottage.plate())

@@ -1,0 +1,166 @@
+// The wait after a lift or a favor, on the page.
+import test_tabs { BrowserTab, css, open_blank_tab, wait }
+import ./art/shapes { Point }
+import ./picture { Picture, is_yellow_at }
+import ./player {
+  advice, deliver_the_bathtub, lift_the_bathtub, lower_when_told, open_game, position, reading,
+  remark, slide_to, wait_for, whereabouts,
+}
+
+with test_tabs
+
+fn touch_nothing(tab: BrowserTab) {
+  tab.set_frame_rate(4)
+  wait(30s)
+  tab.set_frame_rate(8)
+}
+
+// Stands back to look for the crane on Plate I, at a floor and a pace.
+fn is_drawn_at(tab: BrowserTab, floor: Int, pace: Int) -> Bool {
+  tab.press("p")
+  wait(2500ms)
+  is_yellow_at(tab, 22.0 + 18.0 * F64(pace), -56.0 - 180.0 * F64(floor))
+}
+
+test "the crane waits with the bathtub, through a pause and the list of plates, until a tap" {
+  set_time_limit(180s)
+  tab = open_game()
+  lift_the_bathtub(tab)
+  touch_nothing(tab)
+  expect remark(tab).starts_with("It takes up the bathtub")
+  expect reading(tab) == "2 notches too far out" and is_drawn_at(tab, 0, 0)
+  bathtub = Picture(tab, :cottage).color(Point(101, -40))
+  expect bathtub.g - bathtub.r > 15
+
+  tab.press("p")
+  wait(1s)
+  tab.click("Plates")
+  tab.press("space")
+  tab.press("p")
+  wait(2s)
+  expect tab.attribute("Stand back", "aria-pressed") == "false" and is_drawn_at(tab, 0, 0)
+
+  tab.press("right")
+  wait(2s)
+  expect tab.value("Slide the hook") == "6" and not is_drawn_at(tab, 0, 0)
+}
+
+test "Lower sends a waiting crane on, with its hook up and its caption unchanged" {
+  set_time_limit(180s)
+  tab = open_game()
+  deliver_the_bathtub(tab)
+  slide_to(tab, 10)
+  lower_when_told(tab, "It takes up the armchair")
+  touch_nothing(tab)
+  expect reading(tab) == "4 notches too far out" and is_drawn_at(tab, 1, 10)
+
+  tab.click("Lower the hook")
+  wait(2s)
+  expect remark(tab).starts_with("It takes up the armchair")
+  wait_for(tab, "It runs out of ledge.")
+  expect position(tab) == "The crane, on floor 0 of 3"
+}
+
+test "the crane waits after a favor, and one Z undoes that" {
+  set_time_limit(180s)
+  tab = open_game()
+  deliver_the_bathtub(tab)
+  delivered = tab.stored(:local, "sketchbook/cottage")
+  slide_to(tab, 14)
+  wait_for(tab, "It runs out of ledge.")
+  tab.press("space")
+  wait_for(tab, "The neighbors float the armchair over")
+  touch_nothing(tab)
+  expect reading(tab) == "8 notches too far out" and is_drawn_at(tab, 0, 29)
+
+  tab.press("z")
+  expect position(tab) == "The crane, on floor 1 of 3" and reading(tab) == "Tail heavier, no load"
+  expect whereabouts(tab) == ["home", "waiting", "goes last"]
+  expect tab.stored(:local, "sketchbook/cottage") == delivered
+}
+
+test "a held key, or the slider on the way down or up, prevents the wait" {
+  set_time_limit(180s)
+  tab = open_game()
+  tab.key_down("right")
+  tab.press("space")
+  wait(1375ms)
+  expect whereabouts(tab)[0] == "aloft" and reading(tab) == "11 notches too far out"
+  wait(1s)
+  tab.key_up("right")
+  expect not is_drawn_at(tab, 0, 0)
+
+  for (delay, bathtub) in [(125ms, "waiting"), (500ms, "aloft")] {
+    tab.click("Start over")
+    slide_to(tab, 5)
+    wait(500ms)
+    tab.press("space")
+    wait(delay)
+    expect whereabouts(tab)[0] == bathtub
+    slide_to(tab, 7)
+    wait(2500ms)
+    expect reading(tab) == "4 notches too far out" and not is_drawn_at(tab, 0, 0)
+  }
+}
+
+// This is Plate V, with the bookcase just home.
+const bookcase_home = """
+  \{"sketches": [
+    \{"stance": \{"floor": 0, "pace": 0, "notch": 4}, "favors": 0,
+      "is_home": [false, false, false, false, false]},
+    \{"stance": \{"floor": 0, "pace": 6, "notch": 14}, "favors": 0, "cause": \{"lifted": 0},
+      "is_home": [false, false, false, false, false], "carried": 0},
+    \{"stance": \{"floor": 1, "pace": 31, "notch": 4}, "favors": 0, "cause": \{"delivered": 0},
+      "is_home": [true, false, false, false, false]}
+  ]}
+  """
+
+fn waiting_at_the_brink() -> BrowserTab {
+  tab = open_blank_tab()
+  tab.store(:local, "journal", `{"bookmark": "warehouse"}`)
+  tab.store(:local, "sketchbook/warehouse", bookcase_home)
+  tab.visit("/")
+  tab.set_frame_rate(8)
+  slide_to(tab, 12)
+  wait_for(tab, "It teeters at the edge.")
+  tab.press("space")
+  wait_for(tab, "It takes up the cello")
+  tab
+}
+
+test "a crane that waits at the brink teeters only once it goes on, and can back away instead" {
+  set_time_limit(180s)
+  tab = waiting_at_the_brink()
+  touch_nothing(tab)
+  expect position(tab) == "The crane, on floor 1 of 6" and reading(tab) == "3 notches too far out"
+  expect advice(tab) == "It will teeter when it goes on. Tip it the other way!"
+
+  if each(true, false) {
+    tab.click("Lower the hook")
+    expect advice(tab) == "It teeters at the edge. To save it, tip it the other way!"
+    wait(750ms)
+    expect position(tab) == "The crane, on floor 1 of 6"
+    wait(375ms)
+    expect position(tab) == "The crane, on floor 0 of 6"
+  } else {
+    slide_to(tab, 8)
+    wait(3s)
+    expect position(tab) == "The crane, on floor 1 of 6" and reading(tab) == "1 notch too close in"
+
+    // It has left its sketch, so this tears nothing out.
+    tab.press("z")
+    expect whereabouts(tab)[1] == "aloft"
+  }
+}
+
+test "a reload during the wait begins no wait" {
+  set_time_limit(120s)
+  tab = open_game()
+  lift_the_bathtub(tab)
+  wait(1s)
+  tab.reload()
+  tab.click("Begin observing")
+  tab.press("p")
+  wait(2s)
+  expect whereabouts(tab)[0] == "aloft" and not is_drawn_at(tab, 0, 0)
+}
