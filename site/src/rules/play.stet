@@ -88,8 +88,20 @@ pub type Play {
   claim if @activity == :rising { @game.is_level() }
   // All the way down, the hook is bound for the catch that the rules give it.
   claim if @activity is :lowering(outcome) { outcome == @game.next_catch() }
-  // It never lingers once the plate is finished.
-  claim if @activity is :lingering(_) { not @game.is_finished() }
+  // It lingers only after a delivery, and never once the plate is finished.
+  claim if @activity is :lingering(outcome) { outcome is :delivered(_) and not @game.is_finished() }
+  // Unless a slide is asked for, the hook stays put, and a new load comes up as it was sketched.
+  claim if @activity is :lowering(_) { @wants_to_go_on or @aim == @game.stance.notch }
+  claim if @activity is :raising(:lifted(_) | :favor(_)) { @wants_to_go_on or @is_as_it_lifted() }
+  // A waiting crane matches its sketch, and never keeps a player waiting who has asked for
+  // anything.
+  claim if @activity == :waiting_with_load {
+    @is_as_it_lifted() and not @wants_to_go_on and not @wants_to_lower and @keys_down.is_empty()
+  }
+  // No sigh or teeter has begun while it waits.
+  claim if @activity == :waiting_with_load {
+    @pending == :rest and @waited == 0.0 and @elapsed == 0.0
+  }
   // No key repeats but the latest that's still down.
   claim @held is none or @held == @keys_down.last()?.toward
 
@@ -114,6 +126,11 @@ pub fn Play.turn_back(edit self) {
       and (old @game.sketches).starts_with(@game.sketches)
   }
 
+  // One press undoes the lift or the favor that the crane is waiting after.
+  claim if old @activity == :waiting_with_load {
+    @game.sketches == old @game.sketches[..@game.sketches.size - 1]
+  }
+
   if @game.is_finished() { return }
   var game = @game
   game.turn_back()
@@ -130,8 +147,8 @@ pub fn Play.aim_at(edit self, notch: Notch) {
   claim @wants_to_go_on == (old @wants_to_go_on or notch != old @aim)
 
   if notch == @aim { return }
-  @aim = notch
   @go_on()
+  @aim = notch
   @dragged = @way_to_aim()
   @until_drag_stops = drag_pause_time
 }
@@ -153,16 +170,16 @@ pub fn Play.hold(edit self, toward: End, pair: KeyPair = :arrows) {
 
   // Its last release may never have been reported.
   @release(toward, pair: pair)
-  @go_on()
+  @nudge(toward)
   @keys_down.push(Key { toward, pair })
   @held = toward
   @until_repeat = first_repeat_time
-  @nudge(toward)
 }
 
 // An earlier key that's still down takes over, from the next repeat.
 pub fn Play.release(edit self, toward: End, pair: KeyPair = :arrows) {
   claim @has_only_been_asked(old self) and @aim == old @aim
+  claim @wants_to_go_on == old @wants_to_go_on
 
   at = @keys_down.find(Key { toward, pair }) else return
   _ = @keys_down.remove(at)
@@ -171,20 +188,27 @@ pub fn Play.release(edit self, toward: End, pair: KeyPair = :arrows) {
 
 pub fn Play.release_all(edit self) {
   claim @has_only_been_asked(old self) and @aim == old @aim
+  claim @wants_to_go_on == old @wants_to_go_on
 
   @keys_down.clear()
   @held = none
 }
 
-fn Play.nudge(edit self, toward: End) { @aim = Notch.of(@aim + toward.direction) else @aim }
+// A key asks for a slide whenever it's pressed or repeats, even at the arm's end.
+fn Play.nudge(edit self, toward: End) {
+  @go_on()
+  @aim = Notch.of(@aim + toward.direction) else @aim
+}
 
 // The hook goes down once the crane is on its feet. If it's sliding, it goes down at the first
 // thing that it can catch, or else where it stops.
 pub fn Play.ask_to_lower(edit self) {
   claim @has_only_been_asked(old self)
   claim @promised_catch() == @game.next_catch()
-  claim if @activity is :lingering(_) {
-    @wants_to_go_on and @wants_to_lower == (old @wants_to_lower or @game.next_catch() != :nothing)
+  claim @wants_to_go_on == old (@wants_to_go_on or @activity is :lingering(_) | :waiting_with_load)
+  claim if old @activity is :lingering(_) | :raising(_) | :waiting_with_load
+      and not @game.is_finished() {
+    @wants_to_lower == (old @wants_to_lower or @game.next_catch() != :nothing)
   }
 
   if @game.is_finished() or @activity is :lowering(_) { return }
@@ -238,6 +262,7 @@ fn Play.tick(edit self, seconds: F64) {
   claim @keeps_its_tally(old self)
   claim @keeps_its_promise(old self)
   claim @lingers_as_asked(old self)
+  claim @waits_with_load_as_asked(old self)
   claim @sketches_its_catch(old self)
 
   // A crane never slips while its hook is on the way to save it.
@@ -315,7 +340,6 @@ fn Play.slide_hook(edit self, seconds: F64) {
   if @activity == :rising { return }
   if @held is some(toward) and @until_repeat <= 0.0 {
     @until_repeat = repeat_time
-    @wants_to_go_on = true
     @nudge(toward)
   }
 
@@ -336,8 +360,12 @@ fn Play.slide_hook(edit self, seconds: F64) {
 
 fn Play.begin(edit self, activity: Activity) {
   proved require activity is not :lingering(_)
+    | :waiting_with_load
+    | :raising(:lifted(_) | :favor(_))
   proved require if activity == :rising { @game.is_level() }
-  proved require if activity is :lowering(outcome) { outcome == @game.next_catch() }
+  proved require if activity is :lowering(outcome) {
+    outcome == @game.next_catch() and @aim == @game.stance.notch
+  }
 
   // A lowering that catches nothing only pauses a sigh or a teeter, if that's still due.
   is_pause =
@@ -354,17 +382,18 @@ fn Play.begin(edit self, activity: Activity) {
 
 fn Play.finish_activity(edit self) {
   if @activity == :rising { return @finish_rise() }
-  if @activity is :raising(:lifted(_) | :favor(_)) and not (@is_in_a_hurry() or @wants_to_lower) {
-    return @begin(:waiting_with_load)
-  }
-
-  :lowering(outcome) = @activity else return @begin(:free)
-  @begin(:raising(outcome))
-  @game.lower()
-  @happenings.push(:caught(outcome))
-
-  if outcome is :delivered(_) and not @game.is_finished() and not @is_in_a_hurry() {
-    @activity = :lingering(outcome)
+  finished = @activity
+  @begin(:free)
+  match finished {
+    :lowering(outcome) => {
+      @game.lower()
+      @happenings.push(:caught(outcome))
+      lingers = outcome is :delivered(_) and not @game.is_finished() and not @is_in_a_hurry()
+      @activity = if lingers { :lingering(outcome) } else { :raising(outcome) }
+    }
+    :raising(:lifted(_) | :favor(_)) if not @is_in_a_hurry() and not @wants_to_lower =>
+      @activity = :waiting_with_load
+    else => {}
   }
 }
 
@@ -379,6 +408,7 @@ fn Play.finish_rise(edit self) {
 
 // Returns true if the hook has started down.
 fn Play.lower_if_due(edit self) -> Bool {
+  proved require @activity == :free
   claim if result {
     @activity is :lowering(_) and old @wants_to_lower
   } else {
@@ -445,6 +475,8 @@ fn Play.act_freely(edit self, seconds: F64, is_being_saved: Bool) {
 }
 
 fn Play.work_up_to(edit self, step: Step) {
+  proved require @activity == :free
+
   if step == @pending { return }
   @pending = step
   @has_sighed = false
@@ -488,10 +520,12 @@ spec fn Play.is_at_rest(self) -> Bool {
     and @happenings.is_empty()
 }
 
-// A control changes only what's wanted of the hook. It moves nothing, and cuts no wait short.
+// A control changes only what's wanted of the hook. It moves nothing, and cuts nothing short but a
+// wait with a new load, which is over as soon as the player wants to go on.
 spec fn Play.has_only_been_asked(self, earlier: Play) -> Bool {
+  goes_on = earlier.activity == :waiting_with_load and @wants_to_go_on
   identical(@game, earlier.game)
-    and identical(@activity, earlier.activity)
+    and identical(@activity, if goes_on { :free } else { earlier.activity })
     and @pending == earlier.pending
     and identical(@elapsed, earlier.elapsed)
     and identical(@waited, earlier.waited)
@@ -521,6 +555,28 @@ spec fn Play.lingers_as_asked(self, earlier: Play) -> Bool {
       == (not @game.is_finished() and earlier.keys_down.is_empty() and not earlier.wants_to_go_on)
     :lowering(_) => @activity is not :lingering(_) and @wants_to_go_on == earlier.wants_to_go_on
     else => @activity is not :lingering(_) and not (@activity is :lowering(_) and @wants_to_go_on)
+  }
+}
+
+// The crane has a load, and is just as it was sketched on getting that.
+spec fn Play.is_as_it_lifted(self) -> Bool {
+  @game.carried is not none
+    and @game.sketches.size > 1
+    and @game.matches(@game.latest_sketch())
+    and @aim == @game.stance.notch
+}
+
+// Once a new load is up the crane waits, unless a key is down, or a slide or a delivery was asked
+// for. Then time changes nothing at all. On the way up, no asking is forgotten or made up.
+spec fn Play.waits_with_load_as_asked(self, earlier: Play) -> Bool {
+  is_left_alone = earlier.keys_down.is_empty() and not earlier.wants_to_go_on
+  match earlier.activity {
+    :waiting_with_load => identical(self, earlier)
+    :raising(:lifted(_) | :favor(_)) if @activity != earlier.activity => @activity
+      == if is_left_alone and not earlier.wants_to_lower { :waiting_with_load } else { :free }
+    :raising(:lifted(_) | :favor(_)) => (if earlier.wants_to_go_on { @wants_to_go_on })
+      and if is_left_alone { not @wants_to_go_on }
+    else => @activity != :waiting_with_load
   }
 }
 
