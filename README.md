@@ -113,7 +113,7 @@ These hold for any building. They say nothing of a call that panics or never end
 
 - A control only asks for something, and nothing moves until time passes. The slide or the catch that follows may then end a sigh or a teeter.
 - No key repeats but the latest that's still down, and letting go of one asks for no notch. Keeping track of which are down is only tested.
-- If a standing crane is level, has a floor to grip and is left alone, it goes up once it has sighed. Each frame either raises it or counts in full toward the sigh, less a fiftieth of a second at the start and a microsecond a frame for rounding. That's for frames of up to ten seconds, and the page's are at most a quarter of one.
+- If a standing crane is level, has a floor to grip, isn't waiting with a new load and is left alone, it goes up once it has sighed. Each frame either raises it or counts in full toward the sigh, less a fiftieth of a second at the start and a microsecond a frame for rounding. That's for frames of up to ten seconds, and the page's are at most a quarter of one.
 - The crane takes no step but the one that the rules above give it, and that it has worked up to. It rises or slips only after a whole sigh or teeter, not counting time with its hook down.
 - Lowering for nothing gives back none of a sigh or a teeter, if the crane is still due that step.
 - A crane whose ledge bears it never slips while its hook is on its way toward the point of balance. That's while nothing blocks the hook, and it has further to go, or a key or a drag is about to ask for more. How long a key or a drag counts for is only tested.
@@ -123,7 +123,7 @@ These hold for any building. They say nothing of a call that panics or never end
 - The catch that the hook goes down for is the one that the rules give it, the one that's made and the one that's announced. Nothing changes hands without one.
 - Each rise, shuffle and slip is announced to the page as what it is, and none is announced that didn't happen.
 
-A frame is cut into ticks, and the rules about waits, steps, catches and announcements are proved of each tick. Of a whole frame, it's proved that the announcements add up to its change of floor, its favors and its deliveries.
+A frame is cut into ticks, and the rules about sighs, teeters, waits, steps, catches and announcements are proved of each tick. Of a whole frame, it's proved that the announcements add up to its change of floor, its favors and its deliveries.
 
 **Sketches**
 
@@ -133,6 +133,13 @@ A frame is cut into ticks, and the rules about waits, steps, catches and announc
 - A climb that reopens is unfinished, has just the sketches that it was given, and matches the latest. Which climbs are accepted is only tested.
 - The crane lingers after a delivery exactly when it isn't the last, no key is down, and no slide has been asked for since the hook started down. Then nothing moves or is announced, and the hook starts up on the tick after a slide or Lower is asked for. That Lower asks to go down again only if there's something to catch.
 - The page records a finish only for a finished climb, and saving a plate's sketches writes to that plate's key alone. That nothing else touches a record is only tested.
+
+**Waiting with a new load**
+
+- When a lifted thing or a favor is up, the crane waits exactly if no key is down, no slide has been asked for since the hook started down, and no Lower is waiting to go down. Otherwise it's free on that very tick. It waits at no other time. That a key's repeat counts as asking, and how long the load takes to come up, are only tested.
+- While it waits, time changes nothing at all and nothing is announced. No control changes the load, what's home, the favors or the sketches, and no sigh or teeter has begun.
+- A sliding key, a request for another notch, or Lower frees it at once. Letting go of keys, which is all that standing back does to the game, doesn't. That Lower asks to go down only if there's a delivery to make.
+- A waiting crane matches its latest sketch, so turning back tears that one out. Turning back and reopening leave no wait.
 
 **The plumb line**
 
@@ -147,12 +154,13 @@ A frame is cut into ticks, and the rules about waits, steps, catches and announc
 - That the search ends, and that its route is a shortest one. It's compared with a plain search on generated buildings.
 - How long a sigh and a teeter last, and the timing of held keys and drags. A key, the slider and a drag each save a teeter at its last moment, at an edge, an awning or a snag, with a load of each weight. Also that a shuffle, a teeter, a rise, a fall and a lowering each come to an end.
 - That the hook goes where it's asked and nowhere else, and that a slide or a Lower which is asked for during a rise is carried out after it. After generated presses and releases, it has to follow the latest key that's still down.
-- The advice under the plate. After generated moves, it has to name the right floor, and to say "Lower the hook" only when that works. At a snag, it's compared with what each load can do from the yellow half.
+- The advice under the plate. After generated moves, it has to name the right floor, and to say "Lower the hook" only when that works. At a snag, it's compared with what each load can do from the yellow half. Lingering and waiting have to change the warning at an edge, and no other advice.
+- That the crane waits after each of the 26 lifts along the routes, and that a player who holds a key or asks for a slide during a lift gets going on the same frame as before there were waits. The second is tried with the bathtub.
 - That the whole crane stays in view while it's followed, on each frame of all six plates, in three shapes of window.
 - The angles of the bobs. The crane's pose is tried with every load at every notch. On the page, the bob under the plate is measured at all 14 notches with the bathtub, and the crane's own at six readings.
 - That names stay large, whole and out of the way, on all six plates, in six sizes of picture, with the crane all over the building. Plate VI's are also read back on a phone's screen.
 - The painting. On all six plates, pixels are compared with the plan for every ledge, awning, gap, scaffold, post and owner's window, and something has to be painted where each thing waits. No window may hide a scaffold's timber. Plate I's crane, lingering hook, lit windows, one owner with her thing, and penciled route are read back too. The rest, such as whether a cello looks like one, was only looked at.
-- The page: its keys, dragging, captions, lists and saving, that no button in the toolbar but Start over ends a climb, and whole games of Plate I with and without a favor. Also turning back, reloading, two tabs, damaged saves and a browser that won't save.
+- The page: its keys, dragging, captions, lists and saving, that no button in the toolbar but Start over ends a climb, and whole games of Plate I with and without a favor. Also waiting with a new load, turning back, reloading, two tabs, damaged saves and a browser that won't save.
 - The sound is run by the page tests, but nobody has listened to it.
 
 ## What's checked when a plate is built
