@@ -89,15 +89,24 @@ These must always hold:
 
 ## What's proved
 
-These hold for any building. They say nothing of a call that panics or never ends, though a step and a slide are proved not to panic. They stop short of the page: no claim covers what it draws, or how it hands keys and time to the game. Only those under **Sketches** cover turning back, which is the one way to undo what the others promise.
+The rules below hold for any building. They share these limits:
+
+- Only the last rule under **Sketches** is about the page. Otherwise, what it draws and saves, and how it hands keys, touches and time to the game, are only tested.
+- They go by the game's own note of which keys are down, and of whether a Lower is still waiting to go down. Keeping that note right is only tested.
+- How long anything takes is only tested, including the 0.9 seconds of a sigh or a teeter.
+- Time passes in ticks of at most a fiftieth of a second, and most rules about time are proved of one tick. A frame is a run of ticks.
+- A rule covers turning back only if it says so. Turning back is the one way to undo what the others promise.
+- They say nothing of a call that panics or never ends, though a step and a slide are proved not to panic.
 
 **One move**
+
+These say what the crane's next step is. It puts that step off while its hook is down, or while it waits with a new load.
 
 - Until the plate is finished, a step raises the crane exactly when it's level and has a floor to grip, and then by one floor.
 - Along a floor it moves only toward its heavier end, and it does so whenever the way is clear.
 - Stone bears any load, an awning only one under 20 kg, and a gap none. Scaffolding snags exactly a load that's pushed rightward into it on the outer half of the arm. Nothing else stops a slide but the arm's ends.
 - Above the street, it slips exactly when it would shuffle into a snag or onto what won't bear it, or when it stands on such a ledge and can't rise. It never slips in the street.
-- A slip sets it exactly one floor down, on the nearest footing, and it keeps its load. Of two that are equally near, it may get either.
+- A slip sets it exactly one floor down, on the nearest footing, and it keeps its load. That a tie goes left isn't proved.
 - Every thing balances at some notch, heavier ones closer in, and a bare hook never does.
 
 **Things and favors**
@@ -112,33 +121,34 @@ These hold for any building. They say nothing of a call that panics or never end
 **In real time**
 
 - A control only asks for something, and nothing moves until time passes. The slide or the catch that follows may then end a sigh or a teeter.
-- No key repeats but the latest that's still down, and letting go of one asks for no notch. Keeping track of which are down is only tested.
-- If a standing crane is level, has a floor to grip, isn't waiting with a new load and is left alone, it goes up once it has sighed. Each frame either raises it or counts in full toward the sigh, less a fiftieth of a second at the start and a microsecond a frame for rounding. That's for frames of up to ten seconds, and the page's are at most a quarter of one.
-- The crane takes no step but the one that the rules above give it, and that it has worked up to. It rises or slips only after a whole sigh or teeter, not counting time with its hook down.
+- Letting go of a key asks for no notch. No key is chosen to repeat but the latest that's still down. That the hook then follows that key is only tested.
+- If a standing crane is level, has a floor to grip, isn't waiting with a new load and is left alone, it goes up once it has sighed. Every frame of up to ten seconds counts toward the sigh, which loses only a tick at its start and a little to rounding.
+- The crane takes no step but the one that the rules above give it. It rises or slips only after a whole sigh or teeter, not counting time with its hook down.
 - Lowering for nothing gives back none of a sigh or a teeter, if the crane is still due that step.
-- A crane whose ledge bears it never slips while its hook is on its way toward the point of balance. That's while nothing blocks the hook, and it has further to go, or a key or a drag is about to ask for more. How long a key or a drag counts for is only tested.
-- Nothing else keeps a standing crane sighing or teetering past its 0.9 seconds.
+- A crane whose ledge bears it never slips while its hook is on its way toward the point of balance. That's while nothing blocks the hook, and it has further to go, or a key or a drag is about to ask for more.
+- Nothing else makes a standing crane's sigh or teeter run over its time.
 - The crane is level for the whole of every rise, whatever you ask of its hook.
 - If Lower is pressed while the hook is over something that it can catch, it stays over that until it has caught it, whatever you ask meanwhile.
-- The catch that the hook goes down for is the one that the rules give it, the one that's made and the one that's announced. Nothing changes hands without one.
-- Each rise, shuffle and slip is announced to the page as what it is, and none is announced that didn't happen.
-
-A frame is cut into ticks, and the rules about sighs, teeters, waits, steps, catches and announcements are proved of each tick. Of a whole frame, it's proved that the announcements add up to its change of floor, its favors and its deliveries.
+- A lowered hook makes just the lift, delivery or favor that the rules give it, and that's the one announced to the page. Nothing changes hands in any other way.
+- Each rise, shuffle and slip is announced to the page as what it is, and none is announced that didn't happen. A whole frame's announcements add up to its change of floor, its favors and its deliveries.
 
 **Sketches**
 
 - A climb begins with one. Each lift, delivery and favor adds one, of the game on that very tick, and no other tick or control of the hook changes them.
-- Turning back puts the crane, the hook, the load, what's home and the favors all as one of the climb's own sketches has them. It tears out the latest exactly when the climb already matches it and it isn't the first. It leaves a finished plate as it is.
+- Turning back puts the crane, the hook, the load, what's home and the favors all as one of the climb's own sketches has them. It leaves a finished plate as it is.
+- It tears out the latest sketch exactly when the climb already matches it and it isn't the first. That one press turns back just once is only tested, except during a wait with a new load.
 - Afterward the hook is up, with no sigh, teeter, slide, Lower or held key left over. Ending a drag on the page, and the caption, are only tested.
-- A climb that reopens is unfinished, has just the sketches that it was given, and matches the latest. Which climbs are accepted is only tested.
-- The crane lingers after a delivery exactly when it isn't the last, no key is down, and no slide has been asked for since the hook started down. Then nothing moves or is announced, and the hook starts up on the tick after a slide or Lower is asked for. That Lower asks to go down again only if there's something to catch.
-- The page records a finish only for a finished climb, and saving a plate's sketches writes to that plate's key alone. That nothing else touches a record is only tested.
+- A climb that reopens is unfinished, and matches its latest sketch. That it has just the saved sketches is checked at every reopening, and a climb that fails is dropped. That a sound climb passes is only tested.
+- The crane lingers after a delivery exactly when it isn't the last, no key is down, and no slide has been asked for since the hook started down.
+- While it lingers, nothing moves or is announced. A slide or Lower starts the hook up on the next tick, and Lower asks to go down again only if there's something to catch.
+- The page records a finish only for a finished climb, and saving a plate's sketches writes to that plate's key alone. That the right plate and count of favors are recorded, and that nothing else touches a record, are only tested.
 
 **Waiting with a new load**
 
-- When a lifted thing or a favor is up, the crane waits exactly if no key is down, no slide has been asked for since the hook started down, and no Lower is waiting to go down. Otherwise it's free on that very tick. It waits at no other time. That a key's repeat counts as asking, and how long the load takes to come up, are only tested.
-- While it waits, time changes nothing at all and nothing is announced. No control changes the load, what's home, the favors or the sketches, and no sigh or teeter has begun.
-- A sliding key, a request for another notch, or Lower frees it at once. Letting go of keys, which is all that standing back does to the game, doesn't. That Lower asks to go down only if there's a delivery to make.
+- When a lifted thing or a favor is up, the crane waits exactly if no key is down, no slide has been asked for since the hook started down, and no Lower is waiting to go down. Otherwise it's free on that very tick. It waits at no other time. That a key's repeat counts as asking is only tested.
+- While it waits, time changes nothing at all and nothing is announced. No control of the hook changes the load, what's home, the favors or the sketches, and no sigh or teeter has begun.
+- A sliding key, a request for another notch, or Lower frees it at once. Lower then asks to go down only if there's a delivery to make.
+- Letting go of keys doesn't end the wait. That standing back and the list of plates don't end it is only tested.
 - A waiting crane matches its latest sketch, so turning back tears that one out. Turning back and reopening leave no wait.
 
 **The plumb line**
