@@ -30,3 +30,41 @@ README.md names each of these but the last, and I saw each one.
 4. **Z at the frontispiece tears out a sketch before you've seen the climb.** With two things home, reload and press Z. The second delivery is gone from the save, and nothing redoes it.
 5. **A slide that's asked for just before Lower doesn't prevent the wait.** At the start of Plate I, click notch 9 and press Space at once. The hook stops at the bathtub, the rest of the slide is dropped, and the crane waits. That fits "since the hook started down", but hardly "a player who has already asked for a slide loses no time".
 6. **One damaged record costs all of them.** With one plate's favors saved as -1, the next change to the journal leaves it with no records. The old text is kept under another key. I could only cause this by hand.
+
+## 2027-01-08, a second review, of 7fdc23b
+
+The code is as the review above found it, so its two bugs stand. I looked elsewhere, again in the released page in Chromium.
+
+- A script played all six plates to the end three times, at 4, 60 and 144 frames a second, taking the errands in listed, random and reverse order. It reloaded after every lift, favor and delivery but each plate's last. Every climb reopened with the same floor, load, deliveries and caption, and every record had the right count of favors. It never saw the crane rise while tipped.
+- I tried double clicks and taps, two fingers at once, keys after a click outside the game, other keyboard layouts, a restart of the browser's graphics, the longest captions in 16 sizes of window, and 40 presses of Start over, for a leak.
+- With a separate model of the rules, I searched every stance that each load can reach, with the errands in their listed order. It found no teeter at an edge that can't be saved.
+
+Nothing panicked, and no proved rule broke. Touch and keyboard layouts were emulated. I didn't try another browser, or listen to the sound.
+
+### Bugs
+
+**1. After a double click on "Turn to Plate II", Space tears a sketch out of that plate's saved climb.**
+
+- *Input.* Use a window of 1280 × 800. Deliver the piano on Plate II. Choose Plate I from the list, and finish it. Double-click the middle of "Turn to Plate II", wait a few seconds, and press Space.
+- *Right answer.* The hook goes down, and the piano stays home, as it does after a single click. Space is Lower, and nobody asked to turn back.
+- *What it did.* It turned back. The crane is in the street with the piano, the tally goes from "1 of 4 home" to "0 of 4 home", and the delivery is still gone after a reload. The double click had left the focus on Turn back, with no ring to show it. If you slide first, Space still turns back, but loses only the slide.
+
+**2. A double click on Begin observing, or on a plate in the list, sets a saved climb going and lowers its hook.**
+
+- *Input.* On Plate I, deliver the armchair at notch 9, from the left end of floor 2. Reload, and double-click Begin observing.
+- *Right answer.* The climb reopens "standing back with the hook up", as README.md says, and as it does after a single click.
+- *What it did.* Stand back goes off, and the hook goes down. Within three seconds the crane has slipped to floor 1, and is stranded. Z brings it back.
+- It also sets the climb going after a double click or a double tap on a plate in the list, or on Close, wherever that lies over the picture. I saw that at 1280 × 800, 900 × 700 and 390 × 760.
+
+**3. If the browser restarts its graphics, the building and most of the crane vanish, and the game plays on unseen.**
+
+- *Input.* Open any plate in a Chromium whose canvases are drawn by its GPU process, and restart that process, as a driver's reset does. I used SwiftShader, and the DevTools command `Browser.crashGpuProcess`.
+- *Right answer.* The picture comes back once the browser can draw again.
+- *What it did.* The plate is blank paper, but for the owners' names and a few lines, such as the crane's legs, eye and plumb line. The pictures under "Moving in" are gone too. It's the same after 30 seconds of play, after Z, and after choosing that plate from the list. Nothing says what's wrong. Reloading or opening another plate brings the picture back, and the climb is kept.
+
+### For the owner to decide
+
+1. **Lower ignores a second thumb.** On a touch screen, slide the hook over the bathtub, keep that thumb on the slider or the picture, and tap Lower with the other. Nothing happens, though the advice is "Lower the hook now". That's how the browser treats any button, but the crane doesn't wait. With a thumb on the slider, a tap on the picture does work.
+2. **The advice says to climb from a ledge that has no stone above it.** On Plate V, the bicycle can be lifted only from the right-hand ledge of floor 3. There the advice is "Take it 2 floors up. To climb, bring the plumb line to its mark beneath a stone ledge", but the only way on is to slip first. The search also found such ledges for Plate III's bookcase, Plate IV's rocking horse and Plate V's bathtub. Is that the puzzle, or should the advice say to go down?
+3. **The advice at a snag can send you away from the right floor.** On Plate IV, carry the lemon tree to floor 1, and walk right, past Mr. Haddad, to the scaffolding. It says to "find a way round by another floor", though he's just to the left. Sliding in puts the advice right.
+4. **On other keyboards, a second key turns back, and a named key may do nothing.** Y on a German keyboard, or W on a French one, tears out a saved sketch just as Z does. P on a Dvorak keyboard doesn't pause, and A on a French one doesn't slide. README.md gives only the letters.
