@@ -45,6 +45,26 @@ test "the crane waits with the bathtub, through a pause and the list of plates, 
   expect tab.value("Slide the hook") == "6" and not is_drawn_at(tab, 0, 0)
 }
 
+test "a bathtub that's lifted level takes the crane up with no wait, and one at notch 5 doesn't" {
+  set_time_limit(180s)
+  tab = open_game()
+  slide_to(tab, 14)
+  wait(2s)
+  slide_to(tab, 3)
+  wait(625ms)
+  tab.press("space")
+  wait_for(tab, "It takes up the bathtub")
+  expect reading(tab) == "Level"
+  wait(3s)
+  expect position(tab) == "The crane, on floor 1 of 3"
+  expect reading(tab) == "Level, but nothing to grip"
+
+  tab.click("Start over")
+  lift_the_bathtub(tab)
+  wait(3s)
+  expect reading(tab) == "2 notches too far out" and is_drawn_at(tab, 0, 0)
+}
+
 test "Lower sends a waiting crane on, with its hook up and its caption unchanged" {
   set_time_limit(180s)
   tab = open_game()

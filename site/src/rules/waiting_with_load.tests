@@ -185,14 +185,52 @@ test "a Lower that follows a slide in the same frame isn't taken for the end of 
   expect play.advance(1.0).has(:caught(:nothing))
 }
 
-test "a level crane beneath stone waits too, and then rises after a whole sigh" {
-  var play = Play(balcony(:bookcase, Floor("==...")))
+// Puts a crane with a bare hook at that pace of its floor, and starts the hook down at that notch.
+fn lower_at(edit play: Play, pace: Int, notch: Notch) {
+  var game = play.game
+  while game.stance.pace != pace {
+    toward: End = if pace > game.stance.pace { :arm } else { :tail }
+    _ = game.slide(toward)
+    if game.next_step() == :shuffle(toward) { game.step() }
+  }
+
+  while game.stance.notch != notch {
+    _ = game.slide(if notch > game.stance.notch { :arm } else { :tail })
+  }
+
+  play = Play.of(game)
+  play.ask_to_lower()
+  _ = play.advance(frame)
+}
+
+test "a bathtub that comes up level beneath stone rises hands off, after a whole sigh" {
+  var play = Play(Chapter.cottage.plate())
+  lower_at(edit play, each(2..=6), 3)
+  let_load_up(edit play)
+  expect play.game.load() == :bathtub
+  expect play.advance(0.89) == [:sighed] and play.advance(0.05) == [:rose]
+  expect play.advance(10.0) == [] and play.game.stance.floor == 1
+  expect play.game.next_step() == :rest
+}
+
+test "a favor that comes up level beneath stone rises hands off, and is counted once" {
+  var play = Play(Chapter.cottage.plate())
+  steer_to(edit play, :delivered(1))
+  play.aim_at(1)
+  pass_until(edit play, it => it.game.stance.floor == 1)
+  lower_at(edit play, each(15..=19), 10)
+  let_load_up(edit play)
+  expect play.game.load() == :crib
+  expect play.advance(10.0) == [:sighed, :rose, :sighed, :rose]
+  expect play.game.stance.floor == 3 and play.game.favors == 1
+}
+
+test "a level crane with nothing to grip still waits" {
+  var play = Play(balcony(:bookcase, Floor(each(".=...", "~=..."))))
   play.ask_to_lower()
   _ = play.advance(frame)
   expect_to_wait(edit play)
-  expect play.game.next_step() == :rise
-  play.ask_to_lower()
-  expect play.advance(0.89) == [:sighed] and play.advance(0.05) == [:rose]
+  expect play.game.next_step() == :rest
 }
 
 type Touch = aim(Notch) | hold(End) | release(End) | lower | wait(u8)
