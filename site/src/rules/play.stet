@@ -580,11 +580,16 @@ spec fn Play.waits_with_load_as_asked(self, earlier: Play) -> Bool {
   }
 }
 
-// The crane is on its feet, level and beneath stone, and nothing is being asked of its hook.
-spec fn Play.is_poised(self) -> Bool {
-  @activity == :free
-    and @game.is_level()
+spec fn Play.is_level_beneath_stone(self) -> Bool {
+  @game.is_level()
     and @game.plate.building.ledge(@game.stance.floor + 1, @game.stance.pace) == :stone
+}
+
+// The crane is level and beneath stone, and nothing is being asked of its hook. This names only the
+// movements that it has to finish first, so that no way of standing still is let off.
+spec fn Play.is_poised(self) -> Bool {
+  @activity is not :rising | :falling(_) | :lowering(_) | :raising(_)
+    and @is_level_beneath_stone()
     and @aim == @game.stance.notch
     and @held is none
     and not @wants_to_lower
