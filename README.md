@@ -19,10 +19,11 @@ It's written in Stet, whose pages are experimental. It needs Node 22.15 or later
 
 Lift something, and bring the plumb line to its mark beneath a stone ledge. Then lower the load to its owner from the floor above their window. **Show the way** pencils in a route. The browser remembers which **Plates** you've finished, and how far you've got with each of the others.
 
-## The sketchbook
+## The rules
 
 These must always hold:
 
+- The crane rises exactly when it's level and has a floor to grip.
 - Turning back or reopening gives one whole moment that this climb really had: crane, load, lit windows and favors together.
 - Every building can be finished, with everything delivered, from every sketch.
 - Only finishing a plate changes its record.
@@ -42,7 +43,7 @@ These must always hold:
 **Waiting with a new load**
 
 - After a lift or a favor, the thing comes up on the hook, and the crane waits where it is. The caption stays, and the plumb line and the advice are those for the new load.
-- It waits whatever step is due, so even a level crane beneath stone, or one on an awning that won't bear it, stays until it's asked to go on.
+- If the thing comes up level beneath stone, there's no wait: the crane sighs and rises, hands off. It waits whatever other step is due, so even one on an awning that won't bear it stays until it's asked to go on.
 - Asking for a slide ends the wait at once, by the same rules as for lingering. So does Lower, which sends the hook down only if there's a delivery to make. Standing back and the list of plates don't end it.
 - There's no wait if a sliding key is still down when the load is up, or a slide was asked for since the hook started down. A held key asks again each time that it repeats, which it does on the way up but not on the way down.
 - Lower, pressed while the load is coming up, goes ahead with no wait if there's a delivery to make. Otherwise it does nothing, and the crane still waits.
@@ -100,7 +101,7 @@ The rules below hold for any building. They share these limits:
 
 **One move**
 
-These say what the crane's next step is. It puts that step off while its hook is down, or while it waits with a new load.
+These say what the crane's next step is. It puts that step off while its hook is down. It puts off any step but a rise while it waits with a new load.
 
 - Until the plate is finished, a step raises the crane exactly when it's level and has a floor to grip, and then by one floor.
 - Along a floor it moves only toward its heavier end, and it does so whenever the way is clear.
@@ -122,7 +123,7 @@ These say what the crane's next step is. It puts that step off while its hook is
 
 - A control only asks for something, and nothing moves until time passes. The slide or the catch that follows may then end a sigh or a teeter.
 - Letting go of a key asks for no notch. No key is chosen to repeat but the latest that's still down. That the hook then follows that key is only tested.
-- If a standing crane is level, has a floor to grip, isn't waiting with a new load and is left alone, it goes up once it has sighed. Every frame of up to ten seconds counts toward the sigh, which loses only a tick at its start and a little to rounding.
+- If a standing crane is level, has a floor to grip and is left alone with its hook up, it goes up once it has sighed. Every frame of up to ten seconds counts toward the sigh, which loses only a tick at its start and a little to rounding.
 - The crane takes no step but the one that the rules above give it. It rises or slips only after a whole sigh or teeter, not counting time with its hook down.
 - Lowering for nothing gives back none of a sigh or a teeter, if the crane is still due that step.
 - A crane whose ledge bears it never slips while its hook is on its way toward the point of balance. That's while nothing blocks the hook, and it has further to go, or a key or a drag is about to ask for more.
@@ -145,7 +146,7 @@ These say what the crane's next step is. It puts that step off while its hook is
 
 **Waiting with a new load**
 
-- When a lifted thing or a favor is up, the crane waits exactly if no key is down, no slide has been asked for since the hook started down, and no Lower is waiting to go down. Otherwise it's free on that very tick. It waits at no other time. That a key's repeat counts as asking is only tested.
+- When a lifted thing or a favor is up, the crane waits exactly if it isn't level beneath stone, no key is down, no slide has been asked for since the hook started down, and no Lower is waiting to go down. Otherwise it's free on that very tick. It waits at no other time. That a key's repeat counts as asking is only tested.
 - While it waits, time changes nothing at all and nothing is announced. No control of the hook changes the load, what's home, the favors or the sketches, and no sigh or teeter has begun.
 - A sliding key, a request for another notch, or Lower frees it at once. Lower then asks to go down only if there's a delivery to make.
 - Letting go of keys doesn't end the wait. That standing back and the list of plates don't end it is only tested.

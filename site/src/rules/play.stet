@@ -88,8 +88,10 @@ pub type Play {
   claim if @activity == :rising { @game.is_level() }
   // All the way down, the hook is bound for the catch that the rules give it.
   claim if @activity is :lowering(outcome) { outcome == @game.next_catch() }
-  // It lingers only after a delivery, and never once the plate is finished.
-  claim if @activity is :lingering(outcome) { outcome is :delivered(_) and not @game.is_finished() }
+  // It lingers only after a delivery, with a bare hook, and never once the plate is finished.
+  claim if @activity is :lingering(outcome) {
+    outcome is :delivered(_) and @game.carried is none and not @game.is_finished()
+  }
   // Unless a slide is asked for, the hook stays put, and a new load comes up as it was sketched.
   claim if @activity is :lowering(_) { @wants_to_go_on or @aim == @game.stance.notch }
   claim if @activity is :raising(:lifted(_) | :favor(_)) { @wants_to_go_on or @is_as_it_lifted() }
@@ -98,6 +100,8 @@ pub type Play {
   claim if @activity == :waiting_with_load {
     @is_as_it_lifted() and not @wants_to_go_on and not @wants_to_lower and @keys_down.is_empty()
   }
+  // It never waits when it could rise.
+  claim if @activity == :waiting_with_load { not @is_level_beneath_stone() }
   // No sigh or teeter has begun while it waits.
   claim if @activity == :waiting_with_load {
     @pending == :rest and @waited == 0.0 and @elapsed == 0.0
@@ -391,8 +395,10 @@ fn Play.finish_activity(edit self) {
       lingers = outcome is :delivered(_) and not @game.is_finished() and not @is_in_a_hurry()
       @activity = if lingers { :lingering(outcome) } else { :raising(outcome) }
     }
-    :raising(:lifted(_) | :favor(_)) if not @is_in_a_hurry() and not @wants_to_lower =>
-      @activity = :waiting_with_load
+    :raising(:lifted(_) | :favor(_)) => {
+      goes_on = @is_in_a_hurry() or @wants_to_lower or @game.next_step() == :rise
+      if not goes_on { @activity = :waiting_with_load }
+    }
     else => {}
   }
 }
@@ -566,14 +572,16 @@ spec fn Play.is_as_it_lifted(self) -> Bool {
     and @aim == @game.stance.notch
 }
 
-// Once a new load is up the crane waits, unless a key is down, or a slide or a delivery was asked
-// for. Then time changes nothing at all. On the way up, no asking is forgotten or made up.
+// Once a new load is up the crane waits, unless it's level beneath stone, a key is down, or a slide
+// or a delivery was asked for. Then time changes nothing at all. On the way up, no asking is
+// forgotten or made up.
 spec fn Play.waits_with_load_as_asked(self, earlier: Play) -> Bool {
   is_left_alone = earlier.keys_down.is_empty() and not earlier.wants_to_go_on
+  waits = is_left_alone and not earlier.wants_to_lower and not earlier.is_level_beneath_stone()
   match earlier.activity {
     :waiting_with_load => identical(self, earlier)
     :raising(:lifted(_) | :favor(_)) if @activity != earlier.activity => @activity
-      == if is_left_alone and not earlier.wants_to_lower { :waiting_with_load } else { :free }
+      == if waits { :waiting_with_load } else { :free }
     :raising(:lifted(_) | :favor(_)) => (if earlier.wants_to_go_on { @wants_to_go_on })
       and if is_left_alone { not @wants_to_go_on }
     else => @activity != :waiting_with_load
