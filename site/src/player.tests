@@ -13,7 +13,12 @@ pub fn reading(tab: BrowserTab) -> Text { tab.texts(css(".reading"))[0] }
 pub fn remark(tab: BrowserTab) -> Text { tab.texts(css(".remark"))[0] }
 pub fn advice(tab: BrowserTab) -> Text { tab.texts(css(".advice"))[0] }
 pub fn whereabouts(tab: BrowserTab) -> List<Text> { tab.texts(css(".whereabouts")) }
+pub fn tally(tab: BrowserTab) -> Text { tab.texts(css(".tally"))[0] }
 pub fn slide_to(tab: BrowserTab, notch: Int) { tab.type("Slide the hook", "{notch}") }
+
+pub fn is_standing_back(tab: BrowserTab) -> Bool {
+  tab.attribute("Stand back", "aria-pressed") == "true"
+}
 
 // This is 0 if the bob is on its mark, -1 if it's to the left and 1 if it's to the right.
 pub fn bob_side(tab: BrowserTab) -> F64 {

@@ -2,12 +2,10 @@ import test_tabs { BrowserTab, css, wait }
 import ./picture { is_yellow_at }
 import ./player {
   deliver_the_armchair, deliver_the_bathtub, deliver_the_crib, heading, lift_the_bathtub, open_game,
-  position, remark, slide_to, wait_for, whereabouts,
+  position, remark, slide_to, tally, wait_for, whereabouts,
 }
 
 with test_tabs
-
-fn tally(tab: BrowserTab) -> Text { tab.texts(css(".tally"))[0] }
 
 fn come_back(tab: BrowserTab) {
   tab.reload()

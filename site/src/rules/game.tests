@@ -1,3 +1,4 @@
+import ./balance { Notch }
 import ./samples { cottage }
 
 fn slide_to(edit game: Game, notch: Int) {
@@ -45,4 +46,9 @@ test "the neighbors help only a crane that can reach nothing" {
   expect game.is_stranded()
   game.lower()
   expect game.load() == :clock and game.favors == 1
+}
+
+// Sets the crane down anywhere, without the moves that would get it there.
+pub fn put(edit game: Game, floor: Int, pace: Int, notch: Notch) {
+  game.stance = Stance { floor, pace, notch }
 }
