@@ -102,3 +102,80 @@ test "a double click or tap leaves a saved climb standing back, and a tap a seco
     wait_for(tab, dabbles)
   }
 }
+
+type Screen = frontispiece | list_of_plates | finished_plate | foot_of_page
+
+fn show(tab: BrowserTab, screen: Screen) {
+  tab.store(:local, "journal", `{"bookmark": "cottage"}`)
+  save(tab, :cottage, armchair_home)
+  tab.reload()
+  if screen != :frontispiece { tab.click("Begin observing") }
+  match screen {
+    :frontispiece => {}
+    :list_of_plates => tab.click("Plates")
+    :finished_plate => finish_plate_one(tab)
+    :foot_of_page => tab.scroll_by(css("h1"), 0, 2000)
+  }
+
+  wait(1s)
+}
+
+fn buttons_of(screen: Screen) -> Text {
+  match screen {
+    :frontispiece => ".frontispiece button"
+    :list_of_plates => "dialog button"
+    :finished_plate => ".controls button"
+    :foot_of_page => ".toolbar button"
+  }
+}
+
+// What the page shows, how far it's scrolled, and which control would hear a key.
+fn outcome(tab: BrowserTab) -> (Text, F64, List<Text>) {
+  wait(1s)
+  (
+    tab.screen(),
+    tab.bounding_box(css("html")).y,
+    tab.texts(css(":is(button, input, dialog):focus")),
+  )
+}
+
+// The buttons are found on the page, so that a new one is tried too. On a phone, any button in the
+// toolbar scrolls back to the picture.
+test "wherever a button's first press changes what's under the pointer, a second adds nothing" {
+  set_time_limit(10m)
+  (screen, pointer) = (each(Screen.all), each(Pointer.all))
+  tab = piano_home(window: if pointer == :mouse { (1280, 800) } else { (390, 760) })
+  show(tab, screen)
+  for label in tab.texts(css(buttons_of(screen))) {
+    button = css(buttons_of(screen), text: label)
+    area = tab.bounding_box(button)
+    (x, y) = (area.x + 12.0, area.y + area.height / 2.0)
+    press_at(tab, pointer, (x, y))
+    single = outcome(tab)
+    is_still_there =
+      tab.count(button) == 1 and tab.bounding_box(button) == area and tab.count(css("dialog")) == 0
+    show(tab, screen)
+    if is_still_there { continue }
+
+    // The second half is slow and unsteady.
+    press_at(tab, pointer, (x, y))
+    wait(400ms)
+    press_at(tab, pointer, (x + 10.0, y - 5.0))
+    expect (label, outcome(tab)) == (label, single)
+    show(tab, screen)
+  }
+}
+
+test "a press that slides off any button leaves Space to lower the hook" {
+  set_time_limit(180s)
+  tab = piano_home()
+  tab.click("Begin observing")
+  for label in tab.texts(css("button")) {
+    press_and_slide_off(tab, css("button", text: label))
+    tab.press("space")
+    wait(500ms)
+    expect (label, remark(tab), tally(tab)) == (label, dabbles, "1 of 4 home")
+    tab.reload()
+    tab.click("Begin observing")
+  }
+}
