@@ -1,5 +1,6 @@
 import ./captions
 import ./controls { Controls }
+import ./double_clicks
 import ./journal
 import ./notes { FieldNotes }
 import ./rules/balance { End }
@@ -14,6 +15,7 @@ claim never uses journal.Journal.record except [session.record_finish]
 view Page() {
   <main
     class="spread light"
+    on.mount={double_clicks.ignore_stray_presses()}
     on.keydown={press(event)}
     on.keyup={if sliding_key(event) is some((end, pair)) { session.release(end, pair) }}
   >

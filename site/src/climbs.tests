@@ -8,7 +8,8 @@ import ./rules/game { Game, put }
 // Each is the floor, the pace and the notch at which the hook was lowered.
 pub type Catches = List<(Int, Int, Notch)>
 
-// On Plate I, the armchair has gone in from the left end of floor 2. Left to go on, the crane slips.
+// On Plate I, the armchair has gone in from the left end of floor 2. Left to go on, the crane
+// slips.
 pub const armchair_home: Catches = [(0, 0, 5), (1, 10, 5), (1, 10, 10), (2, 16, 9)]
 
 pub fn save(tab: BrowserTab, chapter: Chapter, catches: Catches) {

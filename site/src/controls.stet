@@ -2,6 +2,7 @@
 // lower it and to turn back.
 import ./art/pose { scale_angle, scale_ticks }
 import ./captions
+import ./double_clicks
 import ./rules/balance { Notch, last_notch, plumb_line }
 import ./session
 
@@ -35,7 +36,8 @@ view Hook() {
     <span>
       "Slide the hook" <span class="keys" aria-hidden="true"><kbd>"←"</kbd><kbd>"→"</kbd></span>
     </span>
-    // Turning back replaces the slider, which is the only way to end a drag of it.
+    // Turning back replaces the slider, which is the only way to end a drag of it. The browser
+    // slides it for a finger even if nothing hears the press.
     <input
       type="range"
       key={session.turns_back}
@@ -43,15 +45,19 @@ view Hook() {
       min="1"
       max={last_notch}
       value={@aim}
+      on.touchstart={if double_clicks.is_stray { event.prevent_default() }}
       on.input={if Notch.of(value) is some(notch) { session.aim_at(notch) }}
     />
   </label>
   <button class="primary large" aria-label="Lower the hook" on.click={session.lower()}>
     "Lower" <span class="keys"><kbd>"Space"</kbd></span>
   </button>
+
+  // This keeps Space for itself while it has the focus, so only Tab may give it that.
   <button
     class="turn-back large"
     aria-label="Turn back"
+    on.mousedown={event.prevent_default()}
     on.keydown.space={event.stop_propagation()}
     on.click={
       session.turn_back()

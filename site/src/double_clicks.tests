@@ -1,7 +1,9 @@
 // The second half of a double click or tap, and presses that leave the focus behind.
 import test_tabs { BrowserTab, css, wait }
 import ./climbs { armchair_home, reopen, save }
-import ./player { heading, is_standing_back, position, remark, take_the_crib_up, tally, wait_for }
+import ./player {
+  heading, is_standing_back, position, remark, take_the_crib_up, tally, wait_for, whereabouts,
+}
 
 with test_tabs
 
@@ -16,15 +18,17 @@ fn middle_of(tab: BrowserTab, target: Str) -> (F64, F64) {
 
 // Clicks or taps whatever is at that point of the window.
 fn press_at(tab: BrowserTab, pointer: Pointer, point: (F64, F64)) {
-  y = point.1 - tab.bounding_box(css("html")).y
+  front = css(if tab.count(css("dialog")) > 0 { "dialog" } else { "html" })
+  area = tab.bounding_box(front)
+  (x, y) = (point.0 - area.x, point.1 - area.y)
   match pointer {
     :mouse => {
-      tab.point_at(css("html"), point.0, y)
+      tab.point_at(front, x, y)
       tab.pointer_down()
       tab.pointer_up()
     }
     :finger => {
-      tab.finger_down(css("html"), point.0, y)
+      tab.finger_down(front, x, y)
       tab.finger_up()
     }
   }
@@ -55,6 +59,24 @@ test "after a double click on Turn to Plate II, Space lowers the hook and the pi
   expect remark(tab) == dabbles and tally(tab) == "1 of 4 home"
   tab.reload()
   expect tally(tab) == "1 of 4 home"
+}
+
+test "on a phone, the second half of a double tap doesn't drag the slider that it lands on" {
+  set_time_limit(120s)
+  tab = piano_home(window: (390, 760))
+  finish_plate_one(tab)
+  button = tab.bounding_box("Turn to Plate II")
+  press_at(tab, :finger, (button.x + 12.0, button.y + 30.0))
+  slider = tab.bounding_box(css(".arm input"))
+  for is_second_half in [true, false] {
+    (x, y) = (button.x + 12.0 - slider.x, button.y + 30.0 - slider.y)
+    tab.finger_down(css(".arm input"), x, y)
+    tab.finger_move(css(".arm input"), x - 8.0, y)
+    tab.finger_up()
+    expect (tab.value("Slide the hook") == "3") == is_second_half
+    expect is_standing_back(tab) == is_second_half
+    wait(1s)
+  }
 }
 
 fn press_and_slide_off(tab: BrowserTab, target: Str) {
@@ -103,10 +125,32 @@ test "a double click or tap leaves a saved climb standing back, and a tap a seco
   }
 }
 
+test "a double click outside the list of plates only closes it" {
+  set_time_limit(120s)
+  tab = reopen(:cottage, armchair_home)
+  tab.click("Begin observing")
+  tab.click("Plates")
+  wait(1s)
+  for _ in 0..2 { press_at(tab, :mouse, (100.0, 300.0)) }
+  expect not tab.is_visible("List of plates") and is_standing_back(tab)
+}
+
+test "quick presses all count on a button that stays put, and away from one that has gone" {
+  set_time_limit(120s)
+  tab = reopen(:cottage, armchair_home)
+  (x, y) = middle_of(tab, "Begin observing")
+  press_at(tab, :mouse, (x, y))
+  press_at(tab, :mouse, (x, y - 45.0))
+  expect not is_standing_back(tab)
+  tab.double_click("Turn back")
+  expect whereabouts(tab) == ["home", "waiting", "goes last"]
+}
+
 type Screen = frontispiece | list_of_plates | finished_plate | foot_of_page
 
 fn show(tab: BrowserTab, screen: Screen) {
-  tab.store(:local, "journal", `{"bookmark": "cottage"}`)
+  bookmark = if screen == :finished_plate { "terrace" } else { "cottage" }
+  tab.store(:local, "journal", "\{\"bookmark\": \"{bookmark}\"}")
   save(tab, :cottage, armchair_home)
   tab.reload()
   if screen != :frontispiece { tab.click("Begin observing") }

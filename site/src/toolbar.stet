@@ -15,7 +15,12 @@ pub view Toolbar() {
     Window.focus("stage")
   }
 
-  <div class="toolbar" on.keydown.space={event.stop_propagation()}>
+  // These keep Space for themselves while they have the focus, so only Tab may give them that.
+  <div
+    class="toolbar"
+    on.mousedown={event.prevent_default()}
+    on.keydown.space={event.stop_propagation()}
+  >
     <Tool is_on={session.shows_way} on.use={session.toggle_way()}>"Show the way"</Tool>
     <Tool is_on={session.is_standing_back} on.use={session.toggle_standing_back()}>
       "Stand back"
@@ -27,7 +32,7 @@ pub view Toolbar() {
   if @shows_contents { <Contents on.close={close_contents()}/> }
 }
 
-// A focused button keeps Space for itself, so this one hands the focus back to the plate.
+// Once it's been used, this hands the focus back to the plate.
 view Tool(is_on: Bool? = none, children: view(), on.use) {
   <button
     type="button"
