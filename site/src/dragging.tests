@@ -56,3 +56,23 @@ test "a slanting flick scrolls and leaves the crane waiting, and a sideways drag
   wait(2500ms)
   expect not is_yellow_at(tab, 22, -56)
 }
+
+// A thumb may set off one way and then go another, so it's the browser that says which scroll.
+test "any swipe either scrolls the page and asks nothing, or slides the hook by its travel" {
+  set_time_limit(5m)
+  tab = on_a_phone()
+  tab.click("Start over")
+  start = each((0.0, 0.0), (10.0, 0.0), (-13.0, 0.0), (0.0, -10.0), (30.0, 0.0))
+  for (dx, dy) in [
+    (0.0, -90.0), (0.0, 90.0), (40.0, -90.0), (-60.0, -60.0), (60.0, 50.0), (-44.0, 0.0),
+    (12.0, 0.0),
+  ] {
+    tab.press("z")
+    tab.scroll_by(css(".scene"), 0, 100.0 - scrolled_by(tab))
+    end = (start.0 + dx, start.1 + dy)
+    scrolls = swipe(tab, [start, end])
+    notch = if scrolls { 4.0 } else { 4.0 + (end.0 / 22.0).round() }
+    expect (end, is_standing_back(tab), tab.value("Slide the hook"))
+      == (end, scrolls, notch.to_fixed(0))
+  }
+}
