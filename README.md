@@ -30,7 +30,7 @@ These must always hold:
 - A player who has already asked for a slide loses no time to a wait with a new load.
 - Waiting changes nothing of the load, what's home, the favors or the sketches.
 - A slide always ends a wait.
-- The stray half of a double click never moves or undoes anything.
+- A scroll, or the stray half of a double click, never moves or undoes anything.
 
 **Sketches.** One is made when a climb begins, and at each lift, delivery and favor. It holds the crane's floor and pace, the hook's notch, the load, what's home, the count of favors and the caption.
 
@@ -72,6 +72,7 @@ These must always hold:
 - A press is the second half of a double click or tap if it begins within half a second and 40 pixels of a click on a button. It's ignored if that button is no longer under the spot that was clicked, because it has gone, moved or been covered. A click outside the list of plates counts as one on a button.
 - On a button that stays put, such as Turn back, every click counts.
 - Space presses Turn back, or a button in the toolbar, only if you've tabbed to it. The mouse never leaves the focus there.
+- A swipe that scrolls the page asks nothing of the game. So a finger or a pen on the picture slides the hook only once it has gone over 16 pixels, and more sideways than up or down, or else when it lifts without having scrolled.
 
 ## What the brief left open
 
@@ -180,6 +181,7 @@ These say what the crane's next step is. It puts that step off while its hook is
 - The painting. On all six plates, pixels are compared with the plan for every ledge, awning, gap, scaffold, post and owner's window, and something has to be painted where each thing waits. No window may hide a scaffold's timber. Plate I's crane, lingering hook, lit windows, one owner with her thing, and penciled route are read back too. The rest, such as whether a cello looks like one, was only looked at.
 - The page: its keys, dragging, captions, lists and saving, that no button in the toolbar but Start over ends a climb, and whole games of Plate I with and without a favor. Also waiting with a new load, turning back, reloading, two tabs, damaged saves and a browser that won't save.
 - Double clicks and taps. Each button that changes what's under the pointer has to do the same for two presses as for one, by mouse at a desk and by finger on a phone. Space has to lower the hook after a press that slides off any button.
+- That a swipe which scrolls asks nothing, and any other slides the hook by its travel. That's tried with 35 straight and curved swipes, by an emulated finger.
 - The sound is run by the page tests, but nobody has listened to it.
 
 ## What's checked when a plate is built

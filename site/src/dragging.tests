@@ -17,8 +17,8 @@ fn scrolled_by(tab: BrowserTab) -> F64 { -tab.bounding_box(css("html")).y }
 
 // Each point is measured from where the finger came down. Returns true if the page scrolled.
 fn swipe(tab: BrowserTab, path: [(F64, F64)]) -> Bool {
-  before = scrolled_by(tab)
   tab.finger_down(css(".scene"), 150, 400)
+  before = scrolled_by(tab)
   for (dx, dy) in path {
     tab.finger_move(css(".scene"), 150.0 + dx, 400.0 + dy + scrolled_by(tab) - before)
   }
