@@ -1,7 +1,8 @@
 import test_tabs { css, open_tab, wait }
+import ./climbs { reopen }
 import ./player {
-  bob_side, deliver_the_bathtub, go_on, lift_the_bathtub, open_game, reading, remark, slide_to,
-  wait_for,
+  advice, position, bob_side, deliver_the_bathtub, go_on, lift_the_bathtub, open_game, reading,
+  remark, slide_to, wait_for,
 }
 
 with test_tabs
@@ -72,6 +73,28 @@ test "the advice at scaffolding says whether the load can pass" {
   slide_to(tab, 14)
   wait_for(tab, "The bent arm snags on the scaffolding.")
   expect tab.texts(css(".advice")) == ["Slide the hook in! {words}"]
+}
+
+test "a telescope that has risen too far is tugged down to its owner, as the advice says" {
+  set_time_limit(180s)
+  tab = reopen(:observatory, [
+    (0, 20, 5), (1, 2, 5), (0, 6, 5), (3, 26, 5), (3, 31, 5), (4, 0, 2), (4, 0, 8),
+  ])
+  slide_to(tab, 9)
+  wait(3s)
+  slide_to(tab, 8)
+  tug = "There's no straight way from here. Tug at the scaffolding until it slips."
+  wait_for(tab, tug)
+  expect position(tab) == "The crane, on floor 7 of 8"
+  slide_to(tab, 9)
+  while position(tab) == "The crane, on floor 7 of 8" {
+    expect advice(tab) == tug
+    wait(250ms)
+  }
+
+  expect remark(tab).starts_with("It tugs at the scaffolding once too often")
+  expect position(tab) == "The crane, on floor 6 of 8"
+  expect advice(tab) == "Lower the hook now, to give it to Professor Ito."
 }
 
 test "a held key slides the hook until it's let go, and the browser keeps its own shortcuts" {

@@ -1,6 +1,7 @@
 import ./rules/balance { End, Notch }
 import ./rules/book { Chapter }
 import ./rules/building { Floor }
+import ./rules/game { put }
 import ./rules/samples { balcony, cottage }
 import ./rules/things { Thing }
 
@@ -130,6 +131,37 @@ test "the birdcage backs through scaffolding on the red half" {
   expect game.load() == :birdcage and game.stance.hook_pace() >= 30
   slide_and_wander(edit game, 8)
   expect game.stance == Stance { floor: 3, pace: 10, notch: 8 }
+}
+
+// The errands before this one are home, and it's on the hook.
+fn carrying(chapter: Chapter, thing: Thing) -> Game {
+  var game = Game(chapter.plate())
+  while game.load() != thing { make_next_catch(edit game) }
+  game
+}
+
+const no_straight_way = "There's no straight way from here."
+const tug = "{no_straight_way} Tug at the scaffolding until it slips."
+
+test "the telescope is tugged down from floor 7, where there's no edge" {
+  var game = carrying(:observatory, :telescope)
+  put(edit game, 7, 7, 8)
+  expect advice_for(game) == tug
+  slide_and_wander(edit game, 9)
+  expect game.next_step() == :slip(:snag) and advice_for(game) == tug
+  game.step()
+  expect advice_for(game) == "Lower the hook now, to give it to Professor Ito."
+}
+
+test "with no stone to reach, or a gap before the owner, the advice is how to leave the floor" {
+  (chapter, thing, (floor, pace, notch), words) = each(
+    (Chapter.warehouse, Thing.bicycle, (3, 37, 4), "Walk off an edge."),
+    (Chapter.warehouse, Thing.bathtub, (5, 6, 4), "Step onto an awning, and let it give way."),
+    (Chapter.townhouse, Thing.aquarium, (2, 0, 4), "Climb a floor first."),
+  )
+  var game = carrying(chapter, thing)
+  put(edit game, floor, pace, notch)
+  expect advice_for(game) == "{no_straight_way} {words}"
 }
 
 fn expect_true_advice(game: Game) {
