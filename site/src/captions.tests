@@ -1,6 +1,7 @@
 import ./rules/balance { End, Notch }
 import ./rules/book { Chapter }
 import ./rules/building { Floor }
+import ./rules/crane { Step }
 import ./rules/game { put }
 import ./rules/samples { balcony, cottage }
 import ./rules/things { Thing }
@@ -162,6 +163,89 @@ test "with no stone to reach, or a gap before the owner, the advice is how to le
   var game = carrying(chapter, thing)
   put(edit game, floor, pace, notch)
   expect advice_for(game) == "{no_straight_way} {words}"
+}
+
+// Tries every slide and step from here, and says whether that comes about before the floor is left.
+fn can_get_to(game: Game, is_there: fn(Game) -> Bool) -> Bool {
+  var trial = copy game, tried = Set<Stance>(), untried: List<Stance> = [game.stance]
+  while untried.pop() is some(stance) {
+    if stance.floor != game.stance.floor or tried.has(stance) { continue }
+    tried.add(stance)
+    for slide in [some(End.tail), some(End.arm), none] {
+      put(edit trial, stance.floor, stance.pace, stance.notch)
+      if is_there(trial) { return true }
+      if slide is some(end) { _ = trial.slide(end) } else { trial.step() }
+      untried.push(trial.stance)
+    }
+  }
+
+  false
+}
+
+// The step that some advice asks for, or none if it asks only for the hook to be over the owner.
+fn step_named_by(words: Str) -> Step? {
+  if words.ends_with("beneath a stone ledge.") or words.ends_with("Climb a floor first.") {
+    return :rise
+  }
+
+  if words.ends_with("alk off an edge.") { return :slip(:edge) }
+  if words.ends_with("Step onto an awning, and let it give way.") { return :slip(:awning) }
+  if words == tug { :slip(:snag) } else { none }
+}
+
+fn can_take(game: Game, step: Step?) -> Bool {
+  can_get_to(game, it => if step is none {
+    it.next_catch() != :nothing
+  } else {
+    it.next_step() == step
+  })
+}
+
+fn step_off_floor_along(game: Game, route: [Stance]) -> Step? {
+  var follower = copy game
+  for next in route {
+    if next.floor != game.stance.floor { return follower.next_step() }
+    move_to(edit follower, next)
+  }
+
+  none
+}
+
+fn expect_a_way_that_is_there(game: Game) {
+  route = game.route() else panic("every thing can be carried home")
+  words = advice(game, :free, route)
+  floors_up = route[route.size - 1].floor - game.stance.floor
+  straight: Step? = if floors_up > 0 { :rise } else if floors_up < 0 { :slip(:edge) } else { none }
+  is_straight = can_take(game, straight)
+  wanted = if is_straight { straight } else { step_off_floor_along(game, route) }
+
+  is_tugging = wanted == :slip(:snag) and game.next_step() == :slip(:snag)
+  if game.next_step() is :slip(_) | :tug and not is_tugging {
+    expect words == warning(game, :free)
+    return
+  }
+
+  expect (game.stance, words, can_take(game, step_named_by(words))) == (game.stance, words, true)
+  expect step_named_by(words) == wanted and words.starts_with(no_straight_way) == not is_straight
+  if game.plate.title is "Pudding Lane" | "Bellwether Terrace" { expect is_straight }
+}
+
+test "from every ledge, with every load, the advice names a way that can be taken" {
+  set_time_limit(5m)
+  chapter = each(Chapter.all)
+  building = chapter.plate().building
+  for errand in chapter.plate().errands {
+    var game = carrying(chapter, errand.thing)
+    for floor in 0..=building.roof() {
+      for bay in 0..building.bays() {
+        if building.floors[floor].ledges[bay] == :gap { continue }
+        for (pace, notch) in [(0, 1), (2, balancing_notch(errand.thing)), (4, 12)] {
+          put(edit game, floor, 5 * bay + pace, notch)
+          expect_a_way_that_is_there(game)
+        }
+      }
+    }
+  }
 }
 
 fn expect_true_advice(game: Game) {
