@@ -31,6 +31,7 @@ These must always hold:
 - Waiting changes nothing of the load, what's home, the favors or the sketches.
 - A slide always ends a wait.
 - A scroll, or the stray half of a double click, never moves or undoes anything.
+- The advice names only a way that can be taken from where the crane stands.
 
 **Sketches.** One is made when a climb begins, and at each lift, delivery and favor. It holds the crane's floor and pace, the hook's notch, the load, what's home, the count of favors and the caption.
 
@@ -67,6 +68,12 @@ These must always hold:
 - If the browser won't save, the climbs last until the page is left.
 - Two tabs on one plate each play their own climb. The one that's kept is the last to have gained or lost a sketch.
 
+**Advice with a load**
+
+- It says to climb beneath stone, to walk off an edge or to bring the hook above the owner only if that can be done without first leaving the floor.
+- Otherwise it says "There's no straight way from here.", and then how the penciled route leaves this floor: by climbing, off an edge, through an awning or by tugging at scaffolding. The route is the shortest from where the crane is now, so this may change as the crane or its hook moves.
+- A warning of an edge, an awning or a snag takes the place of either. But while the advice is to tug, a snag doesn't change it.
+
 **Clicks and touches**
 
 - A press is the second half of a double click or tap if it begins within half a second and 40 pixels of a click on a button. It's ignored if that button is no longer under the spot that was clicked, because it has gone, moved or been covered. A click outside the list of plates counts as one on a button.
@@ -87,7 +94,7 @@ These must always hold:
 - Lower, pressed during a rise, waits for the crane to stand. Then the hook goes down at the first thing that it can catch, even one right beneath it, and that ends its slide. Otherwise it goes down where it stops, which it hasn't while a held key is still sliding it.
 - A floor to grip is a stone ledge over the mast. An awning can't be gripped, and bears only loads under 20 kg.
 - Scaffolding catches a load that's pushed rightward into it on the red half of the arm. If the crane keeps tugging, it slips. Nothing snags leftward, so backing away always frees the crane.
-- A load over 20 kg can pass scaffolding on the yellow half. A lighter one can't walk the crane rightward from there, and has to go round by another floor. The advice at a snag says which.
+- A load over 20 kg can pass scaffolding on the yellow half. A lighter one can't walk the crane rightward from there, and has to go round by another floor. The warning at a snag says which.
 - A slip between two equally near footings goes left.
 - A load is let go only at its owner's window. The roof's errand stays under a dust sheet until the others are home. After that one, the crane sleeps. An earlier load may ride to the roof, though that finishes nothing.
 - If a bare hook can reach nothing, lowering it asks the neighbors to float the next thing over. That's a *favor*, and the list of plates keeps your fewest.
@@ -123,6 +130,7 @@ These say what the crane's next step is. It puts that step off while its hook is
 - A thing gets home exactly when it's lowered over its own window. It stays home, and no load leaves the hook in any other way.
 - A bare hook that's lowered over a waiting thing lifts it. Apart from a favor, a thing is lifted only from its own place. The last can't be had in either way until the others are home.
 - A crane is *stranded* exactly when its hook is bare, something isn't home, and no run of slides and steps brings the hook over a thing that it may lift. The search finds a route exactly when there is one, and its routes are made of real moves. A route takes no account of how quick the player is.
+- The search behind the advice finds exactly the paces and notches that can be reached without leaving the floor. Choosing the words from those is only tested.
 - Only a stranded crane gets a favor, and it's never refused. Each favor is counted once, and nothing else is.
 - Recording a finish keeps that plate's fewest favors, and changes no other plate's.
 - A finished plate has everything home, and the crane on the roof.
@@ -173,7 +181,7 @@ These say what the crane's next step is. It puts that step off while its hook is
 - That the search ends, and that its route is a shortest one. It's compared with a plain search on generated buildings.
 - How long a sigh and a teeter last, and the timing of held keys and drags. A key, the slider and a drag each save a teeter at its last moment, at an edge, an awning or a snag, with a load of each weight. Also that a shuffle, a teeter, a rise, a fall and a lowering each come to an end.
 - That the hook goes where it's asked and nowhere else, and that a slide or a Lower which is asked for during a rise is carried out after it. After generated presses and releases, it has to follow the latest key that's still down.
-- The advice under the plate. After generated moves, it has to name the right floor, and to say "Lower the hook" only when that works. At a snag, it's compared with what each load can do from the yellow half. Lingering and waiting have to change the warning at an edge, and no other advice.
+- The advice under the plate. From every bay of every ledge, with each of its plate's loads, a plain search has to be able to do what it says, and it has to be the usual advice wherever that can be followed. The same goes after generated moves, when any floor that it names has to be right, and it has to say "Lower the hook" only when that works. At a snag, it's compared with what each load can do from the yellow half. Lingering and waiting have to change the warning at an edge, and no other advice.
 - That the crane waits after each of the 26 lifts along the routes, and that a player who holds a key or asks for a slide during a lift gets going on the same frame as before there were waits. The second is tried with the bathtub.
 - That the whole crane stays in view while it's followed, on each frame of all six plates, in three shapes of window.
 - The angles of the bobs. The crane's pose is tried with every load at every notch. On the page, the bob under the plate is measured at all 14 notches with the bathtub, and the crane's own at six readings.

@@ -36,6 +36,10 @@ view Page() {
 }
 
 view Legend() {
+  // The advice takes a search, so it follows the activity and not every frame of the play.
+  live activity = session.play.activity
+  live advice = captions.advice(session.game, @activity, session.route)
+
   <div class="legend">
     <div class="captions">
       if session.shows_frontispiece {
@@ -45,7 +49,7 @@ view Legend() {
         <p class="advice">"You may move nothing but its hook."</p>
       } else {
         <p class="remark" role="status">{session.remark}</p>
-        <p class="advice">{captions.advice(session.game, session.play.activity, session.route)}</p>
+        <p class="advice">{@advice}</p>
       }
     </div>
     <Controls/>

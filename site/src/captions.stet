@@ -4,6 +4,7 @@ import ./rules/crane { Stance }
 import ./rules/game { Catch, Game }
 import ./rules/plate { Errand }
 import ./rules/play { Activity, Happening }
+import ./rules/ways
 
 pub const opening = "A juvenile, at the foot of a building, wondering."
 
@@ -98,6 +99,10 @@ pub fn reading(game: Game, activity: Activity) -> Text {
 // What to do next. `route` is the game's own, which is passed in since it's slow to find.
 pub fn advice(game: Game, activity: Activity, route: List<Stance>?) -> Text {
   if game.is_finished() { return game.plate.ending }
+  if game.carried is some(errand) and not has_straight_way(game, game.plate.errands[errand]) {
+    return detour_advice(game, activity, route else [])
+  }
+
   if warning(game, activity) is some(words) { return words }
   if game.carried is some(errand) {
     return delivery_advice(game.plate.errands[errand], game.stance)
@@ -131,6 +136,24 @@ fn warning(game: Game, activity: Activity) -> Text? {
     :slip(:edge) => "It teeters at the edge. To save it, tip it the other way!"
     :slip(:awning) => "That awning won't bear this load!"
     :rise | :rest | :lean | :shuffle(_) => none
+  }
+}
+
+fn has_straight_way(game: Game, errand: Errand) -> Bool {
+  ways.is_straight(game.stance, errand.home, game.plate.building, errand.thing)
+}
+
+fn detour_advice(game: Game, activity: Activity, route: [Stance]) -> Text {
+  step = ways.step_off_floor(route, game.plate.building, game.load())
+  is_tugging_as_told = step == :slip(:snag) and game.next_step() == :slip(:snag)
+  if not is_tugging_as_told and warning(game, activity) is some(words) { return words }
+
+  "There's no straight way from here." + match step {
+    some(:rise) => " Climb a floor first."
+    some(:slip(:edge)) => " Walk off an edge."
+    some(:slip(:awning)) => " Step onto an awning, and let it give way."
+    some(:slip(:snag)) => " Tug at the scaffolding until it slips."
+    else => ""
   }
 }
 

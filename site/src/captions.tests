@@ -107,6 +107,9 @@ test "at a snag, a load is sent to the yellow half exactly when that gets it pas
   (thing, floor) = (each(Thing.all), each(0, 1))
   var plate = balcony(thing, Floor("====="))
   plate.building.floors[floor].scaffolds = [3]
+
+  // With stone to climb to on this side, the advice is never to tug.
+  plate.building.floors[2].ledges[0] = :stone
   var game = Game(plate)
   game.lower()
   slide_and_wander(edit game, balancing_notch(thing))
@@ -256,6 +259,11 @@ fn expect_true_advice(game: Game) {
   goal = route?.last()?.under_hook() else return
 
   expect words.starts_with("Lower the hook now") == (goal == game.stance.under_hook())
+  if game.carried is not none {
+    expect_a_way_that_is_there(game)
+    if words.starts_with(no_straight_way) { return }
+  }
+
   floors_up = goal.floor - game.stance.floor
   distance = floors_up.abs().with_noun("floor", "floors")
   expect words.contains(" {distance} up.") == (floors_up > 0)
