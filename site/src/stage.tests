@@ -2,8 +2,8 @@ import test_tabs { BrowserTab, TestColor, css, wait }
 import ./art/shapes { Point }
 import ./picture { Picture }
 import ./player {
-  deliver_the_bathtub, go_on, lift_the_bathtub, open_game, reading, slide_to, start_to_rise,
-  wait_for,
+  deliver_the_bathtub, go_on, is_standing_back, lift_the_bathtub, open_game, reading, slide_to,
+  start_to_rise, wait_for,
 }
 
 with test_tabs
@@ -194,4 +194,26 @@ test "the crane's own bob hangs at the same angles as the one under the plate" {
   go_on(tab)
   wait(9s)
   expect_bob_at(tab, 613, [(3, 0.0, 0.0), (4, 0.9, 9.3), (5, 1.7, 16.4), (14, 2.9, 40.1)])
+}
+
+// test/restart_graphics.py has the browser really wipe the pictures.
+test "a restart of the graphics stands back, ends a drag, and leaves the climb as it was" {
+  set_time_limit(120s)
+  tab = open_game()
+  start_to_rise(tab)
+  tab.point_at(css(".scene"), 400, 300)
+  tab.pointer_down()
+  tab.fire_event(css(".scene"), "contextlost")
+  wait(2s)
+  tab.fire_event(css(".scene"), "contextrestored")
+  tab.point_at(css(".scene"), 500, 300)
+  tab.pointer_up()
+  wait(2s)
+  expect is_standing_back(tab) and reading(tab) == "Level, and rising"
+  expect tab.value("Slide the hook") == "3"
+
+  tab.press("p")
+  wait(1500ms)
+  stand_back(tab)
+  expect is_yellow(color(tab, 22, -236)) and not is_yellow(color(tab, 22, -56))
 }
