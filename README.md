@@ -3,7 +3,7 @@
 A platform game in ink and watercolor, in six plates. A young tower crane shuffles toward its heavier end, and climbs a floor only when it's perfectly level. You move nothing but its hook. Everything that it climbs with belongs to someone who's moving in, and has to be given away on the way to the roof.
 
     stet run --watch    # serves it at http://127.0.0.1:8080
-    stet test           # the page tests need Chromium
+    stet test           # the page tests need Chromium, and --scripts needs Python 3 too
     stet release        # writes the site to site/dist
 
 It's written in Stet, whose pages are experimental. It needs Node 22.15 or later, and has been tried only in Chromium.
@@ -80,6 +80,8 @@ These must always hold:
 - On a button that stays put, such as Turn back, every click counts.
 - Space presses Turn back, or a button in the toolbar, only if you've tabbed to it. The mouse never leaves the focus there.
 - A swipe that scrolls the page asks nothing of the game. So a finger or a pen on the picture slides the hook only once it has gone over 16 pixels, and more sideways than up or down, or else when it lifts without having scrolled.
+
+**If the browser restarts its graphics,** the game stands back, and can't be set going until the browser can draw. Then every picture is painted again, with the climb as it was. Held keys and a drag of the picture are let go.
 
 ## What the brief left open
 
@@ -190,6 +192,7 @@ These say what the crane's next step is. It puts that step off while its hook is
 - The page: its keys, dragging, captions, lists and saving, that no button in the toolbar but Start over ends a climb, and whole games of Plate I with and without a favor. Also waiting with a new load, turning back, reloading, two tabs, damaged saves and a browser that won't save.
 - Double clicks and taps. Each button that changes what's under the pointer has to do the same for two presses as for one, by mouse at a desk and by finger on a phone. Space has to lower the hook after a press that slides off any button.
 - That a swipe which scrolls asks nothing, and any other slides the hook by its travel. That's tried with 35 straight and curved swipes, by an emulated finger.
+- That every canvas looks as it did after a restart of the graphics, at the frontispiece and in play. test/restart_graphics.py crashes Chromium's GPU process to see that. A key pressed before the browser can draw again was only tried by hand.
 - The sound is run by the page tests, but nobody has listened to it.
 
 ## What's checked when a plate is built
@@ -199,7 +202,7 @@ Its plan has only known marks, its floors are equally wide and each have some st
 ## The code
 
 - site/src/rules has the game, with no vars or views. book.stet there has the buildings and their people, sketches.stet has turning back and reopening, and proofs/ there has the lemmas about the search and about time.
-- site/src/art paints it. There are no image files in the picture: each wash is painted once, off the screen, when a plate opens.
+- site/src/art paints it. There are no image files in the picture: each wash is painted once, off the screen, when a plate opens or the browser's graphics restart.
 - The rest of site/src is the page, whose state is in session.stet. It saves the records by journal.stet, and the sketches by shelf.stet.
 - proofs/found is written by `stet prove`, and saves it the longest searches.
 

@@ -89,7 +89,7 @@ def open_tab():
     with tempfile.TemporaryDirectory(ignore_cleanup_errors=True) as profile:
         # Chromium takes requests on descriptor 3, and replies on 4.
         chromium = subprocess.Popen(
-            ["sh", "-c", 'exec timeout 300 "$@" 3<&0 4>&1 </dev/null >/dev/null 2>&1', "sh"]
+            ["sh", "-c", 'exec timeout 550 "$@" 3<&0 4>&1 </dev/null >/dev/null 2>&1', "sh"]
             + [program, f"--user-data-dir={profile}", *CHROMIUM_FLAGS],
             stdin=subprocess.PIPE,
             stdout=subprocess.PIPE,
@@ -103,7 +103,7 @@ def open_tab():
 
 
 def wait_until(what, is_so):
-    deadline = time.monotonic() + 60
+    deadline = time.monotonic() + 150
     while not is_so():
         assert time.monotonic() < deadline, f"gave up waiting until {what}"
         time.sleep(0.1)

@@ -1,6 +1,7 @@
 import ./captions
 import ./controls { Controls }
 import ./double_clicks
+import ./graphics
 import ./journal
 import ./notes { FieldNotes }
 import ./rules/balance { End }
@@ -15,7 +16,10 @@ claim never uses journal.Journal.record except [session.record_finish]
 view Page() {
   <main
     class="spread light"
-    on.mount={double_clicks.ignore_stray_presses()}
+    on.mount={
+      double_clicks.ignore_stray_presses()
+      graphics.watch()
+    }
     on.keydown={press(event)}
     on.keyup={if sliding_key(event) is some((end, pair)) { session.release(end, pair) }}
   >

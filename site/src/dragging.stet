@@ -1,4 +1,5 @@
 // Dragging across the picture slides the hook, and a tap lowers it.
+import ./graphics
 import ./rules/balance { Notch, last_notch }
 import ./session
 
@@ -15,8 +16,8 @@ type Drag { pointer: Int, from_x: F64, from_y: F64, from_notch: Notch, gesture: 
 
 var drag: Drag? = none
 
-task let_go_on_turning_back {
-  restart on session.turns_back
+task let_go_when_interrupted {
+  restart on session.turns_back, graphics.restarts
 
   @drag = none
 }

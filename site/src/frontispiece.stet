@@ -1,6 +1,7 @@
 // The first thing that a visitor sees. It lies over the plate until it's turned.
 import browser
 import ./art/portrait { portrait_area }
+import ./graphics
 import ./session
 
 const sharpness = 3.5
@@ -8,6 +9,7 @@ const sharpness = 3.5
 pub view Frontispiece() {
   <div class="frontispiece">
     <canvas
+      key={graphics.restarts}
       width={(portrait_area.width * sharpness).to_int_clamped()}
       height={(portrait_area.height * sharpness).to_int_clamped()}
       role="img"

@@ -3,6 +3,7 @@ import browser
 import ./art/belongings
 import ./art/brush { Brush }
 import ./captions
+import ./graphics
 import ./rules/game { Game }
 import ./rules/things { Thing }
 import ./session
@@ -22,6 +23,7 @@ pub view FieldNotes() {
       for i, errand in game.plate.errands {
         <li class.home={game.is_home[i]} class.carried={game.carried == i}>
           <canvas
+            key={graphics.restarts}
             width="132"
             height="108"
             aria-hidden="true"

@@ -7,6 +7,7 @@ import ./art/pose { Pose }
 import ./art/scene { Scene }
 import ./dragging
 import ./frontispiece { Frontispiece }
+import ./graphics
 import ./session
 
 // A hidden tab gets no frames, and the game mustn't leap ahead when it's shown again.
@@ -16,7 +17,7 @@ pub view Stage() {
   <div id="stage" tabindex="-1">
     <canvas
       class="scene"
-      key={session.attempt}
+      key={(session.attempt, graphics.restarts)}
       role="img"
       aria-label="The crane, on floor {session.game.stance.floor} of {session.game.plate.building.roof()}"
       on.mount={await animate(element)}
@@ -39,6 +40,7 @@ fn animate(canvas: HTMLCanvasElement) {
     now = await Window.next_frame()
     seconds = ((now - last_frame) / 1000.0).clamp(0.0, longest_frame)
     last_frame = now
+    if graphics.is_lost(pen) { session.stand_back() }
     session.advance(seconds)
 
     screen = fit(canvas)
