@@ -105,6 +105,16 @@ These must always hold:
 - An owner's name is never smaller than 12 pixels, and is drawn in front of the crane. When you stand back and there's no room above the window, it moves along its story, with a line to the window. It hides no ledge, owner or waiting thing, and avoids the crane and scaffolding where it can.
 - The bobs swing to a new reading, and so trail the words by a fraction of a second.
 
+## Known limits
+
+- Lower, like any button, ignores a second thumb while the first is on the slider or the picture. With a thumb on the slider, a tap on the picture does lower the hook.
+- A, D, S and P go by their places on a US keyboard, so P on a Dvorak one doesn't pause, and A on a French one doesn't slide. Z goes by its letter and by its place, so Y on a German keyboard and W on a French one turn back too.
+- The warning at a snag looks only at the load's weight. It may say to find a way round by another floor when the owner is behind the crane on this one. Sliding the hook in puts the advice right.
+- A slide that's asked for just before Lower doesn't prevent the wait with a new load. The hook stops at the thing, and the rest of that slide is dropped.
+- Z at the frontispiece tears out a sketch before you've seen the climb. Nothing brings back a torn sketch, or a climb that's been started over.
+- A tab that was left open can write over another's climb on the same plate, with no warning.
+- One damaged record costs all of them, the next time that the records or settings are saved. The old text is kept in the browser, under another key.
+
 ## What's proved
 
 The rules below hold for any building. They share these limits:
