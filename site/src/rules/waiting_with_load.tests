@@ -2,7 +2,7 @@
 import ./balance { End, Notch }
 import ./book { Chapter }
 import ./building { Floor }
-import ./game { Catch }
+import ./game { Catch, put }
 import ./play { Play }
 import ./samples { balcony, busy_ledge, is_steerable, steer, yard }
 
@@ -188,16 +188,7 @@ test "a Lower that follows a slide in the same frame isn't taken for the end of 
 // Puts a crane with a bare hook at that pace of its floor, and starts the hook down at that notch.
 fn lower_at(edit play: Play, pace: Int, notch: Notch) {
   var game = play.game
-  while game.stance.pace != pace {
-    toward: End = if pace > game.stance.pace { :arm } else { :tail }
-    _ = game.slide(toward)
-    if game.next_step() == :shuffle(toward) { game.step() }
-  }
-
-  while game.stance.notch != notch {
-    _ = game.slide(if notch > game.stance.notch { :arm } else { :tail })
-  }
-
+  put(edit game, play.game.stance.floor, pace, notch)
   play = Play.of(game)
   play.ask_to_lower()
   _ = play.advance(frame)

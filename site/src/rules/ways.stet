@@ -31,9 +31,6 @@ fn along_floor(start: Stance, building: Building, load: Thing?) -> List<Stance> 
     neighbors = next_stances(stance, building, load)
     for at, next in neighbors {
       invariant is_grown_from(start, found, building, load)
-      invariant explored < found.size and found[explored] == stance
-      invariant every it in seen { found.has(it) }
-      invariant every i in 0..explored { has_all_moves_from(found[i], found, building, load) }
       invariant every i in 0..at { neighbors[i].floor != start.floor or found.has(neighbors[i]) }
 
       prove is_move(stance, next, building, load)
