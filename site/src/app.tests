@@ -2,10 +2,38 @@ import test_tabs { css, open_tab, wait }
 import ./climbs { reopen }
 import ./player {
   advice, position, bob_side, deliver_the_bathtub, go_on, lift_the_bathtub, open_game, reading,
-  remark, slide_to, wait_for,
+  remark, slide_to, tally, wait_for,
 }
 
 with test_tabs
+
+test "the example in README.md runs as shown, for a player who reads between keys" {
+  set_time_limit(120s)
+  tab = open_tab("/")
+  tab.set_frame_rate(8)
+  for (keys, words) in [
+    ("enter", "Slide the hook over the bathtub. Near the tip, it walks the crane to the right."),
+    ("right", "Lower the hook now, to lift the bathtub."),
+    ("space", "It takes up the bathtub for Mr. Oddie, and is fond of it at once."),
+    ("left left", "It goes still, sighs, and draws itself up."),
+  ] {
+    for key in keys.words() {
+      tab.press(key)
+      wait(500ms)
+    }
+
+    wait(5s)
+    expect tab.has_text(css(".legend"), words)
+    if keys == "space" { expect reading(tab) == "2 notches too far out" }
+  }
+
+  tab.press("right")
+  wait_for(tab, "Lower the hook now, to give it to Mr. Oddie.")
+  wait(1s)
+  tab.press("space")
+  wait_for(tab, "Mr. Oddie has got in with his hat on. He says the water can follow.")
+  expect tally(tab) == "1 of 3 home"
+}
 
 test "the list follows a thing from the street to its window" {
   tab = open_game()

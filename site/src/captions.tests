@@ -144,6 +144,14 @@ fn carrying(chapter: Chapter, thing: Thing) -> Game {
   game
 }
 
+test "the stove is warned of Plate III's awning at the last pace before it" {
+  var game = carrying(:seaside, :stove)
+  put(edit game, 1, 26, 2)
+  expect advice_for(game).starts_with("Take it 1 floor up.")
+  game.step()
+  expect game.stance.pace == 25 and advice_for(game) == "That awning won't bear this load!"
+}
+
 const no_straight_way = "There's no straight way from here."
 const tug = "{no_straight_way} Tug at the scaffolding until it slips."
 

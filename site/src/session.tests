@@ -268,3 +268,14 @@ test "a key that's held when the player stands back doesn't go on sliding the ho
   wait(1s)
   expect tab.value("Slide the hook") == "5"
 }
+
+test "Show the way stays on through Start over and another plate, but not a reload" {
+  tab = open_game()
+  tab.click("Show the way")
+  tab.click("Start over")
+  tab.click("Plates")
+  tab.click(css(".contents button", showing: "Bellwether Terrace"))
+  expect tab.attribute("Show the way", "aria-pressed") == "true"
+  tab.reload()
+  expect tab.attribute("Show the way", "aria-pressed") == "false"
+}

@@ -3,8 +3,9 @@ import test_tabs { BrowserTab, css, wait }
 import ./art/shapes { Point }
 import ./picture { Picture, is_yellow_at }
 import ./player {
-  advice, deliver_the_bathtub, go_on, lift_the_bathtub, lower_when_told, open_game, position,
-  reading, remark, slide_to, start_to_rise, take_the_crib_up, wait_for, whereabouts,
+  advice, deliver_the_bathtub, is_standing_back, tally, go_on, lift_the_bathtub, lower_when_told,
+  open_game, position, reading, remark, slide_to, start_to_rise, take_the_crib_up, wait_for,
+  whereabouts,
 }
 
 with test_tabs
@@ -175,4 +176,16 @@ test "Z does nothing behind the list of plates, or with Ctrl" {
   expect whereabouts(tab)[0] == "aloft"
   tab.press("z")
   expect whereabouts(tab)[0] == "waiting"
+}
+
+test "Z at the frontispiece turns that, and the climb behind it" {
+  set_time_limit(120s)
+  tab = open_game()
+  deliver_the_bathtub(tab)
+  tab.reload()
+  expect tab.is_visible("Begin observing")
+  tab.press("z")
+  expect not tab.is_visible("Begin observing") and is_standing_back(tab)
+  expect position(tab) == "The crane, on floor 0 of 3"
+  expect whereabouts(tab)[0] == "aloft" and tally(tab) == "0 of 3 home"
 }

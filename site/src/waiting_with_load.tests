@@ -184,3 +184,13 @@ test "a reload during the wait begins no wait" {
   wait(2s)
   expect whereabouts(tab)[0] == "aloft" and not is_drawn_at(tab, 0, 0)
 }
+
+test "a slide that's asked for just before Lower is dropped at the bathtub, and the crane waits" {
+  set_time_limit(120s)
+  tab = open_game()
+  slide_to(tab, 9)
+  tab.press("space")
+  wait(10s)
+  expect whereabouts(tab)[0] == "aloft" and tab.value("Slide the hook") == "5"
+  expect reading(tab) == "2 notches too far out" and is_drawn_at(tab, 0, 0)
+}

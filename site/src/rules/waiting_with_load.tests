@@ -216,6 +216,25 @@ test "a favor that comes up level beneath stone rises hands off, and is counted 
   expect play.game.stance.floor == 3 and play.game.favors == 1
 }
 
+// The awning is above a gap, which has stone at paces 14 and 30.
+test "an awning gives way under a favor once the crane goes on, and a tie for footing goes left" {
+  (pace, landing) = each((22, 14), (23, 30))
+  var play = Play(Chapter.townhouse.plate())
+  steer_to(edit play, :delivered(2))
+  pass_until(edit play, it => it.game.home_count() == 3)
+  var game = play.game
+  put(edit game, 3, pace, 5)
+  play = Play.of(game)
+  play.ask_to_lower()
+  _ = play.advance(frame)
+  expect_to_wait(edit play)
+  expect play.game.load() == :armchair and play.game.favors == 1
+
+  play.ask_to_lower()
+  expect play.advance(1.0) == [:teetered, :slipped(:awning)]
+  expect play.game.stance.floor == 2 and play.game.stance.pace == landing
+}
+
 test "a level crane with nothing to grip still waits" {
   var play = Play(balcony(:bookcase, Floor(each(".=...", "~=..."))))
   play.ask_to_lower()
