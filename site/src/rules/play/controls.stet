@@ -1,0 +1,79 @@
+// What the player can ask of the hook. Nothing here moves anything: that takes time.
+part of play
+
+const first_repeat_time = 0.2
+const drag_pause_time = 0.1
+
+pub fn Play.aim_at(edit self, notch: Notch) {
+  claim @has_only_been_asked(old self)
+  claim @wants_to_go_on == (old @wants_to_go_on or notch != old @aim)
+
+  if notch == @aim { return }
+  @go_on()
+  @aim = notch
+  @dragged = @way_to_aim()
+  @until_drag_stops = drag_pause_time
+}
+
+// A waiting crane has its hook up already, so it's free at once, and ready for the next control.
+fn Play.go_on(edit self) {
+  @wants_to_go_on = true
+  if @activity == :waiting_with_load { @activity = :free }
+}
+
+// Moves the aim one notch at once, and then on and on until `release`, except during a rise.
+pub fn Play.hold(edit self, toward: End, pair: KeyPair = :arrows) {
+  claim @has_only_been_asked(old self) and @wants_to_go_on
+
+  // Its last release may never have been reported.
+  @release(toward, pair: pair)
+  @nudge(toward)
+  @keys_down.push(Key { toward, pair })
+  @held = toward
+  @until_repeat = first_repeat_time
+}
+
+// An earlier key that's still down takes over, from the next repeat.
+pub fn Play.release(edit self, toward: End, pair: KeyPair = :arrows) {
+  claim @has_only_been_asked(old self) and @aim == old @aim
+  claim @wants_to_go_on == old @wants_to_go_on
+
+  at = @keys_down.find(Key { toward, pair }) else return
+  _ = @keys_down.remove(at)
+  if at == @keys_down.size { @held = @keys_down.last()?.toward }
+}
+
+pub fn Play.release_all(edit self) {
+  claim @has_only_been_asked(old self) and @aim == old @aim
+  claim @wants_to_go_on == old @wants_to_go_on
+
+  @keys_down.clear()
+  @held = none
+}
+
+// A key asks for a slide whenever it's pressed or repeats, even at the arm's end.
+fn Play.nudge(edit self, toward: End) {
+  @go_on()
+  @aim = Notch.of(@aim + toward.direction) else @aim
+}
+
+// The hook goes down once the crane is on its feet. If it's sliding, it goes down at the first
+// thing that it can catch, or else where it stops.
+pub fn Play.ask_to_lower(edit self) {
+  claim @has_only_been_asked(old self)
+  claim @promised_catch() == @game.next_catch()
+  claim @wants_to_go_on == old (@wants_to_go_on or @activity is :lingering(_) | :waiting_with_load)
+  claim if old @activity is :lingering(_) | :raising(_) | :waiting_with_load
+      and not @game.is_finished() {
+    @wants_to_lower == (old @wants_to_lower or @game.next_catch() != :nothing)
+  }
+
+  if @game.is_finished() or @activity is :lowering(_) { return }
+
+  // A hook that has only just been down goes down again only if there's something to catch.
+  has_just_been_down = @activity is :lingering(_) | :raising(_) | :waiting_with_load
+  if @activity is :lingering(_) | :waiting_with_load { @go_on() }
+  if has_just_been_down and @game.next_catch() == :nothing { return }
+  @wants_to_lower = true
+  @was_asked_while_rising = @activity == :rising
+}
