@@ -5,7 +5,7 @@ import ./graphics
 import ./journal
 import ./notes { FieldNotes }
 import ./rules/balance { End }
-import ./rules/play { KeyPair }
+import ./rules/keys { KeyPair }
 import ./session
 import ./stage { Stage }
 import ./toolbar { Toolbar }

@@ -5,7 +5,8 @@ import ./journal { Journal }
 import ./rules/balance { End, Notch }
 import ./rules/book { Chapter }
 import ./rules/game { Game }
-import ./rules/play { Happening, KeyPair, Play }
+import ./rules/keys { KeyPair }
+import ./rules/play { Happening, Play }
 import ./shelf
 import ./sound
 

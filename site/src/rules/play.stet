@@ -2,6 +2,7 @@
 import ./balance { End, Notch, plumb_line }
 import ./crane { Mishap, Stance, Step }
 import ./game { Catch, Game }
+import ./keys { Key, KeyPair, Keys }
 import ./plate { Plate }
 
 part play/controls, play/clock, play/hook, play/meanings, proofs/play
@@ -43,11 +44,6 @@ pub type Happening =
   | slipped(Mishap)
   | caught(Catch)
 
-// Each direction has a key in both pairs.
-pub type KeyPair = arrows | letters
-
-type Key { toward: End, pair: KeyPair }
-
 pub type Play {
   pub readonly game: Game,
   // The notch that the hook is sliding to.
@@ -62,13 +58,8 @@ pub type Play {
   drift: F64 = 0.0,
   // The share of its full speed that the crane has gathered since it was last busy.
   momentum: F64 = 0.0,
-  // The last of these keys to be pressed is the one that's `held`, until its way is blocked.
-  keys_down: List<Key> = [],
-  held: End? = none,
-  until_repeat: F64 = 0.0,
-  // A drag asks for one notch at a time, so the hook may have to wait a moment for the next.
-  dragged: End? = none,
-  until_drag_stops: F64 = 0.0,
+  keys: Keys = Keys(),
+  drag: Drag = Drag {},
   until_slide: F64 = 0.0,
   wants_to_lower: Bool = false,
   was_asked_while_rising: Bool = false,
@@ -91,7 +82,7 @@ pub type Play {
   // A waiting crane matches its sketch, and never keeps a player waiting who has asked for
   // anything.
   claim if @activity == :waiting_with_load {
-    @is_as_it_lifted() and not @wants_to_go_on and not @wants_to_lower and @keys_down.is_empty()
+    @is_as_it_lifted() and not @wants_to_go_on and not @wants_to_lower and @keys.down.is_empty()
   }
   // It never waits when it could rise.
   claim if @activity == :waiting_with_load { not @is_level_beneath_stone() }
@@ -99,8 +90,6 @@ pub type Play {
   claim if @activity == :waiting_with_load {
     @pending == :rest and @waited == 0.0 and @elapsed == 0.0
   }
-  // No key repeats but the latest that's still down.
-  claim @held is none or @held == @keys_down.last()?.toward
 
 pub fn Play.new(take plate: Plate) -> Play {
   claim result.happenings.is_empty()

@@ -482,8 +482,10 @@ fn pass_frame(edit play: Play) {
   _ = play.advance(0.1)
   expect (play.pace() - F64(play.game.stance.pace)).abs() <= 0.5
   if play.activity is not :free | :lingering(_) { expect play.elapsed < 1.6 }
-  is_still =
-    was_free and play.activity == :free and play.game.stance.notch == notch and play.held is none
+  is_still = was_free
+    and play.activity == :free
+    and play.game.stance.notch == notch
+    and play.keys.held is none
   if play.pending == :rise or (play.pending is :slip(_) and is_still) { expect play.waited < 0.9 }
 }
 

@@ -138,7 +138,7 @@ fn Play.finish_activity(edit self) {
   }
 }
 
-fn Play.is_in_a_hurry(self) -> Bool { @wants_to_go_on or not @keys_down.is_empty() }
+fn Play.is_in_a_hurry(self) -> Bool { @wants_to_go_on or not @keys.down.is_empty() }
 
 fn Play.finish_rise(edit self) {
   @begin(:free)

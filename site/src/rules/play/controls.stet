@@ -1,8 +1,15 @@
 // What the player can ask of the hook. Nothing here moves anything: that takes time.
 part of play
 
-const first_repeat_time = 0.2
 const drag_pause_time = 0.1
+
+// A drag asks for one notch at a time, so it's taken to go on for a moment after each.
+type Drag { toward: End? = none, until_stop: F64 = 0.0 }
+
+fn Drag.pass_time(edit self, seconds: F64) {
+  @until_stop -= seconds
+  if @until_stop <= 0.0 { @toward = none }
+}
 
 pub fn Play.aim_at(edit self, notch: Notch) {
   claim @has_only_been_asked(old self)
@@ -11,8 +18,7 @@ pub fn Play.aim_at(edit self, notch: Notch) {
   if notch == @aim { return }
   @go_on()
   @aim = notch
-  @dragged = @way_to_aim()
-  @until_drag_stops = drag_pause_time
+  @drag = Drag { toward: @way_to_aim(), until_stop: drag_pause_time }
 }
 
 // A waiting crane has its hook up already, so it's free at once, and ready for the next control.
@@ -25,30 +31,22 @@ fn Play.go_on(edit self) {
 pub fn Play.hold(edit self, toward: End, pair: KeyPair = :arrows) {
   claim @has_only_been_asked(old self) and @wants_to_go_on
 
-  // Its last release may never have been reported.
-  @release(toward, pair: pair)
   @nudge(toward)
-  @keys_down.push(Key { toward, pair })
-  @held = toward
-  @until_repeat = first_repeat_time
+  @keys.press(Key { toward, pair })
 }
 
-// An earlier key that's still down takes over, from the next repeat.
 pub fn Play.release(edit self, toward: End, pair: KeyPair = :arrows) {
   claim @has_only_been_asked(old self) and @aim == old @aim
   claim @wants_to_go_on == old @wants_to_go_on
 
-  at = @keys_down.find(Key { toward, pair }) else return
-  _ = @keys_down.remove(at)
-  if at == @keys_down.size { @held = @keys_down.last()?.toward }
+  @keys.release(Key { toward, pair })
 }
 
 pub fn Play.release_all(edit self) {
   claim @has_only_been_asked(old self) and @aim == old @aim
   claim @wants_to_go_on == old @wants_to_go_on
 
-  @keys_down.clear()
-  @held = none
+  @keys.release_all()
 }
 
 // A key asks for a slide whenever it's pressed or repeats, even at the arm's end.

@@ -2,7 +2,6 @@
 part of play
 
 const slide_time = 0.045
-const repeat_time = 0.075
 
 fn Play.way_to_aim(self) -> End? {
   if @aim == @game.stance.notch { return none }
@@ -13,7 +12,7 @@ fn Play.way_to_aim(self) -> End? {
 fn Play.is_being_saved(self) -> Bool {
   claim result == @is_nearing_balance()
 
-  toward = @way_to_aim() else @held else @dragged else return false
+  toward = @way_to_aim() else @keys.held else @drag.toward else return false
   @game.stance.is_steadied_by(toward, @game.plate.building, @game.load())
 }
 
@@ -27,17 +26,13 @@ fn Play.slide_hook(edit self, seconds: F64) {
     told is :slid | :snagged or times_in(@happenings, told) == times_in(old @happenings, told)
   }
 
-  @until_repeat -= seconds
+  @keys.pass_time(seconds)
+  @drag.pass_time(seconds)
   @until_slide -= seconds
-  @until_drag_stops -= seconds
-  if @until_drag_stops <= 0.0 { @dragged = none }
 
   // The hook waits out a rise. That time still counts, so it can set off at once afterward.
   if @activity == :rising { return }
-  if @held is some(toward) and @until_repeat <= 0.0 {
-    @until_repeat = repeat_time
-    @nudge(toward)
-  }
+  if @keys.repeat_if_due() is some(toward) { @nudge(toward) }
 
   way = @way_to_aim() else return
   if @until_slide > 0.0 { return }
@@ -49,7 +44,7 @@ fn Play.slide_hook(edit self, seconds: F64) {
     @happenings.push(:slid)
   } else {
     @aim = @game.stance.notch
-    if @held == way { @held = none }
+    @keys.block(way)
     @happenings.push(:snagged)
   }
 }
@@ -79,6 +74,6 @@ fn Play.lower_if_due(edit self) -> Bool {
 fn Play.has_slide_to_finish(self) -> Bool {
   if @aim != @game.stance.notch { return true }
   @was_asked_while_rising
-    and @held is some(toward)
+    and @keys.held is some(toward)
     and Notch.of(@aim + toward.direction) is not none
 }

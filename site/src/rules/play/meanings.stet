@@ -8,8 +8,8 @@ spec fn Play.is_at_rest(self) -> Bool {
     and @waited == 0.0
     and @aim == @game.stance.notch
     and not @wants_to_lower
-    and @keys_down.is_empty()
-    and @dragged is none
+    and @keys.down.is_empty()
+    and @drag.toward is none
     and @happenings.is_empty()
 }
 
@@ -45,7 +45,7 @@ spec fn Play.lingers_as_asked(self, earlier: Play) -> Bool {
       and @happenings == earlier.happenings
       and @activity == (if earlier.wants_to_go_on { :raising(made) } else { :lingering(made) })
     :lowering(:delivered(_)) if @activity != earlier.activity => (@activity is :lingering(_))
-      == (not @game.is_finished() and earlier.keys_down.is_empty() and not earlier.wants_to_go_on)
+      == (not @game.is_finished() and earlier.keys.down.is_empty() and not earlier.wants_to_go_on)
     :lowering(_) => @activity is not :lingering(_) and @wants_to_go_on == earlier.wants_to_go_on
     else => @activity is not :lingering(_) and not (@activity is :lowering(_) and @wants_to_go_on)
   }
@@ -63,7 +63,7 @@ spec fn Play.is_as_it_lifted(self) -> Bool {
 // or a delivery was asked for. Then time changes nothing at all. On the way up, no asking is
 // forgotten or made up.
 spec fn Play.waits_with_load_as_asked(self, earlier: Play) -> Bool {
-  is_left_alone = earlier.keys_down.is_empty() and not earlier.wants_to_go_on
+  is_left_alone = earlier.keys.down.is_empty() and not earlier.wants_to_go_on
   waits = is_left_alone and not earlier.wants_to_lower and not earlier.is_level_beneath_stone()
   match earlier.activity {
     :waiting_with_load => identical(self, earlier)
@@ -86,7 +86,7 @@ spec fn Play.is_poised(self) -> Bool {
   @activity is not :rising | :falling(_) | :lowering(_) | :raising(_)
     and @is_level_beneath_stone()
     and @aim == @game.stance.notch
-    and @held is none
+    and @keys.held is none
     and not @wants_to_lower
 }
 
@@ -121,7 +121,7 @@ spec fn Play.goes_on_waiting(self, earlier: Play, seconds: F64) -> Bool {
 // it.
 spec fn Play.is_on_its_way(self, toward: End) -> Bool {
   to_go = (@aim - @game.stance.notch) * toward.direction
-  (to_go > 0 or (to_go == 0 and (@held else @dragged) == toward))
+  (to_go > 0 or (to_go == 0 and (@keys.held else @drag.toward) == toward))
     and @game.stance.slid(toward, @game.plate.building, @game.load()) is not none
 }
 
