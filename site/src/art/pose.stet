@@ -50,7 +50,7 @@ pub fn scale_angle(reading: Int) -> F64 { 0.26 * (F64(reading) / 6.0).asinh() }
 pub fn Pose.follow(edit self, play: Play, seconds: F64) {
   hook_before = @feet.x + pace_x(@reach)
   @age += seconds
-  @sigh = if play.pending == :rise { min(play.waited / sigh_time, 1.0) } else { 0.0 }
+  @sigh = if play.pending.step == :rise { min(play.pending.seconds / sigh_time, 1.0) } else { 0.0 }
   if play.game.is_finished() and play.activity == :free { @roost = min(@roost + seconds, 1.0) }
   @place_feet(play)
   @lean(play, 1.0 - (-12.0 * seconds).exp())
@@ -88,11 +88,11 @@ fn Pose.place_feet(edit self, play: Play) {
 fn Pose.lean(edit self, play: Play, share: F64) {
   (load, notch) = (play.game.load(), play.game.stance.notch)
   reading = plumb_line(load, notch)
-  is_unsteady = play.activity == :free and play.pending is :slip(_) | :tug
+  is_unsteady = play.activity == :free and play.pending.step is :slip(_) | :tug
   wobble = if is_unsteady { 0.07 * (@age * 22.0).sin() } else { 0.0 }
   @tilt = mix(@tilt, 0.05 * (F64(reading) / 12.0).tanh() + wobble, share)
   @sag =
     mix(@sag, if load is not none and notch >= first_sagging_notch { 0.07 } else { 0.0 }, share)
   @plumb_angle = mix(@plumb_angle, scale_angle(reading), share)
-  @stride = mix(@stride, if play.pending is :shuffle(_) { 1.0 } else { 0.0 }, share)
+  @stride = mix(@stride, if play.pending.step is :shuffle(_) { 1.0 } else { 0.0 }, share)
 }

@@ -44,28 +44,31 @@ pub type Happening =
   | slipped(Mishap)
   | caught(Catch)
 
-pub type Play {
-  pub readonly game: Game,
-  // The notch that the hook is sliding to.
-  pub readonly aim: Notch,
-  pub readonly activity: Activity = :free,
-  // The time spent on the activity.
-  elapsed: F64 = 0.0,
-  // The step that the crane is working up to, and the time spent on that while it was free.
-  pub readonly pending: Step = :lean,
-  pub readonly waited: F64 = 0.0,
+// The step that the crane is working up to, and the time spent on that while it was free.
+pub data Pending { step: Step, seconds: F64 = 0.0, has_sighed: Bool = false }
+
+type Gait {
   // How far the crane is from the middle of its pace, up to half a pace either way.
   drift: F64 = 0.0,
   // The share of its full speed that the crane has gathered since it was last busy.
   momentum: F64 = 0.0,
+}
+
+pub type Play {
+  pub readonly game: Game,
+  // What the crane is doing, and the time spent on that.
+  pub readonly activity: Activity = :free,
+  elapsed: F64 = 0.0,
+  pub readonly pending: Pending = Pending { step: :lean },
+  gait: Gait = Gait {},
+  // The notch that the hook is sliding to, and the time until it may move again.
+  pub readonly aim: Notch,
+  until_slide: F64 = 0.0,
+  // What else the player is asking of the hook.
   keys: Keys = Keys(),
   drag: Drag = Drag {},
-  until_slide: F64 = 0.0,
-  wants_to_lower: Bool = false,
-  was_asked_while_rising: Bool = false,
-  // Since the hook last started down, the player has asked for a slide, or used Lower to go on.
-  wants_to_go_on: Bool = false,
-  has_sighed: Bool = false,
+  wants: Wants = Wants {},
+  // What the page has yet to hear of.
   happenings: List<Happening> = [],
 }
   // The crane is level for the whole of every rise.
@@ -77,18 +80,18 @@ pub type Play {
     outcome is :delivered(_) and @game.carried is none and not @game.is_finished()
   }
   // Unless a slide is asked for, the hook stays put, and a new load comes up as it was sketched.
-  claim if @activity is :lowering(_) { @wants_to_go_on or @aim == @game.stance.notch }
-  claim if @activity is :raising(:lifted(_) | :favor(_)) { @wants_to_go_on or @is_as_it_lifted() }
+  claim if @activity is :lowering(_) { @wants.to_go_on or @aim == @game.stance.notch }
+  claim if @activity is :raising(:lifted(_) | :favor(_)) { @wants.to_go_on or @is_as_it_lifted() }
   // A waiting crane matches its sketch, and never keeps a player waiting who has asked for
   // anything.
   claim if @activity == :waiting_with_load {
-    @is_as_it_lifted() and not @wants_to_go_on and not @wants_to_lower and @keys.down.is_empty()
+    @is_as_it_lifted() and not @wants.to_go_on and not @wants.to_lower and @keys.down.is_empty()
   }
   // It never waits when it could rise.
   claim if @activity == :waiting_with_load { not @is_level_beneath_stone() }
   // No sigh or teeter has begun while it waits.
   claim if @activity == :waiting_with_load {
-    @pending == :rest and @waited == 0.0 and @elapsed == 0.0
+    @pending.step == :rest and @pending.seconds == 0.0 and @elapsed == 0.0
   }
 
 pub fn Play.new(take plate: Plate) -> Play {
@@ -123,7 +126,7 @@ pub fn Play.turn_back(edit self) {
   self = Play.of(game)
 }
 
-pub fn Play.pace(self) -> F64 { F64(@game.stance.pace) + @drift }
+pub fn Play.pace(self) -> F64 { F64(@game.stance.pace) + @gait.drift }
 
 // How much of the activity is done, from 0 to 1.
 pub fn Play.progress(self) -> F64 { min(@elapsed / duration(@activity), 1.0) }

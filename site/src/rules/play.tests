@@ -94,7 +94,7 @@ test "a crane that teeters can be saved" {
   play.aim_at(3)
   _ = play.advance(1.2)
   play.aim_at(6)
-  while play.pending != :slip(:edge) { _ = play.advance(0.1) }
+  while play.pending.step != :slip(:edge) { _ = play.advance(0.1) }
 
   is_saved = each(true, false)
   if is_saved { play.aim_at(2) }
@@ -192,7 +192,7 @@ test "a slide that waited out a rise sets the crane shuffling" {
   wait_to_stand(edit play)
   expect play.game.stance.floor == 1 and play.game.stance.notch == 4
   _ = play.advance(1.0)
-  expect play.game.stance.notch == 12 and play.pending == :shuffle(:arm)
+  expect play.game.stance.notch == 12 and play.pending.step == :shuffle(:arm)
 }
 
 test "a key that's held through a rise repeats once the crane stands" {
@@ -260,7 +260,7 @@ test "a tap during a rise ends a climb that would have gone on to the roof" {
   if is_tapped { tap(edit play, :tail) }
   sighs = play.advance(6.0).count(it => it == :sighed)
   if is_tapped {
-    expect play.game.stance.floor == 1 and sighs == 0 and play.pending == :shuffle(:tail)
+    expect play.game.stance.floor == 1 and sighs == 0 and play.pending.step == :shuffle(:tail)
   } else {
     expect play.game.stance.floor == 3 and sighs == 2
   }
@@ -486,7 +486,9 @@ fn pass_frame(edit play: Play) {
     and play.activity == :free
     and play.game.stance.notch == notch
     and play.keys.held is none
-  if play.pending == :rise or (play.pending is :slip(_) and is_still) { expect play.waited < 0.9 }
+  if play.pending.step == :rise or (play.pending.step is :slip(_) and is_still) {
+    expect play.pending.seconds < 0.9
+  }
 }
 
 fn play_well(edit play: Play, frames: Int) {

@@ -36,7 +36,7 @@ fn after_delivering(chapter: Chapter, count: Int) -> Play {
 fn at_the_brink() -> Play {
   var play = after_delivering(:cottage, 2)
   play.aim_at(1)
-  _ = wait_until(edit play, it => it.pending == :slip(:edge))
+  _ = wait_until(edit play, it => it.pending.step == :slip(:edge))
   expect play.game.stance.floor == 2 and play.game.stance.pace == 15
   play
 }
@@ -73,7 +73,7 @@ fn sighing_on(plate: Plate) -> Play {
   play.aim_at(balancing_notch(thing) + 1)
   _ = wait_until(edit play, it => it.game.stance.pace == 5)
   play.aim_at(balancing_notch(thing))
-  _ = wait_until(edit play, it => it.pending == :rise)
+  _ = wait_until(edit play, it => it.pending.step == :rise)
   play
 }
 
@@ -92,10 +92,10 @@ fn each_teeter() -> Teeter? {
   (level, saving) = (play.game.stance.notch, each(End.all))
   _ = wait_until(edit play, it => it.activity == :rising)
   play.aim_at(if saving == :arm { 1 } else { 14 })
-  _ = wait_until(edit play, it => it.pending is :slip(_) | :lean)
+  _ = wait_until(edit play, it => it.pending.step is :slip(_) | :lean)
 
   // A light load crosses the awning on the left, and comes to the railing.
-  if play.pending == :lean { none } else { Teeter { play, level, saving } }
+  if play.pending.step == :lean { none } else { Teeter { play, level, saving } }
 }
 
 type Control = keyboard | slider | drag
@@ -122,7 +122,7 @@ test "every control saves every teeter, up to its last moment" {
   _ = play.advance(0.88)
   slide(edit play, each(Control.all), teeter.saving, teeter.level)
   _ = play.advance(2.0)
-  expect play.game.stance.floor == 1 and play.pending == :rest
+  expect play.game.stance.floor == 1 and play.pending.step == :rest
 }
 
 test "a teeter that has had its time ends when the hook stops short or turns back" {
@@ -132,7 +132,7 @@ test "a teeter that has had its time ends when the hook stops short or turns bac
   notches = (short - play.game.stance.notch).abs()
 
   // These are saved by their first notch, so there's no stopping short.
-  if notches == 0 or play.pending == :slip(:snag) { return }
+  if notches == 0 or play.pending.step == :slip(:snag) { return }
   _ = play.advance(0.88)
   control = each(Control.all)
   slide(edit play, control, teeter.saving, short)
@@ -157,7 +157,7 @@ test "a load that's deep in scaffolding has time to come all the way out" {
   play.ask_to_lower()
   _ = play.advance(frame)
   play.aim_at(12)
-  _ = wait_until(edit play, it => it.pending == :slip(:snag))
+  _ = wait_until(edit play, it => it.pending.step == :slip(:snag))
   _ = play.advance(0.88)
 
   (notch, floor) = each((10, 3), (11, 2))
@@ -175,7 +175,7 @@ test "a blocked hook gains no time, however hard it's dragged" {
   }
 
   play.aim_at(7)
-  _ = wait_until(edit play, it => it.pending == :slip(:edge))
+  _ = wait_until(edit play, it => it.pending.step == :slip(:edge))
   _ = play.advance(0.5)
   for _ in 0..42 {
     play.aim_at(14)
@@ -193,7 +193,7 @@ fn sinking_with_the_bookcase() -> Play {
   play.aim_at(14)
   _ = wait_until(edit play, it => it.game.stance.pace == 27)
   lift_and_go_on(edit play)
-  _ = wait_until(edit play, it => it.pending == :slip(:awning))
+  _ = wait_until(edit play, it => it.pending.step == :slip(:awning))
   expect play.game.load() == :bookcase and play.game.stance.notch == 14
   expect play.game.stance.floor == 3 and play.game.stance.pace == 27
   play
@@ -227,7 +227,7 @@ fn sighing_with_the_bathtub() -> Play {
   play.ask_to_lower()
   _ = play.advance(0.5)
   play.aim_at(3)
-  _ = wait_until(edit play, it => it.pending == :rise)
+  _ = wait_until(edit play, it => it.pending.step == :rise)
   play
 }
 
@@ -299,7 +299,7 @@ test "after a delivery, a lift or a favor, even the same teeter begins afresh" {
   var play = sighing_on(busy_ledge())
   _ = wait_until(edit play, it => it.activity == :rising)
   play.aim_at(1)
-  _ = wait_until(edit play, it => it.pending == :slip(:edge))
+  _ = wait_until(edit play, it => it.pending.step == :slip(:edge))
   for outcome in [Catch.delivered(0), :lifted(1), :delivered(1), :favor(2)] {
     _ = play.advance(0.85)
     play.ask_to_lower()

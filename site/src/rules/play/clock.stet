@@ -16,7 +16,7 @@ pub fn Play.advance(edit self, seconds: F64) -> List<Happening> {
   spec start = old @sigh_so_far()
   spec is_due_to_rise = old @is_poised() and 0.0 <= seconds <= 10.0 and start.abs() <= sigh_time
   claim if is_due_to_rise and not result.has(:rose) {
-    @is_sighing() and @waited >= start + seconds - 1e-6
+    @is_sighing() and @pending.seconds >= start + seconds - 1e-6
   }
 
   ticks = (seconds / longest_tick).ceil().to_int_clamped(1, 1000)
@@ -25,16 +25,16 @@ pub fn Play.advance(edit self, seconds: F64) -> List<Happening> {
     invariant if old @happenings.is_empty() { accounts_for(@happenings, old @game, @game) }
     invariant if done == 0 { identical(self, old self) }
     invariant if is_due_to_rise and done > 0 and times_in(@happenings, :rose) == 0 {
-      @is_sighing() and keeps_time(@waited, start, tick, done)
+      @is_sighing() and keeps_time(@pending.seconds, start, tick, done)
     }
 
     proof ticks_are_short(seconds, ticks)
     proof first_tick_keeps_time(start, tick)
-    proof next_tick_keeps_time(@waited, start, tick, done)
+    proof next_tick_keeps_time(@pending.seconds, start, tick, done)
     @tick(tick)
   }
 
-  proof ticks_add_up(@waited, start, seconds, ticks)
+  proof ticks_add_up(@pending.seconds, start, seconds, ticks)
   replace(edit @happenings, [])
 }
 
@@ -54,30 +54,33 @@ fn Play.tick(edit self, seconds: F64) {
 
   // Nothing else keeps a wait going once it has had its time, not even a press of Lower.
   claim if old @activity == :free and @is_overdue() {
-    @pending is :slip(_) and old @is_nearing_balance()
+    @pending.step is :slip(_) and old @is_nearing_balance()
   }
 
   // No wait counts time that hasn't passed, or that was spent on something else.
-  claim @waited == 0.0 or @goes_on_waiting(old self, seconds)
+  claim @pending.seconds == 0.0 or @goes_on_waiting(old self, seconds)
   claim @elapsed == 0.0
     or (identical(@elapsed, old @elapsed + seconds) and identical(@activity, old @activity))
 
   // A sigh or a teeter loses no time while it's still due there, unless the hook catches something.
   claim if old @is_waiting()
       and @game.stance.pace == old @game.stance.pace
-      and @game.next_step() == old @pending
+      and @game.next_step() == old @pending.step
       and @activity is :free | :lowering(:nothing) | :raising(:nothing) {
     @goes_on_waiting(old self, seconds)
   }
 
   // A sigh that's left alone gains each tick's time, until it has enough.
   claim if old @is_poised() {
-    if old @pending == :rise and old @waited + seconds >= sigh_time {
+    if old @pending.step == :rise and old @pending.seconds + seconds >= sigh_time {
       @announces(:rose, old self)
     } else {
       @is_poised()
-        and @pending == :rise
-        and identical(@waited, if old @pending == :rise { old @waited + seconds } else { 0.0 })
+        and @pending.step == :rise
+        and identical(
+          @pending.seconds,
+          if old @pending.step == :rise { old @pending.seconds + seconds } else { 0.0 },
+        )
     }
   }
 
@@ -88,10 +91,10 @@ fn Play.tick(edit self, seconds: F64) {
   if @activity is not :lowering(_) | :lingering(_) { @slide_hook(seconds) }
   @elapsed += seconds
   if @activity == :free {
-    @waited += seconds
+    @pending.seconds += seconds
     @act_freely(seconds, is_being_saved)
   } else if @activity is :lingering(outcome) {
-    if @wants_to_go_on { @begin(:raising(outcome)) }
+    if @wants.to_go_on { @begin(:raising(outcome)) }
   } else if @progress() >= 1.0 {
     @finish_activity()
   }
@@ -109,14 +112,13 @@ fn Play.begin(edit self, activity: Activity) {
   // A lowering that catches nothing only pauses a sigh or a teeter, if that's still due.
   is_pause =
     activity == :lowering(:nothing) or @activity is :lowering(:nothing) | :raising(:nothing)
-  if not (is_pause and @pending is :rise | :slip(_) and @pending == @game.next_step()) {
-    @pending = :rest
-    @waited = 0.0
+  if not (is_pause and @pending.step is :rise | :slip(_) and @pending.step == @game.next_step()) {
+    @pending = Pending { step: :rest }
   }
 
   @activity = activity
   @elapsed = 0.0
-  @momentum = 0.0
+  @gait.momentum = 0.0
 }
 
 fn Play.finish_activity(edit self) {
@@ -131,14 +133,14 @@ fn Play.finish_activity(edit self) {
       @activity = if lingers { :lingering(outcome) } else { :raising(outcome) }
     }
     :raising(:lifted(_) | :favor(_)) => {
-      goes_on = @is_in_a_hurry() or @wants_to_lower or @game.next_step() == :rise
+      goes_on = @is_in_a_hurry() or @wants.to_lower or @game.next_step() == :rise
       if not goes_on { @activity = :waiting_with_load }
     }
     else => {}
   }
 }
 
-fn Play.is_in_a_hurry(self) -> Bool { @wants_to_go_on or not @keys.down.is_empty() }
+fn Play.is_in_a_hurry(self) -> Bool { @wants.to_go_on or not @keys.down.is_empty() }
 
 fn Play.finish_rise(edit self) {
   @begin(:free)
@@ -152,17 +154,20 @@ fn Play.act_freely(edit self, seconds: F64, is_being_saved: Bool) {
   claim @announces_its_step(old self)
   claim @announces_its_catch(old self)
   claim @keeps_its_tally(old self)
-  claim if @is_overdue() { @pending is :slip(_) and is_being_saved }
+  claim if @is_overdue() { @pending.step is :slip(_) and is_being_saved }
 
   step = @game.next_step()
-  if step == :rise and @pending == :rise and @waited >= stillness_time and not @has_sighed {
-    @has_sighed = true
+  if step == :rise
+      and @pending.step == :rise
+      and @pending.seconds >= stillness_time
+      and not @pending.has_sighed {
+    @pending.has_sighed = true
     @happenings.push(:sighed)
   }
 
-  is_wait_over = step == @pending and match step {
-    :rise => @waited >= sigh_time
-    :slip(_) => @waited >= teeter_time and not is_being_saved
+  is_wait_over = step == @pending.step and match step {
+    :rise => @pending.seconds >= sigh_time
+    :slip(_) => @pending.seconds >= teeter_time and not is_being_saved
     else => false
   }
 
@@ -170,7 +175,7 @@ fn Play.act_freely(edit self, seconds: F64, is_being_saved: Bool) {
   may_lower = not is_wait_over or @game.next_catch() != :nothing
   if may_lower and @lower_if_due() { return }
   @work_up_to(step)
-  match @pending {
+  match @pending.step {
     :shuffle(end) => @shuffle(end, seconds)
     :rise if is_wait_over => {
       @game.step()
@@ -189,10 +194,8 @@ fn Play.act_freely(edit self, seconds: F64, is_being_saved: Bool) {
 fn Play.work_up_to(edit self, step: Step) {
   proved require @activity == :free
 
-  if step == @pending { return }
-  @pending = step
-  @has_sighed = false
-  @waited = 0.0
+  if step == @pending.step { return }
+  @pending = Pending { step }
   match step {
     :slip(_) => @happenings.push(:teetered)
     :tug => @happenings.push(:snagged)
@@ -204,10 +207,10 @@ fn Play.shuffle(edit self, toward: End, seconds: F64) {
   proved require @activity == :free and @game.next_step() == :shuffle(toward)
 
   direction = F64(toward.direction)
-  @momentum = min(@momentum + seconds / time_to_full_speed, 1.0)
-  @drift += direction * @momentum * @paces_a_second() * seconds
-  if @drift * direction <= 0.5 { return }
-  @drift -= direction
+  @gait.momentum = min(@gait.momentum + seconds / time_to_full_speed, 1.0)
+  @gait.drift += direction * @gait.momentum * @paces_a_second() * seconds
+  if @gait.drift * direction <= 0.5 { return }
+  @gait.drift -= direction
   @game.step()
   @happenings.push(:stepped)
 }

@@ -3,6 +3,14 @@ part of play
 
 const drag_pause_time = 0.1
 
+type Wants {
+  to_lower: Bool = false,
+  // Lower was last pressed during a rise, so a held key gets to finish its slide first.
+  to_lower_after_rise: Bool = false,
+  // Since the hook last started down, the player has asked for a slide, or used Lower to go on.
+  to_go_on: Bool = false,
+}
+
 // A drag asks for one notch at a time, so it's taken to go on for a moment after each.
 type Drag { toward: End? = none, until_stop: F64 = 0.0 }
 
@@ -13,7 +21,7 @@ fn Drag.pass_time(edit self, seconds: F64) {
 
 pub fn Play.aim_at(edit self, notch: Notch) {
   claim @has_only_been_asked(old self)
-  claim @wants_to_go_on == (old @wants_to_go_on or notch != old @aim)
+  claim @wants.to_go_on == (old @wants.to_go_on or notch != old @aim)
 
   if notch == @aim { return }
   @go_on()
@@ -23,13 +31,13 @@ pub fn Play.aim_at(edit self, notch: Notch) {
 
 // A waiting crane has its hook up already, so it's free at once, and ready for the next control.
 fn Play.go_on(edit self) {
-  @wants_to_go_on = true
+  @wants.to_go_on = true
   if @activity == :waiting_with_load { @activity = :free }
 }
 
 // Moves the aim one notch at once, and then on and on until `release`, except during a rise.
 pub fn Play.hold(edit self, toward: End, pair: KeyPair = :arrows) {
-  claim @has_only_been_asked(old self) and @wants_to_go_on
+  claim @has_only_been_asked(old self) and @wants.to_go_on
 
   @nudge(toward)
   @keys.press(Key { toward, pair })
@@ -37,14 +45,14 @@ pub fn Play.hold(edit self, toward: End, pair: KeyPair = :arrows) {
 
 pub fn Play.release(edit self, toward: End, pair: KeyPair = :arrows) {
   claim @has_only_been_asked(old self) and @aim == old @aim
-  claim @wants_to_go_on == old @wants_to_go_on
+  claim @wants.to_go_on == old @wants.to_go_on
 
   @keys.release(Key { toward, pair })
 }
 
 pub fn Play.release_all(edit self) {
   claim @has_only_been_asked(old self) and @aim == old @aim
-  claim @wants_to_go_on == old @wants_to_go_on
+  claim @wants.to_go_on == old @wants.to_go_on
 
   @keys.release_all()
 }
@@ -60,10 +68,10 @@ fn Play.nudge(edit self, toward: End) {
 pub fn Play.ask_to_lower(edit self) {
   claim @has_only_been_asked(old self)
   claim @promised_catch() == @game.next_catch()
-  claim @wants_to_go_on == old (@wants_to_go_on or @activity is :lingering(_) | :waiting_with_load)
+  claim @wants.to_go_on == old (@wants.to_go_on or @activity is :lingering(_) | :waiting_with_load)
   claim if old @activity is :lingering(_) | :raising(_) | :waiting_with_load
       and not @game.is_finished() {
-    @wants_to_lower == (old @wants_to_lower or @game.next_catch() != :nothing)
+    @wants.to_lower == (old @wants.to_lower or @game.next_catch() != :nothing)
   }
 
   if @game.is_finished() or @activity is :lowering(_) { return }
@@ -72,6 +80,6 @@ pub fn Play.ask_to_lower(edit self) {
   has_just_been_down = @activity is :lingering(_) | :raising(_) | :waiting_with_load
   if @activity is :lingering(_) | :waiting_with_load { @go_on() }
   if has_just_been_down and @game.next_catch() == :nothing { return }
-  @wants_to_lower = true
-  @was_asked_while_rising = @activity == :rising
+  @wants.to_lower = true
+  @wants.to_lower_after_rise = @activity == :rising
 }

@@ -38,7 +38,7 @@ fn Play.slide_hook(edit self, seconds: F64) {
   if @until_slide > 0.0 { return }
 
   // A hook that's waiting to go down stays over the first thing that it can catch.
-  if @wants_to_lower and @game.next_catch() != :nothing { return }
+  if @wants.to_lower and @game.next_catch() != :nothing { return }
   @until_slide = slide_time
   if @game.slide(way) {
     @happenings.push(:slid)
@@ -53,18 +53,18 @@ fn Play.slide_hook(edit self, seconds: F64) {
 fn Play.lower_if_due(edit self) -> Bool {
   proved require @activity == :free
   claim if result {
-    @activity is :lowering(_) and old @wants_to_lower
+    @activity is :lowering(_) and old @wants.to_lower
   } else {
     identical(self, old self)
   }
 
   claim identical(@game, old @game) and @happenings == old @happenings
 
-  if not @wants_to_lower { return false }
+  if not @wants.to_lower { return false }
   outcome = @game.next_catch()
   if outcome == :nothing and @has_slide_to_finish() { return false }
-  @wants_to_lower = false
-  @wants_to_go_on = false
+  @wants.to_lower = false
+  @wants.to_go_on = false
   @aim = @game.stance.notch
   @begin(:lowering(outcome))
   true
@@ -73,7 +73,7 @@ fn Play.lower_if_due(edit self) -> Bool {
 // A held key doesn't usually delay the hook's going down, but a rise has kept it from its slide.
 fn Play.has_slide_to_finish(self) -> Bool {
   if @aim != @game.stance.notch { return true }
-  @was_asked_while_rising
+  @wants.to_lower_after_rise
     and @keys.held is some(toward)
     and Notch.of(@aim + toward.direction) is not none
 }

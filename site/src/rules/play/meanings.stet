@@ -4,10 +4,10 @@ part of play
 // The hook is up, and nothing is under way or asked for.
 spec fn Play.is_at_rest(self) -> Bool {
   @activity == :free
-    and @pending is not :rise | :slip(_)
-    and @waited == 0.0
+    and @pending.step is not :rise | :slip(_)
+    and @pending.seconds == 0.0
     and @aim == @game.stance.notch
-    and not @wants_to_lower
+    and not @wants.to_lower
     and @keys.down.is_empty()
     and @drag.toward is none
     and @happenings.is_empty()
@@ -16,19 +16,18 @@ spec fn Play.is_at_rest(self) -> Bool {
 // A control changes only what's wanted of the hook. It moves nothing, and cuts nothing short but a
 // wait with a new load, which is over as soon as the player wants to go on.
 spec fn Play.has_only_been_asked(self, earlier: Play) -> Bool {
-  goes_on = earlier.activity == :waiting_with_load and @wants_to_go_on
+  goes_on = earlier.activity == :waiting_with_load and @wants.to_go_on
   identical(@game, earlier.game)
     and identical(@activity, if goes_on { :free } else { earlier.activity })
-    and @pending == earlier.pending
     and identical(@elapsed, earlier.elapsed)
-    and identical(@waited, earlier.waited)
+    and identical(@pending, earlier.pending)
     and @happenings == earlier.happenings
     and @keeps_its_promise(earlier)
 }
 
 // What the hook is over, if the player has asked for it to go down.
 spec fn Play.promised_catch(self) -> Catch {
-  if @wants_to_lower or @activity is :lowering(_) { @game.next_catch() } else { :nothing }
+  if @wants.to_lower or @activity is :lowering(_) { @game.next_catch() } else { :nothing }
 }
 
 // A catch that's promised stays so until it's made.
@@ -43,11 +42,11 @@ spec fn Play.lingers_as_asked(self, earlier: Play) -> Bool {
   match earlier.activity {
     :lingering(made) => identical(@game, earlier.game)
       and @happenings == earlier.happenings
-      and @activity == (if earlier.wants_to_go_on { :raising(made) } else { :lingering(made) })
+      and @activity == (if earlier.wants.to_go_on { :raising(made) } else { :lingering(made) })
     :lowering(:delivered(_)) if @activity != earlier.activity => (@activity is :lingering(_))
-      == (not @game.is_finished() and earlier.keys.down.is_empty() and not earlier.wants_to_go_on)
-    :lowering(_) => @activity is not :lingering(_) and @wants_to_go_on == earlier.wants_to_go_on
-    else => @activity is not :lingering(_) and not (@activity is :lowering(_) and @wants_to_go_on)
+      == (not @game.is_finished() and earlier.keys.down.is_empty() and not earlier.wants.to_go_on)
+    :lowering(_) => @activity is not :lingering(_) and @wants.to_go_on == earlier.wants.to_go_on
+    else => @activity is not :lingering(_) and not (@activity is :lowering(_) and @wants.to_go_on)
   }
 }
 
@@ -63,14 +62,14 @@ spec fn Play.is_as_it_lifted(self) -> Bool {
 // or a delivery was asked for. Then time changes nothing at all. On the way up, no asking is
 // forgotten or made up.
 spec fn Play.waits_with_load_as_asked(self, earlier: Play) -> Bool {
-  is_left_alone = earlier.keys.down.is_empty() and not earlier.wants_to_go_on
-  waits = is_left_alone and not earlier.wants_to_lower and not earlier.is_level_beneath_stone()
+  is_left_alone = earlier.keys.down.is_empty() and not earlier.wants.to_go_on
+  waits = is_left_alone and not earlier.wants.to_lower and not earlier.is_level_beneath_stone()
   match earlier.activity {
     :waiting_with_load => identical(self, earlier)
     :raising(:lifted(_) | :favor(_)) if @activity != earlier.activity => @activity
       == if waits { :waiting_with_load } else { :free }
-    :raising(:lifted(_) | :favor(_)) => (if earlier.wants_to_go_on { @wants_to_go_on })
-      and if is_left_alone { not @wants_to_go_on }
+    :raising(:lifted(_) | :favor(_)) => (if earlier.wants.to_go_on { @wants.to_go_on })
+      and if is_left_alone { not @wants.to_go_on }
     else => @activity != :waiting_with_load
   }
 }
@@ -87,33 +86,39 @@ spec fn Play.is_poised(self) -> Bool {
     and @is_level_beneath_stone()
     and @aim == @game.stance.notch
     and @keys.held is none
-    and not @wants_to_lower
+    and not @wants.to_lower
 }
 
 spec fn Play.is_sighing(self) -> Bool {
-  @is_poised() and @pending == :rise and -sigh_time <= @waited < sigh_time
+  @is_poised() and @pending.step == :rise and -sigh_time <= @pending.seconds < sigh_time
 }
 
 // A new sigh takes a tick to begin.
 spec fn Play.sigh_so_far(self) -> F64 {
-  if @pending == :rise { @waited } else { -longest_tick }
+  if @pending.step == :rise { @pending.seconds } else { -longest_tick }
 }
 
 // The crane is sighing or teetering, or has paused in that to lower its hook for nothing.
 spec fn Play.is_waiting(self) -> Bool {
-  @pending is :rise | :slip(_) and @activity is :free | :lowering(:nothing) | :raising(:nothing)
+  @pending.step is :rise | :slip(_)
+    and @activity is :free | :lowering(:nothing) | :raising(:nothing)
 }
 
 spec fn Play.is_overdue(self) -> Bool {
-  (@pending == :rise and @waited >= sigh_time) or (@pending is :slip(_) and @waited >= teeter_time)
+  (@pending.step == :rise and @pending.seconds >= sigh_time)
+    or (@pending.step is :slip(_) and @pending.seconds >= teeter_time)
 }
 
 // It's the same wait, and has gained the tick's time only if the hook was up.
 spec fn Play.goes_on_waiting(self, earlier: Play, seconds: F64) -> Bool {
-  @pending == earlier.pending
+  @pending.step == earlier.pending.step
     and identical(
-      @waited,
-      if earlier.activity == :free { earlier.waited + seconds } else { earlier.waited },
+      @pending.seconds,
+      if earlier.activity == :free {
+        earlier.pending.seconds + seconds
+      } else {
+        earlier.pending.seconds
+      },
     )
 }
 
@@ -151,11 +156,11 @@ spec fn Play.steps_as_worked_up_to(self, earlier: Play, seconds: F64) -> Bool {
   if to == from { return true }
   if to != from.stepped(earlier.game.plate.building, earlier.game.load()) { return false }
   step = from.next_step(earlier.game.plate.building, earlier.game.load())
-  waited = earlier.waited + seconds
+  waited = earlier.pending.seconds + seconds
   earlier.activity == :free and match step {
-    :rise => earlier.pending == step and waited >= sigh_time and @activity == :rising
-    :slip(_) => earlier.pending == step and waited >= teeter_time and @activity is :falling(_)
-    else => @pending == step
+    :rise => earlier.pending.step == step and waited >= sigh_time and @activity == :rising
+    :slip(_) => earlier.pending.step == step and waited >= teeter_time and @activity is :falling(_)
+    else => @pending.step == step
   }
 }
 
