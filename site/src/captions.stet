@@ -131,8 +131,7 @@ fn warning(game: Game, activity: Activity) -> Text? {
       "Slide the hook in! On the arm's yellow half, this load will pass the scaffolding."
     :tug | :slip(:snag) =>
       "Slide the hook in! This load is too light to pass, so find a way round by another floor."
-    :slip(:edge) if activity is :lingering(_) | :waiting_with_load =>
-      "It will teeter when it goes on. Tip it the other way!"
+    :slip(:edge) if activity.is_halted() => "It will teeter when it goes on. Tip it the other way!"
     :slip(:edge) => "It teeters at the edge. To save it, tip it the other way!"
     :slip(:awning) => "That awning won't bear this load!"
     :rise | :rest | :lean | :shuffle(_) => none

@@ -7,7 +7,8 @@ import ./plate { Plate }
 
 part play/controls, play/clock, play/hook, play/meanings, proofs/play
 
-// All times are in seconds. A sigh and a teeter are both long enough to be interrupted.
+// All times are in seconds. The crane hesitates before it changes floor, with a sigh or a teeter.
+// Both are long enough to be interrupted.
 pub const sigh_time = 0.9
 pub const teeter_time = 0.9
 
@@ -22,8 +23,13 @@ pub type Activity =
   | raising(Catch)
   | waiting_with_load
 
-table duration(activity: Activity) -> F64 {
-  :free or :lingering(_) or :waiting_with_load => 1.0
+// A halted crane stays just as it is until the player asks it to go on. The claims spell this out
+// for themselves, so that a mistake here doesn't change them too.
+pub fn Activity.is_halted(self) -> Bool { self is :lingering(_) | :waiting_with_load }
+
+// An activity with no duration lasts until the player or the crane's next step ends it.
+table duration(activity: Activity) -> F64? {
+  :free or :lingering(_) or :waiting_with_load => none
   :rising                                      => 1.2
   :falling(_)                                  => 1.6
   :lowering(:delivered(_))                     => 0.8
@@ -128,5 +134,7 @@ pub fn Play.turn_back(edit self) {
 
 pub fn Play.pace(self) -> F64 { F64(@game.stance.pace) + @gait.drift }
 
-// How much of the activity is done, from 0 to 1.
-pub fn Play.progress(self) -> F64 { min(@elapsed / duration(@activity), 1.0) }
+// How much of the activity is done, from 0 to 1. One with no duration gets no nearer its end.
+pub fn Play.progress(self) -> F64 {
+  if duration(@activity) is some(seconds) { min(@elapsed / seconds, 1.0) } else { 0.0 }
+}

@@ -57,9 +57,7 @@ pub fn busy_ledge() -> Plate {
   }
 }
 
-pub fn is_steerable(play: Play) -> Bool {
-  play.activity is :free | :lingering(_) | :waiting_with_load
-}
+pub fn is_steerable(play: Play) -> Bool { play.activity == :free or play.activity.is_halted() }
 
 // Does what the route says to do next.
 pub fn steer(edit play: Play) {
@@ -67,7 +65,7 @@ pub fn steer(edit play: Play) {
   here = play.game.stance
   slides = route.find_where(it => it.pace != here.pace or it.floor != here.floor) else route.size
   play.aim_at(route[slides - 1].notch)
-  if route.size == 1 or play.activity is :lingering(_) | :waiting_with_load { play.ask_to_lower() }
+  if route.size == 1 or play.activity.is_halted() { play.ask_to_lower() }
 }
 
 // Lifts the next thing that the hook is over, and goes on as soon as the crane waits with it.

@@ -52,22 +52,22 @@ fn Play.tick(edit self, seconds: F64) {
   // A crane never slips while its hook is on the way to save it.
   claim if old @is_nearing_balance() { @game.stance.floor >= old @game.stance.floor }
 
-  // Nothing else keeps a wait going once it has had its time, not even a press of Lower.
+  // Nothing else keeps a hesitation going once it has had its time, not even a press of Lower.
   claim if old @activity == :free and @is_overdue() {
     @pending.step is :slip(_) and old @is_nearing_balance()
   }
 
-  // No wait counts time that hasn't passed, or that was spent on something else.
-  claim @pending.seconds == 0.0 or @goes_on_waiting(old self, seconds)
+  // No timer counts time that hasn't passed, or that was spent on something else.
+  claim @pending.seconds == 0.0 or @goes_on_hesitating(old self, seconds)
   claim @elapsed == 0.0
     or (identical(@elapsed, old @elapsed + seconds) and identical(@activity, old @activity))
 
   // A sigh or a teeter loses no time while it's still due there, unless the hook catches something.
-  claim if old @is_waiting()
+  claim if old @is_hesitating()
       and @game.stance.pace == old @game.stance.pace
       and @game.next_step() == old @pending.step
       and @activity is :free | :lowering(:nothing) | :raising(:nothing) {
-    @goes_on_waiting(old self, seconds)
+    @goes_on_hesitating(old self, seconds)
   }
 
   // A sigh that's left alone gains each tick's time, until it has enough.
@@ -165,24 +165,24 @@ fn Play.act_freely(edit self, seconds: F64, is_being_saved: Bool) {
     @happenings.push(:sighed)
   }
 
-  is_wait_over = step == @pending.step and match step {
+  is_hesitation_over = step == @pending.step and match step {
     :rise => @pending.seconds >= sigh_time
     :slip(_) => @pending.seconds >= teeter_time and not is_being_saved
     else => false
   }
 
-  // A wait that's over can't be paused, or a press on every tick would put off its step for ever.
-  may_lower = not is_wait_over or @game.next_catch() != :nothing
+  // Once that's over it can't be paused, or a press on every tick would put off its step for ever.
+  may_lower = not is_hesitation_over or @game.next_catch() != :nothing
   if may_lower and @lower_if_due() { return }
   @work_up_to(step)
   match @pending.step {
     :shuffle(end) => @shuffle(end, seconds)
-    :rise if is_wait_over => {
+    :rise if is_hesitation_over => {
       @game.step()
       @happenings.push(:rose)
       @begin(:rising)
     }
-    :slip(mishap) if is_wait_over => {
+    :slip(mishap) if is_hesitation_over => {
       @begin(:falling(@pace()))
       @game.step()
       @happenings.push(:slipped(mishap))

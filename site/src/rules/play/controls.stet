@@ -77,8 +77,8 @@ pub fn Play.ask_to_lower(edit self) {
   if @game.is_finished() or @activity is :lowering(_) { return }
 
   // A hook that has only just been down goes down again only if there's something to catch.
-  has_just_been_down = @activity is :lingering(_) | :raising(_) | :waiting_with_load
-  if @activity is :lingering(_) | :waiting_with_load { @go_on() }
+  has_just_been_down = @activity.is_halted() or @activity is :raising(_)
+  if @activity.is_halted() { @go_on() }
   if has_just_been_down and @game.next_catch() == :nothing { return }
   @wants.to_lower = true
   @wants.to_lower_after_rise = @activity == :rising

@@ -30,14 +30,14 @@ fn Play.slide_hook(edit self, seconds: F64) {
   @drag.pass_time(seconds)
   @until_slide -= seconds
 
-  // The hook waits out a rise. That time still counts, so it can set off at once afterward.
+  // The hook stays put for a rise. That time still counts, so it can set off at once afterward.
   if @activity == :rising { return }
   if @keys.repeat_if_due() is some(toward) { @nudge(toward) }
 
   way = @way_to_aim() else return
   if @until_slide > 0.0 { return }
 
-  // A hook that's waiting to go down stays over the first thing that it can catch.
+  // A hook that's due to go down stays over the first thing that it can catch.
   if @wants.to_lower and @game.next_catch() != :nothing { return }
   @until_slide = slide_time
   if @game.slide(way) {

@@ -99,7 +99,7 @@ spec fn Play.sigh_so_far(self) -> F64 {
 }
 
 // The crane is sighing or teetering, or has paused in that to lower its hook for nothing.
-spec fn Play.is_waiting(self) -> Bool {
+spec fn Play.is_hesitating(self) -> Bool {
   @pending.step is :rise | :slip(_)
     and @activity is :free | :lowering(:nothing) | :raising(:nothing)
 }
@@ -109,8 +109,8 @@ spec fn Play.is_overdue(self) -> Bool {
     or (@pending.step is :slip(_) and @pending.seconds >= teeter_time)
 }
 
-// It's the same wait, and has gained the tick's time only if the hook was up.
-spec fn Play.goes_on_waiting(self, earlier: Play, seconds: F64) -> Bool {
+// The same step is pending, and has gained the tick's time only if the hook was up.
+spec fn Play.goes_on_hesitating(self, earlier: Play, seconds: F64) -> Bool {
   @pending.step == earlier.pending.step
     and identical(
       @pending.seconds,
@@ -156,10 +156,11 @@ spec fn Play.steps_as_worked_up_to(self, earlier: Play, seconds: F64) -> Bool {
   if to == from { return true }
   if to != from.stepped(earlier.game.plate.building, earlier.game.load()) { return false }
   step = from.next_step(earlier.game.plate.building, earlier.game.load())
-  waited = earlier.pending.seconds + seconds
+  hesitated = earlier.pending.seconds + seconds
   earlier.activity == :free and match step {
-    :rise => earlier.pending.step == step and waited >= sigh_time and @activity == :rising
-    :slip(_) => earlier.pending.step == step and waited >= teeter_time and @activity is :falling(_)
+    :rise => earlier.pending.step == step and hesitated >= sigh_time and @activity == :rising
+    :slip(_) =>
+      earlier.pending.step == step and hesitated >= teeter_time and @activity is :falling(_)
     else => @pending.step == step
   }
 }

@@ -1,4 +1,4 @@
-// How long a sigh or a teeter lasts, whatever is done with the hook meanwhile.
+// How long the crane hesitates, with a sigh or a teeter, whatever is done with the hook meanwhile.
 import ./balance { End, Notch, balancing_notch }
 import ./book { Chapter }
 import ./building { Floor }
@@ -246,10 +246,10 @@ test "a sigh goes on from where it was, once the hook is up" {
   expect (wait_until(edit play, it => it.activity == :rising) - 0.6).abs() < 2.0 * frame
 }
 
-type Wait = sigh | teeter | bare_teeter | sinking
+type Hesitation = sigh | teeter | bare_teeter | sinking
 
-fn each_wait() -> Play? {
-  match each(Wait.all) {
+fn each_hesitation() -> Play? {
+  match each(Hesitation.all) {
     :sigh => each_sigh(Floor(".=..."))
     :teeter => each_teeter()?.play
     :bare_teeter => at_the_brink()
@@ -257,9 +257,9 @@ fn each_wait() -> Play? {
   }
 }
 
-test "however often it lowers for nothing, a crane waits 0.9 seconds in all with its hook up" {
+test "however often it lowers for nothing, a crane hesitates 0.9 seconds in all with its hook up" {
   set_time_limit(120s)
-  var play = each_wait() else return
+  var play = each_hesitation() else return
   (floor, frames_apart) = (play.game.stance.floor, each(130, 80, 1))
   var frames = 0, time_up = 0.0, lowerings = 0, announcements = 0
   while play.game.stance.floor == floor {
@@ -278,7 +278,7 @@ test "however often it lowers for nothing, a crane waits 0.9 seconds in all with
   expect announcements == if play.activity == :rising { 1 } else { 0 }
 }
 
-test "a wait goes on only if the crane is due the same step when the hook is up" {
+test "a hesitation goes on only if the crane is due the same step when the hook is up" {
   var play = sinking_with_the_bookcase()
   play.aim_at(5)
   _ = play.advance(0.6)
