@@ -3,6 +3,7 @@ import ./rules/book { Chapter }
 import ./rules/building { Floor }
 import ./rules/crane { Step }
 import ./rules/game { put }
+import ./rules/playing { after_catches, make_next_catch, move_to, repeat_until, step_until }
 import ./rules/samples { balcony, cottage }
 import ./rules/things { Thing }
 
@@ -49,22 +50,8 @@ test "a snagged crane is told how to get by, and the advice works" {
   expect game.stance.pace == 15
 }
 
-fn move_to(edit game: Game, next: Stance) {
-  if next.notch != game.stance.notch {
-    _ = game.slide(if next.notch > game.stance.notch { :arm } else { :tail })
-  } else if next != game.stance {
-    game.step()
-  }
-}
-
-fn make_next_catch(edit game: Game) {
-  for stance in game.route() else [] { move_to(edit game, stance) }
-  game.lower()
-}
-
 test "once the lemon tree is home, the crane is sent down to the street for the aquarium" {
-  var game = Game(Chapter.townhouse.plate())
-  for _ in 0..2 { make_next_catch(edit game) }
+  game = after_catches(:townhouse, 2)
   expect game.stance.floor == 1 and game.home_count() == 1
   expect advice_for(game) == "The aquarium waits 1 floor down. To descend, walk off an edge."
 }
@@ -80,12 +67,11 @@ fn slide_and_wander(edit game: Game, notch: Notch) {
     if not game.slide(if notch > game.stance.notch { :arm } else { :tail }) { break }
   }
 
-  while game.next_step() is :shuffle(_) { game.step() }
+  step_until(edit game, it => it.next_step() is not :shuffle(_))
 }
 
 fn snagged_with_first_thing(chapter: Chapter) -> Game {
-  var game = Game(chapter.plate())
-  make_next_catch(edit game)
+  var game = after_catches(chapter, 1)
   slide_and_wander(edit game, 14)
   expect game.next_step() == :tug
   game
@@ -130,8 +116,7 @@ test "at a snag, a load is sent to the yellow half exactly when that gets it pas
 
 // The scaffolding on Plate II's floor 3 is at paces 25 to 29.
 test "the birdcage backs through scaffolding on the red half" {
-  var game = Game(Chapter.terrace.plate())
-  for _ in 0..7 { make_next_catch(edit game) }
+  var game = after_catches(:terrace, 7)
   expect game.load() == :birdcage and game.stance.hook_pace() >= 30
   slide_and_wander(edit game, 8)
   expect game.stance == Stance { floor: 3, pace: 10, notch: 8 }
@@ -140,7 +125,7 @@ test "the birdcage backs through scaffolding on the red half" {
 // The errands before this one are home, and it's on the hook.
 fn carrying(chapter: Chapter, thing: Thing) -> Game {
   var game = Game(chapter.plate())
-  while game.load() != thing { make_next_catch(edit game) }
+  repeat_until(edit game, it => it.load() == thing, make_next_catch)
   game
 }
 

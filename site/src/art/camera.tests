@@ -1,6 +1,6 @@
 import ../rules/book { Chapter }
 import ../rules/play { Play }
-import ../rules/samples { is_steerable, lift_and_go_on, steer }
+import ../rules/playing { lift_and_go_on, repeat_until, steer }
 
 test "the whole crane stays in view, from its plumb line to the tip of its arm" {
   building = each(Chapter.all).plate().building
@@ -39,17 +39,21 @@ test "on a laptop, the crane's head stays in view while it draws itself up" {
   var film = Film(:cottage, 958, 450)
   film.play.aim_at(5)
   lift_and_go_on(edit film.play)
-  while film.play.game.stance.pace < 17 { film.show_frame() }
+  repeat_until(edit film, it => it.play.game.stance.pace >= 17, (edit it) => it.show_frame())
   film.play.aim_at(3)
-  while film.play.game.stance.floor < 3 { film.show_frame() }
+  repeat_until(edit film, it => it.play.game.stance.floor == 3, (edit it) => it.show_frame())
 }
 
 test "the whole crane stays in view on every frame of every plate, whatever the window's shape" {
   set_time_limit(120s)
   (width, height) = each((330.0, 370.0), (870.0, 600.0), (1400.0, 350.0))
   var film = Film(each(Chapter.all), width, height)
-  while not film.play.game.is_finished() {
-    if is_steerable(film.play) { steer(edit film.play) }
-    for _ in 0..2 { film.show_frame() }
-  }
+  repeat_until(
+    edit film,
+    it => it.play.game.is_finished(),
+    (edit it) => {
+      steer(edit it.play)
+      for _ in 0..2 { it.show_frame() }
+    },
+  )
 }

@@ -1,6 +1,7 @@
 import ./balance { End, Notch, last_notch }
 import ./crane { Stance }
 import ./game { Game }
+import ./playing { make_all_catches }
 import ./routes
 
 fn every_stance(building: Building) -> List<Stance> {
@@ -39,22 +40,6 @@ fn dead_ends(building: Building, errand: Errand) -> List<Stance> {
   stances.filter(stance => not leads_home.has(stance))
 }
 
-// Each errand takes two trips, one to fetch it and one to deliver it.
-fn play_to_the_end(edit game: Game) {
-  for _ in 0..2 * game.plate.errands.size {
-    route = game.route() else []
-    for stance in route {
-      if stance.notch != game.stance.notch {
-        _ = game.slide(if stance.notch > game.stance.notch { :arm } else { :tail })
-      } else if stance != game.stance {
-        game.step()
-      }
-    }
-
-    game.lower()
-  }
-}
-
 test "every thing can be carried home from anywhere on its building" {
   set_time_limit(120s)
   plate = each(Chapter.all).plate()
@@ -63,7 +48,7 @@ test "every thing can be carried home from anywhere on its building" {
 
 test "every building can be finished without a favor" {
   var game = Game(each(Chapter.all).plate())
-  play_to_the_end(edit game)
+  make_all_catches(edit game)
   expect game.home_count() == game.plate.errands.size and game.favors == 0
 }
 
@@ -81,7 +66,7 @@ test "no blunder spoils a building" (chapter: Chapter, blunders: List<Blunder>) 
     }
   }
 
-  play_to_the_end(edit game)
+  make_all_catches(edit game)
   expect game.is_finished()
 }
 

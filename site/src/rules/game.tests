@@ -1,4 +1,5 @@
 import ./balance { Notch }
+import ./playing { step_until }
 import ./samples { cottage }
 
 fn slide_to(edit game: Game, notch: Int) {
@@ -42,7 +43,7 @@ test "the neighbors help only a crane that can reach nothing" {
   expect not game.is_stranded() and game.next_catch() == :nothing
 
   slide_to(edit game, 14)
-  while game.stance.floor == 1 { game.step() }
+  step_until(edit game, it => it.stance.floor != 1)
   expect game.is_stranded()
   game.lower()
   expect game.load() == :clock and game.favors == 1

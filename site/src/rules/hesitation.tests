@@ -5,38 +5,20 @@ import ./building { Floor }
 import ./game { Catch }
 import ./plate { Plate }
 import ./play { Play }
-import ./samples { balcony, busy_ledge, is_steerable, lift_and_go_on, steer }
+import ./playing { Passage, frame, lift_and_go_on, pass_until, repeat_until, steer_until, tap }
+import ./samples { balcony, busy_ledge }
 import ./things { Thing }
 
-const frame = 0.01
-
-// Returns how many seconds pass before it's so.
-fn wait_until(edit play: Play, is_so: fn(Play) -> Bool) -> F64 {
-  var time = 0.0
-  while not is_so(play) {
-    _ = play.advance(frame)
-    time += frame
-    expect time < 60.0
-  }
-
-  time
-}
-
-fn after_delivering(chapter: Chapter, count: Int) -> Play {
-  var play = Play(chapter.plate())
-  while play.game.home_count() < count {
-    if is_steerable(play) { steer(edit play) }
-    _ = play.advance(0.1)
-  }
-
-  play
+fn expect_to_take(seconds: F64, passage: Passage) {
+  expect (passage.seconds - seconds).abs() < 2.0 * frame
 }
 
 // On Plate I, a bare hook at notch 1 has just brought the crane to the left end of floor 2.
 fn at_the_brink() -> Play {
-  var play = after_delivering(:cottage, 2)
+  var play = Play(Chapter.cottage.plate())
+  steer_until(edit play, it => it.game.home_count() == 2)
   play.aim_at(1)
-  _ = wait_until(edit play, it => it.pending.step == :slip(:edge))
+  _ = pass_until(edit play, it => it.pending.step == :slip(:edge))
   expect play.game.stance.floor == 2 and play.game.stance.pace == 15
   play
 }
@@ -52,14 +34,14 @@ test "a held key or the slider saves a teeter from notch 1, though it begins lat
 test "with no key, or the wrong one, a teeter lasts nine tenths of a second" {
   var play = at_the_brink()
   if each(false, true) { play.hold(:tail) }
-  expect (wait_until(edit play, it => it.game.stance.floor == 1) - 0.9).abs() < 2.0 * frame
+  expect_to_take(0.9, pass_until(edit play, it => it.game.stance.floor == 1))
 }
 
 test "a key that's let go too soon keeps the crane up only until the hook stops" {
   var play = at_the_brink()
   _ = play.advance(0.6)
   play.hold(:arm)
-  _ = wait_until(edit play, it => it.game.stance.notch == 8)
+  _ = pass_until(edit play, it => it.game.stance.notch == 8)
   play.release(:arm)
   expect play.game.stance.floor == 2
   expect play.advance(frame) == [:slipped(:edge)]
@@ -71,9 +53,9 @@ fn sighing_on(plate: Plate) -> Play {
   var play = Play(plate)
   lift_and_go_on(edit play)
   play.aim_at(balancing_notch(thing) + 1)
-  _ = wait_until(edit play, it => it.game.stance.pace == 5)
+  _ = pass_until(edit play, it => it.game.stance.pace == 5)
   play.aim_at(balancing_notch(thing))
-  _ = wait_until(edit play, it => it.pending.step == :rise)
+  _ = pass_until(edit play, it => it.pending.step == :rise)
   play
 }
 
@@ -90,9 +72,9 @@ type Teeter { play: Play, level: Notch, saving: End }
 fn each_teeter() -> Teeter? {
   var play = each_sigh(each(Floor(".=..."), Floor("~=~.."), Floor(".====", scaffolds: [4])))
   (level, saving) = (play.game.stance.notch, each(End.all))
-  _ = wait_until(edit play, it => it.activity == :rising)
+  _ = pass_until(edit play, it => it.activity == :rising)
   play.aim_at(if saving == :arm { 1 } else { 14 })
-  _ = wait_until(edit play, it => it.pending.step is :slip(_) | :lean)
+  _ = pass_until(edit play, it => it.pending.step is :slip(_) | :lean)
 
   // A light load crosses the awning on the left, and comes to the railing.
   if play.pending.step == :lean { none } else { Teeter { play, level, saving } }
@@ -106,13 +88,17 @@ fn slide(edit play: Play, control: Control, toward: End, notch: Notch) {
   match control {
     :keyboard => play.hold(toward)
     :slider => play.aim_at(notch)
-    :drag => while play.aim != notch {
-      play.aim_at(play.aim + toward.direction)
-      _ = play.advance(0.09)
-    }
+    :drag => repeat_until(
+      edit play,
+      it => it.aim == notch,
+      (edit it) => {
+        it.aim_at(it.aim + toward.direction)
+        _ = it.advance(0.09)
+      },
+    )
   }
 
-  _ = wait_until(edit play, it => it.game.stance.notch == notch or it.activity != :free)
+  _ = pass_until(edit play, it => it.game.stance.notch == notch or it.activity != :free)
   play.release(toward)
 }
 
@@ -149,15 +135,16 @@ test "a teeter that has had its time ends when the hook stops short or turns bac
 
 // Plate II's birdcage waits just beyond the scaffolding at paces 25 to 29.
 test "a load that's deep in scaffolding has time to come all the way out" {
-  var play = after_delivering(:terrace, 3)
+  var play = Play(Chapter.terrace.plate())
+  steer_until(edit play, it => it.game.home_count() == 3)
   play.aim_at(10)
-  _ = wait_until(edit play, it => it.game.stance.pace <= 14)
+  _ = pass_until(edit play, it => it.game.stance.pace <= 14)
   play.aim_at(14)
-  _ = wait_until(edit play, it => it.game.stance.hook_pace() == 30)
+  _ = pass_until(edit play, it => it.game.stance.hook_pace() == 30)
   play.ask_to_lower()
   _ = play.advance(frame)
   play.aim_at(12)
-  _ = wait_until(edit play, it => it.pending.step == :slip(:snag))
+  _ = pass_until(edit play, it => it.pending.step == :slip(:snag))
   _ = play.advance(0.88)
 
   (notch, floor) = each((10, 3), (11, 2))
@@ -168,14 +155,18 @@ test "a load that's deep in scaffolding has time to come all the way out" {
 
 test "a blocked hook gains no time, however hard it's dragged" {
   var play = Play(balcony(:crib, Floor(".=...", scaffolds: [2])))
-  while play.activity != :rising {
-    if play.game.carried is none { play.ask_to_lower() }
-    play.aim_at(if play.game.stance.pace < 5 { 11 } else { 10 })
-    _ = play.advance(frame)
-  }
+  repeat_until(
+    edit play,
+    it => it.activity == :rising,
+    (edit it) => {
+      if it.game.carried is none { it.ask_to_lower() }
+      it.aim_at(if it.game.stance.pace < 5 { 11 } else { 10 })
+      _ = it.advance(frame)
+    },
+  )
 
   play.aim_at(7)
-  _ = wait_until(edit play, it => it.pending.step == :slip(:edge))
+  _ = pass_until(edit play, it => it.pending.step == :slip(:edge))
   _ = play.advance(0.5)
   for _ in 0..42 {
     play.aim_at(14)
@@ -187,13 +178,14 @@ test "a blocked hook gains no time, however hard it's dragged" {
 
 // On Plate III, the crane has just lifted the bookcase at notch 14, from floor 3's awning.
 fn sinking_with_the_bookcase() -> Play {
-  var play = after_delivering(:seaside, 3)
+  var play = Play(Chapter.seaside.plate())
+  steer_until(edit play, it => it.game.home_count() == 3)
   play.aim_at(10)
-  _ = wait_until(edit play, it => it.game.stance.pace <= 24)
+  _ = pass_until(edit play, it => it.game.stance.pace <= 24)
   play.aim_at(14)
-  _ = wait_until(edit play, it => it.game.stance.pace == 27)
+  _ = pass_until(edit play, it => it.game.stance.pace == 27)
   lift_and_go_on(edit play)
-  _ = wait_until(edit play, it => it.pending.step == :slip(:awning))
+  _ = pass_until(edit play, it => it.pending.step == :slip(:awning))
   expect play.game.load() == :bookcase and play.game.stance.notch == 14
   expect play.game.stance.floor == 3 and play.game.stance.pace == 27
   play
@@ -203,7 +195,7 @@ test "a crane that stands on an awning that won't bear it gains no time" {
   var play = sinking_with_the_bookcase()
   _ = play.advance(0.6)
   if each(true, false) { play.hold(:tail) } else { play.aim_at(4) }
-  expect (wait_until(edit play, it => it.game.stance.floor == 2) - 0.3).abs() < 2.0 * frame
+  expect_to_take(0.3, pass_until(edit play, it => it.game.stance.floor == 2))
 }
 
 // Presses Lower after 0.3 seconds, and then every second, until four have passed.
@@ -227,7 +219,7 @@ fn sighing_with_the_bathtub() -> Play {
   play.ask_to_lower()
   _ = play.advance(0.5)
   play.aim_at(3)
-  _ = wait_until(edit play, it => it.pending.step == :rise)
+  _ = pass_until(edit play, it => it.pending.step == :rise)
   play
 }
 
@@ -242,8 +234,8 @@ test "a sigh goes on from where it was, once the hook is up" {
   _ = play.advance(0.3)
   play.ask_to_lower()
   _ = play.advance(frame)
-  _ = wait_until(edit play, it => it.activity == :free)
-  expect (wait_until(edit play, it => it.activity == :rising) - 0.6).abs() < 2.0 * frame
+  _ = pass_until(edit play, it => it.activity == :free)
+  expect_to_take(0.6, pass_until(edit play, it => it.activity == :rising))
 }
 
 type Hesitation = sigh | teeter | bare_teeter | sinking
@@ -261,18 +253,20 @@ test "however often it lowers for nothing, a crane hesitates 0.9 seconds in all 
   set_time_limit(120s)
   var play = each_hesitation() else return
   (floor, frames_apart) = (play.game.stance.floor, each(130, 80, 1))
-  var frames = 0, time_up = 0.0, lowerings = 0, announcements = 0
-  while play.game.stance.floor == floor {
+  var time_up = 0.0, lowerings = 0, announcements = 0
+
+  // A press on every frame makes for 90 lowerings, of about 70 frames each.
+  for frames in 0..10_000 {
+    if play.game.stance.floor != floor { break }
     if frames % frames_apart == 0 { play.ask_to_lower() }
     if play.activity == :free { time_up += frame }
     happenings = play.advance(frame)
     lowerings += happenings.count(it => it == :caught(:nothing))
     announcements += happenings.count(it => it is :sighed | :teetered)
-    frames += 1
     expect time_up < 0.9 + 1.5 * frame
   }
 
-  expect time_up >= 0.9 and lowerings > 0
+  expect play.game.stance.floor != floor and time_up >= 0.9 and lowerings > 0
 
   // A sigh is heard once, and a teeter was heard as it began.
   expect announcements == if play.activity == :rising { 1 } else { 0 }
@@ -283,23 +277,22 @@ test "a hesitation goes on only if the crane is due the same step when the hook 
   play.aim_at(5)
   _ = play.advance(0.6)
   play.ask_to_lower()
-  _ = wait_until(edit play, it => it.activity == :raising(:nothing))
+  _ = pass_until(edit play, it => it.activity == :raising(:nothing))
   play.aim_at(4)
   _ = play.advance(0.1)
   expect play.game.next_step() == :rise
 
   (notch, floor, time_left) = each((5, 2, 0.3), (4, 4, 0.9))
   play.aim_at(notch)
-  _ = wait_until(edit play, it => it.activity == :free)
-  expect (wait_until(edit play, it => it.game.stance.floor == floor) - time_left).abs()
-    < 2.0 * frame
+  _ = pass_until(edit play, it => it.activity == :free)
+  expect_to_take(time_left, pass_until(edit play, it => it.game.stance.floor == floor))
 }
 
 test "after a delivery, a lift or a favor, even the same teeter begins afresh" {
   var play = sighing_on(busy_ledge())
-  _ = wait_until(edit play, it => it.activity == :rising)
+  _ = pass_until(edit play, it => it.activity == :rising)
   play.aim_at(1)
-  _ = wait_until(edit play, it => it.pending.step == :slip(:edge))
+  _ = pass_until(edit play, it => it.pending.step == :slip(:edge))
   for outcome in [Catch.delivered(0), :lifted(1), :delivered(1), :favor(2)] {
     _ = play.advance(0.85)
     play.ask_to_lower()
@@ -307,10 +300,9 @@ test "after a delivery, a lift or a favor, even the same teeter begins afresh" {
     expect play.activity == :lowering(outcome)
 
     // This keeps the crane from lingering, and can't move a hook that's at notch 1.
-    play.hold(:tail)
-    play.release(:tail)
-    _ = wait_until(edit play, it => it.activity == :free)
+    tap(edit play, :tail)
+    _ = pass_until(edit play, it => it.activity == :free)
   }
 
-  expect (wait_until(edit play, it => it.game.stance.floor == 0) - 0.9).abs() < 2.0 * frame
+  expect_to_take(0.9, pass_until(edit play, it => it.game.stance.floor == 0))
 }

@@ -1,5 +1,8 @@
 import ./book { Chapter }
-import ./samples { busy_ledge, cottage, is_steerable, lift_and_go_on, steer }
+import ./playing {
+  follow_route, frame, lift_and_go_on, pass_until, repeat_until, steer, steer_until, tap,
+}
+import ./samples { busy_ledge, cottage }
 
 fn holding_bathtub() -> Play {
   var play = Play(cottage())
@@ -94,7 +97,7 @@ test "a crane that teeters can be saved" {
   play.aim_at(3)
   _ = play.advance(1.2)
   play.aim_at(6)
-  while play.pending.step != :slip(:edge) { _ = play.advance(0.1) }
+  _ = pass_until(edit play, it => it.pending.step == :slip(:edge), frame_time: 0.1)
 
   is_saved = each(true, false)
   if is_saved { play.aim_at(2) }
@@ -130,29 +133,28 @@ fn level_at(pace: Int) -> Play {
   var play = Play(Chapter.cottage.plate())
   play.aim_at(5)
   lift_and_go_on(edit play)
-  while play.game.stance.pace < pace { _ = play.advance(0.01) }
+  _ = pass_until(edit play, it => it.game.stance.pace >= pace)
   play.aim_at(3)
-  while play.game.stance.notch != 3 { _ = play.advance(0.01) }
+  _ = pass_until(edit play, it => it.game.stance.notch == 3)
   expect play.game.stance.pace == pace and play.game.load() == :bathtub
   play
 }
 
 fn rising_at(pace: Int) -> Play {
   var play = level_at(pace)
-  while play.activity != :rising { _ = play.advance(0.01) }
+  _ = pass_until(edit play, it => it.activity == :rising)
   play
 }
 
-fn wait_to_stand(edit play: Play) {
-  while play.activity == :rising {
-    expect play.game.stance.notch == 3
-    _ = play.advance(0.01)
-  }
-}
-
-fn tap(edit play: Play, toward: End) {
-  play.hold(toward)
-  play.release(toward)
+fn finish_rising(edit play: Play) {
+  repeat_until(
+    edit play,
+    it => it.activity != :rising,
+    (edit it) => {
+      expect it.game.stance.notch == 3
+      _ = it.advance(frame)
+    },
+  )
 }
 
 type Touch = aim(Notch) | hold(End) | release(End)
@@ -189,7 +191,7 @@ test "whatever is asked for during a rise is done after it" (touches: List<Touch
 test "a slide that waited out a rise sets the crane shuffling" {
   var play = rising_at(0)
   play.aim_at(12)
-  wait_to_stand(edit play)
+  finish_rising(edit play)
   expect play.game.stance.floor == 1 and play.game.stance.notch == 4
   _ = play.advance(1.0)
   expect play.game.stance.notch == 12 and play.pending.step == :shuffle(:arm)
@@ -198,7 +200,7 @@ test "a slide that waited out a rise sets the crane shuffling" {
 test "a key that's held through a rise repeats once the crane stands" {
   var play = rising_at(0)
   play.hold(:arm)
-  wait_to_stand(edit play)
+  finish_rising(edit play)
   _ = play.advance(0.07)
   expect play.game.stance.notch == 5
   _ = play.advance(1.0)
@@ -218,9 +220,9 @@ test "a key that takes over during a rise adds no notch, and repeats once the cr
 // The bathtub is at notch 7, and scaffolding keeps it from the next.
 fn against_scaffolding() -> Play {
   var play = holding_bathtub()
-  while play.game.stance.pace < 2 { _ = play.advance(0.01) }
+  _ = pass_until(edit play, it => it.game.stance.pace >= 2)
   play.aim_at(7)
-  while play.game.stance.notch < 7 { _ = play.advance(0.01) }
+  _ = pass_until(edit play, it => it.game.stance.notch >= 7)
   play
 }
 
@@ -236,7 +238,7 @@ test "the later key wins even while scaffolding blocks it, and then the earlier 
   var play = against_scaffolding()
   play.hold(:tail)
   play.hold(:arm)
-  _ = time_until(edit play, :snagged, 0.01)
+  expect pass_until(edit play, it => it.keys.held is none).last_heard.has(:snagged)
   _ = play.advance(0.5)
   expect play.game.stance.notch == 7
   play.release(:arm)
@@ -278,7 +280,7 @@ test "after a rise, the hook goes down at the first thing that it can catch, or 
   var play = rising_at(pace)
   play.aim_at(aim)
   play.ask_to_lower()
-  wait_to_stand(edit play)
+  finish_rising(edit play)
   expect play.advance(3.0).filter(it => it is :caught(_)) == [:caught(outcome)]
   expect play.game.stance.notch == notch
 }
@@ -292,7 +294,7 @@ test "after a rise, a hook that's waiting to go down hasn't stopped while its ke
   var play = rising_at(pace)
   play.hold(toward)
   play.ask_to_lower()
-  wait_to_stand(edit play)
+  finish_rising(edit play)
   for _ in 0..120 {
     if play.activity == :free { _ = play.advance(0.01) }
   }
@@ -304,7 +306,7 @@ test "a standing crane lowers its hook without waiting for a held key" {
   var play = rising_at(0)
   play.hold(:arm)
   if each(false, true) { play.ask_to_lower() }
-  wait_to_stand(edit play)
+  finish_rising(edit play)
   play.ask_to_lower()
   _ = play.advance(0.1)
   expect play.activity == :lowering(:nothing)
@@ -314,7 +316,7 @@ test "a standing crane lowers its hook without waiting for a held key" {
 test "Lower, pressed over the armchair while the hook is coming up and sliding, lifts it" {
   var play = rising_at(16)
   play.ask_to_lower()
-  while play.activity != :lingering(:delivered(0)) { _ = play.advance(0.01) }
+  _ = pass_until(edit play, it => it.activity == :lingering(:delivered(0)))
   play.hold(:arm)
   _ = play.advance(0.25)
   expect play.game.next_catch() == :lifted(1)
@@ -325,7 +327,7 @@ test "Lower, pressed over the armchair while the hook is coming up and sliding, 
 test "Lower, pressed as the hook is about to slide off the bathtub, lifts it" {
   var play = Play(Chapter.cottage.plate())
   play.aim_at(11)
-  while play.game.stance.notch != 9 { _ = play.advance(0.01) }
+  _ = pass_until(edit play, it => it.game.stance.notch == 9)
   _ = play.advance(0.04)
   expect play.game.next_catch() == :lifted(0)
   play.ask_to_lower()
@@ -336,7 +338,7 @@ test "Lower, pressed as the hook is about to slide off the bathtub, lifts it" {
 fn delivering_the_bathtub() -> Play {
   var play = rising_at(16)
   play.ask_to_lower()
-  wait_to_stand(edit play)
+  finish_rising(edit play)
   expect play.activity == :lowering(:delivered(0))
   play
 }
@@ -371,7 +373,7 @@ test "a slide that's asked for on the way down prevents lingering, even if it's 
     play.aim_at(each(2, 3))
   }
 
-  while not play.advance(0.01).has(:caught(:delivered(0))) {}
+  expect pass_until(edit play, it => it.game.is_home[0]).last_heard.has(:caught(:delivered(0)))
   expect play.activity == :raising(:delivered(0))
 }
 
@@ -379,7 +381,7 @@ test "a key that was pressed before the hook went down prevents lingering only w
   var play = rising_at(7)
   play.hold(:arm)
   play.ask_to_lower()
-  while play.activity is not :lowering(_) { _ = play.advance(0.01) }
+  _ = pass_until(edit play, it => it.activity is :lowering(_))
   is_held = each(true, false)
   if not is_held { play.release(:arm) }
 
@@ -392,11 +394,7 @@ test "a key that was pressed before the hook went down prevents lingering only w
 test "Lower takes a lingering hook up and down again, for a lift or a favor" {
   var play = Play(busy_ledge())
   for outcome in [Catch.lifted(1), :favor(2)] {
-    while play.activity is not :lingering(_) {
-      if is_steerable(play) { steer(edit play) }
-      _ = play.advance(0.1)
-    }
-
+    steer_until(edit play, it => it.activity is :lingering(_))
     play.ask_to_lower()
     expect play.advance(0.7) == [] and play.activity is :raising(_)
     _ = play.advance(0.2)
@@ -407,9 +405,8 @@ test "Lower takes a lingering hook up and down again, for a lift or a favor" {
 test "the crane lingers after every delivery but a plate's last" {
   set_time_limit(120s)
   var play = Play(each(Chapter.all).plate()), lingerings = 0
-  while not play.game.is_finished() {
-    if is_steerable(play) { steer(edit play) }
-    _ = play.advance(0.1)
+  for count in 1..=play.game.plate.errands.size {
+    steer_until(edit play, it => it.game.home_count() == count)
     if play.activity is :lingering(_) { lingerings += 1 }
   }
 
@@ -424,25 +421,18 @@ test "a tap interrupts a sigh, up to its last moment" {
   expect play.game.stance.floor == 0 and play.game.stance.notch == 4
 }
 
-// Returns how many seconds pass before it happens.
-fn time_until(edit play: Play, happening: Happening, frame: F64) -> F64 {
-  var time = frame
-  while not play.advance(frame).has(happening) {
-    time += frame
-    expect time < 20.0
-  }
-
-  time
-}
-
 test "a sigh and a teeter each last nine tenths of a second, on a slow screen or a fast one" {
-  frame = 1.0 / each(4.0, 30.0, 60.0, 144.0)
+  frame_time = 1.0 / each(4.0, 30.0, 60.0, 144.0)
   var play = level_at(0)
-  expect (time_until(edit play, :rose, frame) - 0.9).abs() <= frame + 0.001
+  sigh = pass_until(edit play, it => it.activity == :rising, frame_time: frame_time)
+  expect sigh.last_heard.has(:rose) and (sigh.seconds - 0.9).abs() <= frame_time + 0.001
 
   play.aim_at(6)
-  _ = time_until(edit play, :teetered, frame)
-  expect (time_until(edit play, :slipped(:edge), frame) - 0.9).abs() <= frame + 0.001
+  walk = pass_until(edit play, it => it.pending.step is :slip(_), frame_time: frame_time)
+  expect walk.last_heard.has(:teetered) and walk.seconds < 20.0
+  teeter = pass_until(edit play, it => it.activity is :falling(_), frame_time: frame_time)
+  expect teeter.last_heard.has(:slipped(:edge))
+  expect (teeter.seconds - 0.9).abs() <= frame_time + 0.001
   expect play.game.stance.floor == 0
 }
 
@@ -450,27 +440,24 @@ test "every building can be finished in real time, without a favor" {
   set_time_limit(120s)
   var play = Play(each(Chapter.all).plate())
   is_eager = each(false, true)
-  for _ in 0..6000 {
-    if play.game.is_finished() { break }
-    if is_steerable(play) or (is_eager and play.activity == :rising) { steer(edit play) }
+  repeat_until(
+    edit play,
+    it => it.game.is_finished(),
+    (edit it) => {
+      if is_eager and it.activity == :rising { follow_route(edit it) } else { steer(edit it) }
+      _ = it.advance(0.1)
+    },
+  )
 
-    _ = play.advance(0.1)
-  }
-
-  expect play.game.is_finished() and play.game.favors == 0
+  expect play.game.favors == 0
 }
 
 // A route takes no account of time, so this checks that none of them needs quick hands.
 test "a player who acts only every 0.4 seconds can finish every building without a favor" {
   set_time_limit(120s)
   var play = Play(each(Chapter.all).plate())
-  for _ in 0..1500 {
-    if play.game.is_finished() { break }
-    if is_steerable(play) { steer(edit play) }
-    _ = play.advance(0.4)
-  }
-
-  expect play.game.is_finished() and play.game.favors == 0
+  steer_until(edit play, it => it.game.is_finished(), frame_time: 0.4)
+  expect play.game.favors == 0
 }
 
 type Fumble = aim(Notch) | hold(End) | release(End) | lower | turn_back | wait(u8) | play_well(u8)
@@ -494,7 +481,7 @@ fn pass_frame(edit play: Play) {
 fn play_well(edit play: Play, frames: Int) {
   for _ in 0..frames {
     if play.game.is_finished() { return }
-    if is_steerable(play) { steer(edit play) }
+    steer(edit play)
     pass_frame(edit play)
   }
 }

@@ -1,7 +1,6 @@
-// Small plates for the tests, which won't change when the real ones do, and a player.
+// Small plates for the tests, which won't change when the real ones do.
 import ./building { Building, Floor, Place }
 import ./plate { Errand, Plate }
-import ./play { Play }
 import ./things { Thing }
 
 fn errand(thing: Thing, start: (Int, Int), home: (Int, Int)) -> Errand {
@@ -55,26 +54,4 @@ pub fn busy_ledge() -> Plate {
       errand(:crib, (2, 4), (2, 4)),
     ],
   }
-}
-
-pub fn is_steerable(play: Play) -> Bool { play.activity == :free or play.activity.is_halted() }
-
-// Does what the route says to do next.
-pub fn steer(edit play: Play) {
-  route = play.game.route() else return play.ask_to_lower()
-  here = play.game.stance
-  slides = route.find_where(it => it.pace != here.pace or it.floor != here.floor) else route.size
-  play.aim_at(route[slides - 1].notch)
-  if route.size == 1 or play.activity.is_halted() { play.ask_to_lower() }
-}
-
-// Lifts the next thing that the hook is over, and goes on as soon as the crane waits with it.
-pub fn lift_and_go_on(edit play: Play) {
-  play.ask_to_lower()
-  for _ in 0..300 {
-    if play.activity != :waiting_with_load { _ = play.advance(0.01) }
-  }
-
-  expect play.activity == :waiting_with_load
-  play.ask_to_lower()
 }

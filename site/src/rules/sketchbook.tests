@@ -4,22 +4,15 @@ import ./book { Chapter }
 import ./crane { Stance }
 import ./game { Game }
 import ./play { Play }
-import ./samples { is_steerable, lift_and_go_on, steer }
-
-fn play_until(edit play: Play, is_so: fn(Game) -> Bool) {
-  for _ in 0..6000 {
-    if is_so(play.game) { break }
-    if is_steerable(play) { steer(edit play) }
-    _ = play.advance(0.1)
-  }
-
-  expect is_so(play.game)
+import ./playing {
+  after_catches, lift_and_go_on, make_all_catches, make_next_catch, pass_until, steer, steer_until,
+  step_until,
 }
 
 test "turning back undoes a shuffle, then the aquarium's lift, and then nothing" {
   var play = Play(Chapter.townhouse.plate())
   play.aim_at(14)
-  while play.game.next_catch() == :nothing { _ = play.advance(0.02) }
+  _ = pass_until(edit play, it => it.game.next_catch() != :nothing, frame_time: 0.02)
   lifted_at = copy play.game.stance
   lift_and_go_on(edit play)
   _ = play.advance(1.8)
@@ -46,23 +39,10 @@ test "a sketch has the notch of its catch, though the hook slides on in the same
 
 test "a finished plate can't be turned back" {
   var play = Play(Chapter.cottage.plate())
-  play_until(edit play, it => it.is_finished())
+  steer_until(edit play, it => it.game.is_finished())
   finished = copy play
   play.turn_back()
   expect play == finished
-}
-
-// Takes no time, and asks for a favor if nothing is in reach.
-fn make_next_catch(edit game: Game) {
-  for stance in game.route() else [] {
-    if stance.notch != game.stance.notch {
-      _ = game.slide(if stance.notch > game.stance.notch { :arm } else { :tail })
-    } else if stance != game.stance {
-      game.step()
-    }
-  }
-
-  game.lower()
 }
 
 type Move = aim(Notch) | hold(End) | lower | turn_back | wait(u8) | play_well(u8)
@@ -93,7 +73,7 @@ fn Watched.make(edit self, move: Move) {
     :wait(frames) => for _ in 0..frames { @pass_frame() }
     :play_well(frames) => for _ in 0..frames {
       @play.release_all()
-      if is_steerable(@play) { steer(edit @play) }
+      steer(edit @play)
       @pass_frame()
     }
   }
@@ -131,7 +111,7 @@ test "turning back gives each moment of the climb, and it can be finished from t
   for _ in 0..=watched.seen.size {
     watched.turn_back()
     var game = copy watched.play.game
-    for _ in 0..2 * game.plate.errands.size { make_next_catch(edit game) }
+    make_all_catches(edit game)
     expect game.is_home.all(is_done => is_done)
   }
 }
@@ -144,17 +124,11 @@ test "any climb that isn't finished reopens at its latest sketch" (chapter: Chap
     == if watched.play.game.is_finished() { none } else { watched.seen.last() }
 }
 
-fn after_catches(chapter: Chapter, count: Int) -> Game {
-  var game = Game(chapter.plate())
-  for _ in 0..count { make_next_catch(edit game) }
-  game
-}
-
 test "a climb reopens after each catch but its last, and only on a plate that it fits" {
   set_time_limit(120s)
   chapter = each(Chapter.all)
   var game = Game(chapter.plate())
-  while not game.is_finished() {
+  for _ in 0..2 * game.plate.errands.size {
     make_next_catch(edit game)
     for other in Chapter.all {
       // Plates II and III have their first things in one place, so their first lifts look the same.
@@ -164,14 +138,16 @@ test "a climb reopens after each catch but its last, and only on a plate that it
         == if fits { some(glimpse(game)) } else { none }
     }
   }
+
+  expect game.is_finished()
 }
 
 test "a climb reopens on an awning that's about to give way" {
   var game = after_catches(:seaside, 6)
   while game.slide(:tail) {}
-  while game.stance.pace > 27 { game.step() }
+  step_until(edit game, it => it.stance.pace <= 27)
   while game.slide(:arm) {}
-  while game.stance.pace < 27 { game.step() }
+  step_until(edit game, it => it.stance.pace >= 27)
   game.lower()
   expect game.load() == :bookcase and game.next_step() == :slip(:awning)
   expect Game.reopen(game.plate, game.sketches) == game

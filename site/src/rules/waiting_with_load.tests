@@ -2,35 +2,13 @@
 import ./balance { End, Notch }
 import ./book { Chapter }
 import ./building { Floor }
-import ./game { Catch, put }
+import ./game { put }
 import ./play { Play }
-import ./samples { balcony, busy_ledge, is_steerable, steer, yard }
-
-const frame = 0.01
-
-fn pass_until(edit play: Play, is_so: fn(Play) -> Bool) {
-  for _ in 0..6000 {
-    if not is_so(play) { _ = play.advance(frame) }
-  }
-
-  expect is_so(play)
-}
-
-// Follows the route, and lets go of the hook as it starts down for that catch.
-fn steer_to(edit play: Play, outcome: Catch) {
-  while play.activity != :lowering(outcome) {
-    if is_steerable(play) { steer(edit play) }
-    _ = play.advance(0.05)
-  }
-}
+import ./playing { frame, pass_until, steer_until, tap }
+import ./samples { balcony, busy_ledge, yard }
 
 fn let_load_up(edit play: Play) {
-  pass_until(edit play, it => it.activity is not :lowering(_) | :raising(_))
-}
-
-fn tap(edit play: Play, toward: End) {
-  play.hold(toward)
-  play.release(toward)
+  _ = pass_until(edit play, it => it.activity is not :lowering(_) | :raising(_))
 }
 
 // On Plate I, the hook has just started down for the bathtub, at notch 5.
@@ -38,7 +16,7 @@ fn lifting_the_bathtub() -> Play {
   var play = Play(Chapter.cottage.plate())
   play.aim_at(5)
   play.ask_to_lower()
-  pass_until(edit play, it => it.activity == :lowering(:lifted(0)))
+  _ = pass_until(edit play, it => it.activity == :lowering(:lifted(0)))
   play
 }
 
@@ -53,7 +31,7 @@ test "the crane waits after each lift along the routes, and one turn back undoes
   set_time_limit(120s)
   var play = Play(each(Chapter.all).plate())
   for errand in 0..play.game.plate.errands.size {
-    steer_to(edit play, :lifted(errand))
+    steer_until(edit play, it => it.activity == :lowering(:lifted(errand)))
     (pace, sketches) = (play.pace(), copy play.game.sketches)
     expect_to_wait(edit play)
     expect play.pace() == pace and play.game.carried == errand
@@ -67,7 +45,7 @@ test "the crane waits after each lift along the routes, and one turn back undoes
 
 test "it waits after a favor, and one turn back undoes that" {
   var play = Play(busy_ledge())
-  steer_to(edit play, :favor(2))
+  steer_until(edit play, it => it.activity == :lowering(:favor(2)))
   expect_to_wait(edit play)
   expect play.game.load() == :crib and play.game.favors == 1
   play.turn_back()
@@ -98,7 +76,7 @@ test "a key, the slider or Lower ends the wait at once, and nothing else does" {
 test "a key ends the wait even at the arm's end" {
   var play = Play(Chapter.townhouse.plate())
   play.aim_at(14)
-  pass_until(edit play, it => it.game.next_catch() != :nothing)
+  _ = pass_until(edit play, it => it.game.next_catch() != :nothing)
   play.ask_to_lower()
   _ = play.advance(frame)
   expect_to_wait(edit play)
@@ -169,7 +147,7 @@ test "a second press of Lower on the way down or up is a stutter, and the crane 
 // The stove waits right above its own window.
 test "Lower makes a delivery, whether it's pressed during the wait or before" {
   var play = Play(busy_ledge())
-  steer_to(edit play, :lifted(1))
+  steer_until(edit play, it => it.activity == :lowering(:lifted(1)))
   if each(true, false) { expect_to_wait(edit play) } else { _ = play.advance(0.5) }
   play.ask_to_lower()
   let_load_up(edit play)
@@ -206,9 +184,9 @@ test "a bathtub that comes up level beneath stone rises hands off, after a whole
 
 test "a favor that comes up level beneath stone rises hands off, and is counted once" {
   var play = Play(Chapter.cottage.plate())
-  steer_to(edit play, :delivered(1))
+  steer_until(edit play, it => it.activity == :lowering(:delivered(1)))
   play.aim_at(1)
-  pass_until(edit play, it => it.game.stance.floor == 1)
+  _ = pass_until(edit play, it => it.game.stance.floor == 1)
   lower_at(edit play, each(15..=19), 10)
   let_load_up(edit play)
   expect play.game.load() == :crib
@@ -220,8 +198,7 @@ test "a favor that comes up level beneath stone rises hands off, and is counted 
 test "an awning gives way under a favor once the crane goes on, and a tie for footing goes left" {
   (pace, landing) = each((22, 14), (23, 30))
   var play = Play(Chapter.townhouse.plate())
-  steer_to(edit play, :delivered(2))
-  pass_until(edit play, it => it.game.home_count() == 3)
+  steer_until(edit play, it => it.game.home_count() == 3)
   var game = play.game
   put(edit game, 3, pace, 5)
   play = Play.of(game)
