@@ -1,6 +1,7 @@
 import ./book { Chapter }
 import ./playing {
-  follow_route, frame, lift_and_go_on, pass_until, repeat_until, steer, steer_until, tap,
+  Touch, follow_route, frame, pass_frames, lift_and_go_on, pass_until, repeat_until, steer,
+  steer_until, tap,
 }
 import ./samples { busy_ledge, cottage }
 
@@ -157,25 +158,16 @@ fn finish_rising(edit play: Play) {
   )
 }
 
-type Touch = aim(Notch) | hold(End) | release(End)
+type Slide = Touch where it is :aim(_) | :hold(_) | :release(_)
 
-test "whatever is asked for during a rise is done after it" (touches: List<Touch>) {
+test "whatever is asked for during a rise is done after it" (touches: List<Slide>) {
   var play = rising_at(0), wanted = 3
   gap = 1.18 / F64(touches.size + 1)
   _ = play.advance(gap)
   for touch in touches {
-    match touch {
-      :aim(notch) => {
-        play.aim_at(notch)
-        wanted = notch
-      }
-      :hold(end) => {
-        play.hold(end)
-        wanted = (wanted + end.direction).clamp(1, 14)
-      }
-      :release(end) => play.release(end)
-    }
-
+    touch.make(edit play, pass_frames)
+    if touch is :aim(notch) { wanted = notch }
+    if touch is :hold(end) { wanted = (wanted + end.direction).clamp(1, 14) }
     _ = play.advance(gap)
     expect play.activity == :rising and play.game.stance.notch == 3 and play.aim == wanted
   }
@@ -460,48 +452,36 @@ test "a player who acts only every 0.4 seconds can finish every building without
   expect play.game.favors == 0
 }
 
-type Fumble = aim(Notch) | hold(End) | release(End) | lower | turn_back | wait(u8) | play_well(u8)
-type Fumbles = List<Fumble> where it.size <= 20
+type Fumbles = List<Touch> where it.size <= 20
 
 // Each frame leaves the crane drawn on its own pace, and never stuck in what it's doing.
-fn pass_frame(edit play: Play) {
-  (notch, was_free) = (play.game.stance.notch, play.activity == :free)
-  _ = play.advance(0.1)
-  expect (play.pace() - F64(play.game.stance.pace)).abs() <= 0.5
-  if play.activity is not :free | :lingering(_) { expect play.elapsed < 1.6 }
-  is_still = was_free
-    and play.activity == :free
-    and play.game.stance.notch == notch
-    and play.keys.held is none
-  if play.pending.step == :rise or (play.pending.step is :slip(_) and is_still) {
-    expect play.pending.seconds < 0.9
-  }
-}
-
-fn play_well(edit play: Play, frames: Int) {
+fn pass_checked_frames(edit play: Play, frames: Int) {
   for _ in 0..frames {
-    if play.game.is_finished() { return }
-    steer(edit play)
-    pass_frame(edit play)
+    (notch, was_free) = (play.game.stance.notch, play.activity == :free)
+    _ = play.advance(0.1)
+    expect (play.pace() - F64(play.game.stance.pace)).abs() <= 0.5
+    if play.activity is not :free | :lingering(_) { expect play.elapsed < 1.6 }
+    is_still = was_free
+      and play.activity == :free
+      and play.game.stance.notch == notch
+      and play.keys.held is none
+    if play.pending.step == :rise or (play.pending.step is :slip(_) and is_still) {
+      expect play.pending.seconds < 0.9
+    }
   }
 }
 
 test "no fumbling in real time spoils a building" (chapter: Chapter, fumbles: Fumbles) {
   set_time_limit(120s)
   var play = Play(chapter.plate())
-  for fumble in fumbles {
-    match fumble {
-      :aim(notch) => play.aim_at(notch)
-      :hold(end) => play.hold(end)
-      :release(end) => play.release(end)
-      :lower => play.ask_to_lower()
-      :turn_back => play.turn_back()
-      :wait(frames) => for _ in 0..frames { pass_frame(edit play) }
-      :play_well(frames) => play_well(edit play, frames)
-    }
-  }
-
+  for fumble in fumbles { fumble.make(edit play, pass_checked_frames) }
   for end in End.all { play.release(end) }
-  play_well(edit play, 6000)
-  expect play.game.is_finished()
+  repeat_until(
+    edit play,
+    it => it.game.is_finished(),
+    (edit it) => {
+      steer(edit it)
+      pass_checked_frames(edit it, 1)
+    },
+  )
 }

@@ -1,5 +1,5 @@
 // The ways that the rules' tests play a game, move by move or in real time.
-import ./balance { End }
+import ./balance { End, Notch }
 import ./book { Chapter }
 import ./crane { Stance }
 import ./game { Game }
@@ -98,3 +98,31 @@ pub fn steer_until(edit play: Play, is_so: fn(Play) -> Bool, frame_time: F64 = 0
 
   expect seconds <= 600.0
 }
+
+// What a generated player may do. The last two last for a count of frames.
+pub type Touch =
+  | aim(Notch)
+  | hold(End)
+  | release(End)
+  | lower
+  | turn_back
+  | wait(u8)
+  | play_well(u8)
+
+// `pass` is given a count of frames, so that each test can watch them go by in its own way.
+pub fn Touch.make(self, edit play: Play, pass: fn(edit Play, Int)) {
+  match self {
+    :aim(notch) => play.aim_at(notch)
+    :hold(end) => play.hold(end)
+    :release(end) => play.release(end)
+    :lower => play.ask_to_lower()
+    :turn_back => play.turn_back()
+    :wait(frames) => pass(edit play, frames)
+    :play_well(frames) => for _ in 0..frames {
+      steer(edit play)
+      pass(edit play, 1)
+    }
+  }
+}
+
+pub fn pass_frames(edit play: Play, frames: Int) { _ = play.advance(F64(frames) * frame) }

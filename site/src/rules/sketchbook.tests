@@ -1,12 +1,11 @@
 // Sketches, as they're made, turned back to and reopened.
-import ./balance { End, Notch }
 import ./book { Chapter }
 import ./crane { Stance }
 import ./game { Game }
 import ./play { Play }
 import ./playing {
-  after_catches, lift_and_go_on, make_all_catches, make_next_catch, pass_until, steer, steer_until,
-  step_until,
+  Touch, after_catches, lift_and_go_on, make_all_catches, make_next_catch, pass_until, steer,
+  steer_until, step_until,
 }
 
 test "turning back undoes a shuffle, then the aquarium's lift, and then nothing" {
@@ -45,8 +44,7 @@ test "a finished plate can't be turned back" {
   expect play == finished
 }
 
-type Move = aim(Notch) | hold(End) | lower | turn_back | wait(u8) | play_well(u8)
-type Moves = List<Move> where it.size <= 16
+type Touches = List<Touch> where it.size <= 16
 
 type Glimpse { stance: Stance, carried: Int?, is_home: List<Bool>, favors: Int }
 
@@ -57,35 +55,29 @@ fn glimpse(game: Game) -> Glimpse {
 // A play, and a plain model of its sketchbook that's kept by watching each tick.
 type Watched { play: Play, seen: List<Glimpse> }
 
-fn Watched.new(chapter: Chapter, moves: [Move]) -> Watched {
+fn Watched.new(chapter: Chapter, touches: [Touch]) -> Watched {
   play = Play(chapter.plate())
   var watched = Watched { seen: [glimpse(play.game)], play }
-  for move in moves { watched.make(move) }
+  for touch in touches { watched.make(touch) }
   watched
 }
 
-fn Watched.make(edit self, move: Move) {
-  match move {
-    :aim(notch) => @play.aim_at(notch)
-    :hold(end) => @play.hold(end)
-    :lower => @play.ask_to_lower()
-    :turn_back => @turn_back()
-    :wait(frames) => for _ in 0..frames { @pass_frame() }
-    :play_well(frames) => for _ in 0..frames {
-      @play.release_all()
-      steer(edit @play)
-      @pass_frame()
-    }
+fn Watched.make(edit self, touch: Touch) {
+  if touch is :play_well(_) { @play.release_all() }
+  if touch == :turn_back {
+    @turn_back()
+  } else {
+    touch.make(edit @play, (edit play, frames) => watch(edit play, frames, edit @seen))
   }
 
   expect @play.game.sketches.size == @seen.size
 }
 
-fn Watched.pass_frame(edit self) {
-  for _ in 0..5 {
-    load = copy @play.game.carried
-    _ = @play.advance(0.02)
-    if @play.game.carried != load { @seen.push(glimpse(@play.game)) }
+fn watch(edit play: Play, frames: Int, edit seen: List<Glimpse>) {
+  for _ in 0..5 * frames {
+    load = copy play.game.carried
+    _ = play.advance(0.02)
+    if play.game.carried != load { seen.push(glimpse(play.game)) }
   }
 }
 
@@ -104,10 +96,10 @@ fn Watched.turn_back(edit self) {
 
 test "turning back gives each moment of the climb, and it can be finished from them all" (
   chapter: Chapter,
-  moves: Moves,
+  touches: Touches,
 ) {
   set_time_limit(180s)
-  var watched = Watched(chapter, moves)
+  var watched = Watched(chapter, touches)
   for _ in 0..=watched.seen.size {
     watched.turn_back()
     var game = copy watched.play.game
@@ -116,9 +108,12 @@ test "turning back gives each moment of the climb, and it can be finished from t
   }
 }
 
-test "any climb that isn't finished reopens at its latest sketch" (chapter: Chapter, moves: Moves) {
+test "any climb that isn't finished reopens at its latest sketch" (
+  chapter: Chapter,
+  touches: Touches,
+) {
   set_time_limit(180s)
-  watched = Watched(chapter, moves)
+  watched = Watched(chapter, touches)
   reopened = Game.reopen(chapter.plate(), watched.play.game.sketches)
   expect reopened.map(glimpse)
     == if watched.play.game.is_finished() { none } else { watched.seen.last() }

@@ -4,7 +4,7 @@ import ./book { Chapter }
 import ./building { Floor }
 import ./game { put }
 import ./play { Play }
-import ./playing { frame, pass_until, steer_until, tap }
+import ./playing { Touch, pass_frames, frame, pass_until, steer_until, tap }
 import ./samples { balcony, busy_ledge, yard }
 
 fn let_load_up(edit play: Play) {
@@ -220,12 +220,13 @@ test "a level crane with nothing to grip still waits" {
   expect play.game.next_step() == :rest
 }
 
-type Touch = aim(Notch) | hold(End) | release(End) | lower | wait(u8)
-type Touches = List<Touch> where it.size <= 8
+// The others would undo the lift, or ask for slides that the test doesn't see.
+type Press = Touch where it is not :turn_back | :play_well(_)
+type Presses = List<Press> where it.size <= 8
 
 test "whatever is pressed during a lift, a crane that waits can be turned back or slid away" (
   is_key_down: Bool,
-  touches: Touches,
+  touches: Presses,
 ) {
   var play = Play(yard(:clock))
   if is_key_down { play.hold(:tail) }
@@ -234,14 +235,7 @@ test "whatever is pressed during a lift, a crane that waits can be turned back o
   var has_asked = false
   for touch in touches {
     if touch is :hold(_) or (touch is :aim(notch) and notch != play.aim) { has_asked = true }
-    match touch {
-      :aim(notch) => play.aim_at(notch)
-      :hold(end) => play.hold(end)
-      :release(end) => play.release(end)
-      :lower => play.ask_to_lower()
-      :wait(frames) => _ = play.advance(F64(frames) * frame)
-    }
-
+    touch.make(edit play, pass_frames)
     if play.activity != :waiting_with_load { continue }
     expect not has_asked
     var undone = copy play, slid = copy play
