@@ -1,9 +1,10 @@
 import test_tabs { css, open_tab, wait }
 import ./climbs { reopen }
 import ./player {
-  advice, position, bob_side, deliver_the_bathtub, go_on, lift_the_bathtub, open_game, reading,
-  remark, slide_to, tally, wait_for,
+  advice, bob_side, choose_plate, deliver_the_bathtub, go_on, lift_the_bathtub, open_game, position,
+  reading, remark, slide_to, tally, wait_for, whereabouts,
 }
+import ./rules/book { Chapter }
 
 with test_tabs
 
@@ -42,16 +43,16 @@ test "the list follows a thing from the street to its window" {
     "The armchair, 28 kg for Mrs. Adeyemi waiting",
     "The crib, 4 kg for the Linnets goes last",
   ]
-  expect tab.texts(css(".tally")) == ["0 of 3 home"]
+  expect tally(tab) == "0 of 3 home"
   deliver_the_bathtub(tab)
-  expect tab.texts(css(".whereabouts")) == ["home", "waiting", "goes last"]
-  expect tab.texts(css(".tally")) == ["1 of 3 home"]
+  expect whereabouts(tab) == ["home", "waiting", "goes last"]
+  expect tally(tab) == "1 of 3 home"
 }
 
 test "the plumb line hangs toward the heavier end, and says how far off the hook is" {
   tab = open_game()
   lift_the_bathtub(tab)
-  expect tab.texts(css(".whereabouts")) == ["aloft", "waiting", "goes last"]
+  expect whereabouts(tab) == ["aloft", "waiting", "goes last"]
   for (notch, words, side) in [
     (6, "3 notches too far out", 1.0),
     (2, "1 notch too close in", -1.0),
@@ -70,7 +71,7 @@ test "a load that's lowered in the wrong place stays on the hook" {
   tab.click("Lower the hook")
   wait(1s)
   expect remark(tab) == "It will let go only from above the right window."
-  expect tab.texts(css(".whereabouts"))[0] == "aloft"
+  expect whereabouts(tab)[0] == "aloft"
 }
 
 test "a crane that slips with a bare hook is helped by the neighbors" {
@@ -83,24 +84,23 @@ test "a crane that slips with a bare hook is helped by the neighbors" {
   tab.press("down")
   wait_for(tab, "The neighbors float the armchair over")
   wait_for(tab, "Take it 2 floors up.")
-  expect tab.texts(css(".whereabouts")) == ["home", "aloft", "goes last"]
+  expect whereabouts(tab) == ["home", "aloft", "goes last"]
 }
 
 test "the advice at scaffolding says whether the load can pass" {
   set_time_limit(120s)
-  (title, words) = each(
-    ("Marine Parade", "This load is too light to pass, so find a way round by another floor."),
-    ("Bellwether Terrace", "On the arm's yellow half, this load will pass the scaffolding."),
+  (chapter, words) = each(
+    (Chapter.seaside, "This load is too light to pass, so find a way round by another floor."),
+    (Chapter.terrace, "On the arm's yellow half, this load will pass the scaffolding."),
   )
   tab = open_game()
-  tab.click("Plates")
-  tab.click(css(".contents button", showing: title))
+  choose_plate(tab, chapter)
   slide_to(tab, 14)
   tab.press("space")
   wait_for(tab, "It takes up the")
   slide_to(tab, 14)
   wait_for(tab, "The bent arm snags on the scaffolding.")
-  expect tab.texts(css(".advice")) == ["Slide the hook in! {words}"]
+  expect advice(tab) == "Slide the hook in! {words}"
 }
 
 test "a telescope that has risen too far is tugged down to its owner, as the advice says" {
@@ -115,7 +115,8 @@ test "a telescope that has risen too far is tugged down to its owner, as the adv
   wait_for(tab, tug)
   expect position(tab) == "The crane, on floor 7 of 8"
   slide_to(tab, 9)
-  while position(tab) == "The crane, on floor 7 of 8" {
+  for _ in 0..80 {
+    if position(tab) != "The crane, on floor 7 of 8" { break }
     expect advice(tab) == tug
     wait(250ms)
   }

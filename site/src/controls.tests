@@ -1,6 +1,7 @@
 import test_tabs { BrowserTab, css, wait }
 import ./player {
-  bob_side, go_on, lift_the_bathtub, open_game, reading, slide_to, start_to_rise, wait_for,
+  bob_side, go_on, lift_the_bathtub, open_game, position, reading, slide_to, start_to_rise,
+  wait_for,
 }
 
 with test_tabs
@@ -77,7 +78,7 @@ test "a tap during the sigh keeps the crane in the street" {
   tab.press("right")
   wait(1500ms)
   expect reading(tab) == "1 notch too far out"
-  expect tab.name_of(css(".scene")) == "The crane, on floor 0 of 3"
+  expect position(tab) == "The crane, on floor 0 of 3"
 }
 
 test "a press of Space every second doesn't keep the crane from rising" {
@@ -91,7 +92,7 @@ test "a press of Space every second doesn't keep the crane from rising" {
     wait(1s)
   }
 
-  expect tab.name_of(css(".scene")) == "The crane, on floor 1 of 3"
+  expect position(tab) == "The crane, on floor 1 of 3"
 }
 
 test "the hook slides during a slip, and the plumb line follows it" {

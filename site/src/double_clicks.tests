@@ -2,7 +2,8 @@
 import test_tabs { BrowserTab, css, wait }
 import ./climbs { armchair_home, reopen, save }
 import ./player {
-  heading, is_standing_back, position, remark, take_the_crib_up, tally, wait_for, whereabouts,
+  choose_plate, heading, is_standing_back, position, remark, take_the_crib_up, tally, wait_for,
+  whereabouts,
 }
 
 with test_tabs
@@ -36,8 +37,7 @@ fn press_at(tab: BrowserTab, pointer: Pointer, point: (F64, F64)) {
 
 fn finish_plate_one(tab: BrowserTab) {
   save(tab, :cottage, armchair_home + [(2, 20, 10)])
-  tab.click("Plates")
-  tab.click(css(".contents button", showing: "Pudding Lane"))
+  choose_plate(tab, :cottage)
   tab.press("p")
   take_the_crib_up(tab)
   wait(1s)

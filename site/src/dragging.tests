@@ -1,7 +1,7 @@
 // A finger on the picture, on a phone, where the page scrolls.
 import test_tabs { BrowserTab, css, wait }
 import ./climbs { armchair_home, reopen }
-import ./picture { is_yellow_at }
+import ./picture { is_drawn_at }
 import ./player { is_standing_back, lift_the_bathtub, position }
 
 with test_tabs
@@ -45,16 +45,12 @@ test "a slanting flick scrolls and leaves the crane waiting, and a sideways drag
   expect swipe(tab, [(96.0, -288.0)])
   wait(3s)
   expect tab.value("Slide the hook") == "5"
-  tab.press("p")
-  wait(2500ms)
-  expect is_yellow_at(tab, 22, -56)
+  expect is_drawn_at(tab, 0, 0)
 
   expect not swipe(tab, [(44.0, 0.0)])
   wait(2s)
   expect tab.value("Slide the hook") == "7"
-  tab.press("p")
-  wait(2500ms)
-  expect not is_yellow_at(tab, 22, -56)
+  expect not is_drawn_at(tab, 0, 0)
 }
 
 // A thumb may set off one way and then go another, so it's the browser that says which scroll.

@@ -1,7 +1,9 @@
 // The records and the bookmark, as they're kept from one visit to the next.
 import test_tabs { css, open_tab, wait }
 import ./climbs { save }
-import ./player { heading, is_standing_back, lower_when_told, slide_to, tally, wait_for }
+import ./player {
+  choose_plate, heading, is_standing_back, lower_when_told, slide_to, tally, wait_for,
+}
 
 with test_tabs
 
@@ -13,8 +15,7 @@ test "the last plate's button begins the book again, and a reload opens that pla
     (0, 20, 5), (1, 2, 5), (0, 6, 5), (3, 26, 5), (3, 31, 5), (4, 0, 2), (4, 0, 8), (6, 25, 5),
     (6, 22, 5), (7, 2, 5), (7, 22, 10),
   ])
-  tab.click("Plates")
-  tab.click(css(".contents button", showing: "The Old Observatory"))
+  choose_plate(tab, :observatory)
   tab.press("p")
   wait_for(tab, "draws itself up")
   slide_to(tab, 5)

@@ -1,5 +1,6 @@
 // Plays the page as a person would, by what it says.
 import test_tabs { BrowserTab, becomes_true, css, open_tab, wait }
+import ./rules/book { Chapter }
 
 pub fn open_game() -> BrowserTab {
   tab = open_tab("/")
@@ -9,6 +10,8 @@ pub fn open_game() -> BrowserTab {
   tab
 }
 
+pub fn heading(tab: BrowserTab) -> Text { tab.texts(css(".plate > h2"))[0] }
+pub fn position(tab: BrowserTab) -> Text { tab.name_of(css(".scene")) }
 pub fn reading(tab: BrowserTab) -> Text { tab.texts(css(".reading"))[0] }
 pub fn remark(tab: BrowserTab) -> Text { tab.texts(css(".remark"))[0] }
 pub fn advice(tab: BrowserTab) -> Text { tab.texts(css(".advice"))[0] }
@@ -18,6 +21,22 @@ pub fn slide_to(tab: BrowserTab, notch: Int) { tab.type("Slide the hook", "{notc
 
 pub fn is_standing_back(tab: BrowserTab) -> Bool {
   tab.attribute("Stand back", "aria-pressed") == "true"
+}
+
+// Pauses a game that's going, and lets the picture draw back until the whole plate shows.
+pub fn stand_back(tab: BrowserTab) {
+  tab.press("p")
+  wait(2500ms)
+}
+
+// A plate's button, in the list of plates.
+pub fn listing_of(chapter: Chapter) -> Text {
+  css(".contents button", showing: chapter.plate().title)
+}
+
+pub fn choose_plate(tab: BrowserTab, chapter: Chapter) {
+  tab.click("Plates")
+  tab.click(listing_of(chapter))
 }
 
 // This is 0 if the bob is on its mark, -1 if it's to the left and 1 if it's to the right.
@@ -61,9 +80,6 @@ pub fn deliver_the_bathtub(tab: BrowserTab) {
   slide_to(tab, 5)
   lower_when_told(tab, "Mr. Oddie has got in with his hat on.")
 }
-
-pub fn heading(tab: BrowserTab) -> Text { tab.texts(css(".plate > h2"))[0] }
-pub fn position(tab: BrowserTab) -> Text { tab.name_of(css(".scene")) }
 
 pub fn deliver_the_armchair(tab: BrowserTab) {
   slide_to(tab, 13)

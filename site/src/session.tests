@@ -1,9 +1,9 @@
 import test_tabs { BrowserTab, css, open_blank_tab, open_tab, wait }
 import ./player {
-  deliver_the_armchair, deliver_the_bathtub, deliver_the_crib, heading, lift_the_bathtub,
-  lower_when_told, open_game, position, slide_to, take_the_crib_up, wait_for,
+  choose_plate, deliver_the_armchair, deliver_the_bathtub, deliver_the_crib, heading,
+  lift_the_bathtub, listing_of, lower_when_told, open_game, position, slide_to, take_the_crib_up,
+  tally, wait_for, whereabouts,
 }
-import ./rules/book { Chapter }
 
 with test_tabs
 
@@ -12,7 +12,7 @@ test "finishing a plate ends on the roof, is remembered, and leads to the next" 
   tab = open_game()
   deliver_the_bathtub(tab)
   deliver_the_armchair(tab)
-  expect tab.texts(css(".whereabouts")) == ["home", "home", "waiting"]
+  expect whereabouts(tab) == ["home", "home", "waiting"]
   deliver_the_crib(tab)
   tab.press("space")
   wait(2s)
@@ -21,7 +21,7 @@ test "finishing a plate ends on the roof, is remembered, and leads to the next" 
 
   tab.press("enter")
   expect heading(tab) == "Plate II · Bellwether Terrace"
-  expect tab.texts(css(".tally")) == ["0 of 4 home"]
+  expect tally(tab) == "0 of 4 home"
   tab.reload()
   expect heading(tab) == "Plate II · Bellwether Terrace"
   tab.click("Plates")
@@ -92,7 +92,7 @@ test "a favor is counted at the end of its plate, and in the list of plates" {
   // A plate that's finished starts afresh when it's chosen again, and keeps its record.
   tab.click("Plates")
   tab.press("enter")
-  expect tab.texts(css(".tally")) == ["0 of 3 home"]
+  expect tally(tab) == "0 of 3 home"
   tab.reload()
   tab.click("Plates")
   expect tab.texts(css(".record"))[..2] == ["climbed with 1 favor", "not yet climbed"]
@@ -100,8 +100,7 @@ test "a favor is counted at the end of its plate, and in the list of plates" {
 
 test "after choosing a plate or starting over, Space lowers the hook" {
   tab = open_game()
-  tab.click("Plates")
-  tab.click(css(".contents button", showing: "Tallow Wharf"))
+  choose_plate(tab, :warehouse)
   tab.press("space")
   wait_for(tab, "It dabbles")
   expect heading(tab) == "Plate V · Tallow Wharf"
@@ -120,7 +119,7 @@ test "starting over in the middle of a climb puts everything back" {
   tab.click("Start over")
   wait(2s)
   expect position(tab) == "The crane, on floor 0 of 3" and tab.value("Slide the hook") == "4"
-  expect tab.texts(css(".whereabouts")) == ["waiting", "waiting", "goes last"]
+  expect whereabouts(tab) == ["waiting", "waiting", "goes last"]
 }
 
 test "Space in the list of plates goes back to the climb that's under way" {
@@ -130,11 +129,11 @@ test "Space in the list of plates goes back to the climb that's under way" {
   tab.click("Plates")
   tab.press("space")
   expect not tab.is_visible("List of plates")
-  expect tab.texts(css(".tally")) == ["1 of 3 home"]
+  expect tally(tab) == "1 of 3 home"
 }
 
 fn progress(tab: BrowserTab) -> (Text, Text, List<Text>) {
-  (heading(tab), position(tab), tab.texts(css(".whereabouts")))
+  (heading(tab), position(tab), whereabouts(tab))
 }
 
 // The buttons are found on the page, so that a new one is tried too.
@@ -208,7 +207,7 @@ test "two tabs keep each other's changes to the journal, and its finished plates
   second.store(:local, "journal", `{"sightings": [{"chapter": "terrace", "favors": 2}]}`)
   first.click("Plates")
   second.click("Sound")
-  first.click(css(".contents button", showing: "Marine Parade"))
+  first.click(listing_of(:seaside))
   second.reload()
   expect heading(second) == "Plate III · Marine Parade"
   expect second.attribute("Sound", "aria-pressed") == "false"
@@ -223,7 +222,7 @@ test "leaving for another tab stands back, and lets go of a held key" {
   tab.key_down("right")
   tab.hide()
   tab.show()
-  expect tab.attribute("Stand back", "aria-pressed") == "true"
+  expect player.is_standing_back(tab)
   tab.click("Stand back")
   wait(1s)
   expect tab.value("Slide the hook") == "5"
@@ -251,7 +250,7 @@ test "standing back, the list of plates and leaving the tab each let go of both 
   expect tab.value("Slide the hook") == "4"
   tab.click("Stand back")
   wait(1s)
-  expect tab.attribute("Stand back", "aria-pressed") == "false"
+  expect not player.is_standing_back(tab)
   expect tab.value("Slide the hook") == "4"
 
   // Neither is left to take over from a later key.
@@ -273,8 +272,7 @@ test "Show the way stays on through Start over and another plate, but not a relo
   tab = open_game()
   tab.click("Show the way")
   tab.click("Start over")
-  tab.click("Plates")
-  tab.click(css(".contents button", showing: "Bellwether Terrace"))
+  choose_plate(tab, :terrace)
   expect tab.attribute("Show the way", "aria-pressed") == "true"
   tab.reload()
   expect tab.attribute("Show the way", "aria-pressed") == "false"

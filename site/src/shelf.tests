@@ -1,8 +1,9 @@
 import test_tabs { BrowserTab, css, wait }
-import ./picture { is_yellow_at }
+import ./picture { is_mr_oddie_lit }
 import ./player {
-  deliver_the_armchair, deliver_the_bathtub, deliver_the_crib, heading, lift_the_bathtub, open_game,
-  position, remark, slide_to, tally, wait_for, whereabouts,
+  choose_plate, deliver_the_armchair, deliver_the_bathtub, deliver_the_crib, heading,
+  is_standing_back, lift_the_bathtub, open_game, position, remark, slide_to, tally, wait_for,
+  whereabouts,
 }
 
 with test_tabs
@@ -13,13 +14,8 @@ fn come_back(tab: BrowserTab) {
   wait(500ms)
 }
 
-fn turn_to(tab: BrowserTab, chapter: Chapter) {
-  tab.click("Plates")
-  tab.click(css(".contents button", showing: chapter.plate().title))
-}
-
 fn lift_the_piano(tab: BrowserTab) {
-  turn_to(tab, :terrace)
+  choose_plate(tab, :terrace)
   slide_to(tab, 14)
   tab.press("space")
   wait_for(tab, "It takes up the piano")
@@ -40,12 +36,12 @@ test "a reload reopens the latest sketch, and can be turned back from" {
   deliver_the_bathtub(tab)
   come_back(tab)
   expect position(tab) == "The crane, on floor 1 of 3" and tally(tab) == "1 of 3 home"
-  expect remark(tab).starts_with("Mr. Oddie has got in") and is_yellow_at(tab, 333, -104)
-  expect tab.attribute("Stand back", "aria-pressed") == "true"
+  expect remark(tab).starts_with("Mr. Oddie has got in") and is_mr_oddie_lit(tab)
+  expect is_standing_back(tab)
 
   tab.press("z")
   wait(250ms)
-  expect position(tab) == "The crane, on floor 0 of 3" and not is_yellow_at(tab, 333, -104)
+  expect position(tab) == "The crane, on floor 0 of 3" and not is_mr_oddie_lit(tab)
   come_back(tab)
   expect tally(tab) == "0 of 3 home" and whereabouts(tab)[0] == "aloft"
   tab.press("z")
@@ -65,12 +61,12 @@ test "each plate keeps its climb until it's started over, even if the browser wo
 
   tab.click("Start over")
   expect listed(tab) == ["climbed with 1 favor 1 of 3 home", "not yet climbed", "not yet climbed"]
-  turn_to(tab, :cottage)
+  choose_plate(tab, :cottage)
   expect whereabouts(tab) == ["home", "waiting", "goes last"]
   tab.press("z")
-  turn_to(tab, :terrace)
+  choose_plate(tab, :terrace)
   expect whereabouts(tab)[0] == "waiting"
-  turn_to(tab, :cottage)
+  choose_plate(tab, :cottage)
   expect whereabouts(tab)[0] == "aloft"
 }
 
@@ -80,7 +76,7 @@ test "choosing the plate that's open doesn't take it back to its sketch" {
   lift_the_bathtub(tab)
   slide_to(tab, 3)
   wait_for(tab, "draws itself up")
-  turn_to(tab, :cottage)
+  choose_plate(tab, :cottage)
   expect position(tab) == "The crane, on floor 1 of 3" and tab.value("Slide the hook") == "3"
 }
 
@@ -88,7 +84,7 @@ test "finishing clears that plate's sketches, and no other's" {
   set_time_limit(180s)
   tab = open_game()
   lift_the_piano(tab)
-  turn_to(tab, :cottage)
+  choose_plate(tab, :cottage)
   deliver_the_bathtub(tab)
   is_full = each(false, true)
   tab.set_storage_full(is_full)
@@ -96,10 +92,35 @@ test "finishing clears that plate's sketches, and no other's" {
   deliver_the_crib(tab)
   if not is_full { come_back(tab) }
   expect listed(tab) == ["climbed unaided", "not yet climbed 0 of 4 home", "not yet climbed"]
-  turn_to(tab, :cottage)
+  choose_plate(tab, :cottage)
   expect whereabouts(tab) == ["waiting", "waiting", "goes last"]
-  turn_to(tab, :terrace)
+  choose_plate(tab, :terrace)
   expect whereabouts(tab)[0] == "aloft"
+}
+
+// This is Plate V, with the bookcase just home. It's typed by hand to pin the saved form, which
+// players' browsers already hold. The climbs that climbs.tests builds would follow a change to
+// that.
+const bookcase_home = """
+  \{"sketches": [
+    \{"stance": \{"floor": 0, "pace": 0, "notch": 4}, "favors": 0,
+      "is_home": [false, false, false, false, false]},
+    \{"stance": \{"floor": 0, "pace": 6, "notch": 14}, "favors": 0, "cause": \{"lifted": 0},
+      "is_home": [false, false, false, false, false], "carried": 0},
+    \{"stance": \{"floor": 1, "pace": 31, "notch": 4}, "favors": 0, "cause": \{"delivered": 0},
+      "is_home": [true, false, false, false, false]}
+  ]}
+  """
+
+test "a climb in the form that's already been saved still reopens, with all of its sketches" {
+  set_time_limit(120s)
+  tab = open_game()
+  tab.store(:local, "sketchbook/warehouse", bookcase_home)
+  choose_plate(tab, :warehouse)
+  expect position(tab) == "The crane, on floor 1 of 6" and tally(tab) == "1 of 5 home"
+  expect remark(tab).starts_with("Ms. Quill shelves") and tab.value("Slide the hook") == "4"
+  tab.press("z")
+  expect whereabouts(tab)[0] == "aloft" and tab.value("Slide the hook") == "14"
 }
 
 // This is as the game saved it before there were sketchbooks.
@@ -114,7 +135,7 @@ test "an old journal still loads, and a damaged climb costs nothing but itself" 
   expect heading(tab) == "Plate III · Marine Parade"
   expect tab.attribute("Sound", "aria-pressed") == "false"
 
-  turn_to(tab, :cottage)
+  choose_plate(tab, :cottage)
   deliver_the_bathtub(tab)
   lift_the_piano(tab)
   whole = tab.stored(:local, "sketchbook/terrace") else panic("the climb wasn't saved")
@@ -131,7 +152,7 @@ test "an old journal still loads, and a damaged climb costs nothing but itself" 
   }
 
   expect listed(tab) == ["not yet climbed 1 of 3 home", "climbed with 2 favors", "not yet climbed"]
-  turn_to(tab, :cottage)
+  choose_plate(tab, :cottage)
   expect tally(tab) == "1 of 3 home"
 }
 
@@ -143,7 +164,7 @@ test "two tabs keep each other's climbs" {
   // This tab is still at the plate's beginning, and has nothing to tear out.
   second.press("z")
   lift_the_piano(second)
-  turn_to(first, :terrace)
-  turn_to(second, :cottage)
+  choose_plate(first, :terrace)
+  choose_plate(second, :cottage)
   expect whereabouts(first)[0] == "aloft" and whereabouts(second)[0] == "aloft"
 }

@@ -1,22 +1,15 @@
 import test_tabs { BrowserTab, TestColor, css, wait }
 import ./art/shapes { Point }
-import ./picture { Picture }
+import ./picture {
+  Picture, color_at, is_drawn_at, is_mr_oddie_lit, is_yellow, is_yellow_at, shows_crane_at,
+}
 import ./player {
-  deliver_the_bathtub, go_on, is_standing_back, lift_the_bathtub, open_game, reading, slide_to,
-  start_to_rise, wait_for,
+  choose_plate, deliver_the_bathtub, go_on, is_standing_back, lift_the_bathtub, open_game, reading,
+  slide_to, stand_back, start_to_rise, wait_for, whereabouts,
 }
 
 with test_tabs
 
-fn stand_back(tab: BrowserTab) {
-  tab.click("Stand back")
-  wait(2500ms)
-}
-
-// The color at a point of the first plate.
-fn color(tab: BrowserTab, x: F64, y: F64) -> TestColor { Picture(tab, :cottage).color(Point(x, y)) }
-
-fn is_yellow(it: TestColor) -> Bool { it.g - it.b > 50 }
 fn is_green(it: TestColor) -> Bool { it.g - it.r > 15 }
 fn is_red(it: TestColor) -> Bool { it.r - it.g > 50 }
 fn is_dark(it: TestColor) -> Bool { it.r < 190 }
@@ -24,7 +17,7 @@ fn is_dark(it: TestColor) -> Bool { it.r < 190 }
 test "a ledge is painted just where the crane can stand" {
   tab = open_game()
   for (y, plan) in [(-532.0, "=====.."), (-352.0, "...===="), (-172.0, "======.")] {
-    painted = List.filled_by(7, bay => if is_dark(color(tab, F64(bay) * 90.0 + 45.0, y)) {
+    painted = List.filled_by(7, bay => if is_dark(color_at(tab, F64(bay) * 90.0 + 45.0, y)) {
       "="
     } else {
       "."
@@ -37,24 +30,23 @@ test "a ledge is painted just where the crane can stand" {
 test "the bathtub leaves the street for its window, which lights while the others stay dark" {
   set_time_limit(120s)
   tab = open_game()
-  expect is_green(color(tab, 135, -18)) and not is_yellow(color(tab, 333, -104))
+  expect is_green(color_at(tab, 135, -18)) and not is_mr_oddie_lit(tab)
   deliver_the_bathtub(tab)
   wait(1s)
   stand_back(tab)
-  expect not is_green(color(tab, 135, -18)) and is_green(color(tab, 325, -77))
-  expect is_yellow(color(tab, 333, -104))
-  expect not is_yellow(color(tab, 480, -277)) and not is_yellow(color(tab, 210, -457))
+  expect not is_green(color_at(tab, 135, -18)) and is_green(color_at(tab, 325, -77))
+  expect is_mr_oddie_lit(tab)
+  expect not is_yellow_at(tab, 480, -277) and not is_yellow_at(tab, 210, -457)
 }
 
 test "the crane is drawn a floor higher once it has risen" {
   set_time_limit(120s)
   tab = open_game()
-  expect is_yellow(color(tab, 22, -56)) and not is_yellow(color(tab, 22, -236))
+  expect shows_crane_at(tab, 0, 0) and not shows_crane_at(tab, 1, 0)
   lift_the_bathtub(tab)
   slide_to(tab, 3)
   wait(3s)
-  stand_back(tab)
-  expect is_yellow(color(tab, 22, -236)) and not is_yellow(color(tab, 22, -56))
+  expect is_drawn_at(tab, 1, 0) and not shows_crane_at(tab, 0, 0)
 }
 
 test "a drag during a rise leaves the crane drawn level, and slides the hook afterward" {
@@ -70,9 +62,9 @@ test "a drag during a rise leaves the crane drawn level, and slides the hook aft
   expect reading(tab) == "Level, and rising" and tab.value("Slide the hook") == "12"
 
   // These are the bathtub at notch 3, the far end of the arm, and the crane's own bob.
-  expect is_green(color(tab, 65, -220)) and not is_green(color(tab, 225, -200))
-  expect is_red(color(tab, 255, -299)) and not is_red(color(tab, 255, -278))
-  expect is_yellow(color(tab, -36, -264))
+  expect is_green(color_at(tab, 65, -220)) and not is_green(color_at(tab, 225, -200))
+  expect is_red(color_at(tab, 255, -299)) and not is_red(color_at(tab, 255, -278))
+  expect is_yellow_at(tab, -36, -264)
 
   tab.press("p")
   wait(1250ms)
@@ -80,7 +72,7 @@ test "a drag during a rise leaves the crane drawn level, and slides the hook aft
 }
 
 fn has_pencil_line_down(tab: BrowserTab, x: F64) -> Bool {
-  List.filled_by(12, i => color(tab, x, F64(i) - 230.0)).any(it => it.r - it.g > 90)
+  List.filled_by(12, i => color_at(tab, x, F64(i) - 230.0)).any(it => it.r - it.g > 90)
 }
 
 test "the way is penciled in only when it's asked for" {
@@ -104,7 +96,7 @@ test "a drag slides the hook without lowering it, and a click lowers it" {
   tab.pointer_up()
   tab.point_at(css(".scene"), 700, 300)
   wait(1s)
-  expect tab.value("Slide the hook") == "7" and tab.texts(css(".whereabouts"))[0] == "waiting"
+  expect tab.value("Slide the hook") == "7" and whereabouts(tab)[0] == "waiting"
   tab.click(css(".scene"))
   wait_for(tab, "It takes up the bathtub")
 }
@@ -128,9 +120,9 @@ test "no drag is taken for a tap, whichever way it goes, but an unsteady click i
   }
 
   press_along(tab, [(2.0, 150.0)])
-  expect tab.texts(css(".whereabouts"))[0] == "waiting"
+  expect whereabouts(tab)[0] == "waiting"
   press_along(tab, [(4.0, -4.0)])
-  expect tab.texts(css(".whereabouts"))[0] == "aloft"
+  expect whereabouts(tab)[0] == "aloft"
 }
 
 test "a touch that's interrupted lowers nothing, and the next one works" {
@@ -139,7 +131,7 @@ test "a touch that's interrupted lowers nothing, and the next one works" {
   tab.finger_down(css(".scene"), 400, 300)
   tab.cancel_touch()
   wait(1s)
-  expect tab.texts(css(".whereabouts"))[0] == "waiting"
+  expect whereabouts(tab)[0] == "waiting"
   tab.tap(css(".scene"))
   wait_for(tab, "It takes up the bathtub")
 }
@@ -147,8 +139,7 @@ test "a touch that's interrupted lowers nothing, and the next one works" {
 test "on the tallest plate, a load that hangs far out snags on the scaffolding" {
   set_time_limit(120s)
   tab = open_game()
-  tab.click("Plates")
-  tab.click(css(".contents button", showing: "The Old Observatory"))
+  choose_plate(tab, :observatory)
   slide_to(tab, 13)
   tab.press("space")
   wait_for(tab, "It takes up the gramophone")
@@ -159,7 +150,7 @@ test "on the tallest plate, a load that hangs far out snags on the scaffolding" 
 test "the crane's own plumb line hangs toward its heavier tail" {
   tab = open_game()
   wait(1s)
-  expect is_yellow(color(tab, -54.5, -88.5)) and not is_yellow(color(tab, -17, -90.5))
+  expect is_yellow_at(tab, -54.5, -88.5) and not is_yellow_at(tab, -17, -90.5)
 }
 
 // Looks along an arc for the bob of a crane in the street, whose arm dips by `tilt`, and returns
@@ -214,6 +205,5 @@ test "a restart of the graphics stands back, ends a drag, and leaves the climb a
 
   tab.press("p")
   wait(1500ms)
-  stand_back(tab)
-  expect is_yellow(color(tab, 22, -236)) and not is_yellow(color(tab, 22, -56))
+  expect is_drawn_at(tab, 1, 0) and not shows_crane_at(tab, 0, 0)
 }

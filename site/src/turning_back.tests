@@ -1,11 +1,11 @@
 // Lingering and turning back, on the page.
 import test_tabs { BrowserTab, css, wait }
 import ./art/shapes { Point }
-import ./picture { Picture, is_yellow_at }
+import ./picture { Picture, is_mr_oddie_lit, shows_crane_at }
 import ./player {
-  advice, deliver_the_bathtub, is_standing_back, tally, go_on, lift_the_bathtub, lower_when_told,
-  open_game, position, reading, remark, slide_to, start_to_rise, take_the_crib_up, wait_for,
-  whereabouts,
+  advice, deliver_the_bathtub, go_on, is_standing_back, lift_the_bathtub, lower_when_told,
+  open_game, position, reading, remark, slide_to, stand_back, start_to_rise, take_the_crib_up,
+  tally, wait_for, whereabouts,
 }
 
 with test_tabs
@@ -21,7 +21,8 @@ fn lingering_at_the_brink() -> BrowserTab {
   lower_when_told(tab, "It takes up the armchair")
 
   // It edges along until there's first something to grip.
-  while reading(tab) != "Level" {
+  for _ in 0..80 {
+    if reading(tab) == "Level" { break }
     for notch in [7, 6] {
       slide_to(tab, notch)
       wait(250ms)
@@ -94,8 +95,7 @@ test "a favor that's undone isn't counted, and a finished plate can't be turned 
   wait(1s)
   tab.press("z")
   expect tab.texts(css(".outcome")) == ["Everything is home, without a single favor."]
-  expect tab.is_visible("Turn to Plate II")
-    and tab.attribute("Stand back", "aria-pressed") == "false"
+  expect tab.is_visible("Turn to Plate II") and not is_standing_back(tab)
   tab.click("Plates")
   expect tab.texts(css(".record"))[0] == "climbed unaided"
 }
@@ -111,7 +111,7 @@ test "turning back during a rise drops the slide, the Lower and the key that wer
   wait(1s)
   expect position(tab) == "The crane, on floor 0 of 3" and whereabouts(tab)[0] == "aloft"
   expect tab.value("Slide the hook") == "5" and reading(tab) == "2 notches too far out"
-  expect tab.attribute("Stand back", "aria-pressed") == "true"
+  expect is_standing_back(tab)
   expect advice(tab).starts_with("Take it 1 floor up.")
 
   tab.press("p")
@@ -127,12 +127,11 @@ test "the picture turns back too, as far as the first sketch" {
   set_time_limit(120s)
   tab = open_game()
   deliver_the_bathtub(tab)
-  tab.press("p")
-  wait(2500ms)
-  expect is_yellow_at(tab, 333, -104) and not is_yellow_at(tab, 22, -56)
+  stand_back(tab)
+  expect is_mr_oddie_lit(tab) and not shows_crane_at(tab, 0, 0)
   tab.click("Turn back")
   wait(250ms)
-  expect not is_yellow_at(tab, 333, -104) and is_yellow_at(tab, 22, -56)
+  expect not is_mr_oddie_lit(tab) and shows_crane_at(tab, 0, 0)
 
   for _ in 0..2 {
     tab.click("Turn back")
@@ -159,8 +158,7 @@ test "turning back ends a drag of the picture or the slider, and a tap" {
   tab.press("z")
   tab.point_at(target, 120.0 + 2.0 * travel, 20)
   tab.pointer_up()
-  expect tab.value("Slide the hook") == "5"
-    and tab.attribute("Stand back", "aria-pressed") == "true"
+  expect tab.value("Slide the hook") == "5" and is_standing_back(tab)
 }
 
 test "Z does nothing behind the list of plates, or with Ctrl" {

@@ -1,10 +1,10 @@
 // The wait after a lift or a favor, on the page.
-import test_tabs { BrowserTab, css, open_blank_tab, wait }
-import ./art/shapes { Point }
-import ./picture { Picture, is_yellow_at }
+import test_tabs { BrowserTab, wait }
+import ./climbs { reopen }
+import ./picture { color_at, is_drawn_at }
 import ./player {
-  advice, deliver_the_bathtub, lift_the_bathtub, lower_when_told, open_game, position, reading,
-  remark, slide_to, wait_for, whereabouts,
+  advice, deliver_the_bathtub, is_standing_back, lift_the_bathtub, lower_when_told, open_game,
+  position, reading, remark, slide_to, wait_for, whereabouts,
 }
 
 with test_tabs
@@ -15,13 +15,6 @@ fn touch_nothing(tab: BrowserTab) {
   tab.set_frame_rate(8)
 }
 
-// Stands back to look for the crane on Plate I, at a floor and a pace.
-fn is_drawn_at(tab: BrowserTab, floor: Int, pace: Int) -> Bool {
-  tab.press("p")
-  wait(2500ms)
-  is_yellow_at(tab, 22.0 + 18.0 * F64(pace), -56.0 - 180.0 * F64(floor))
-}
-
 test "the crane waits with the bathtub, through a pause and the list of plates, until a tap" {
   set_time_limit(180s)
   tab = open_game()
@@ -29,7 +22,7 @@ test "the crane waits with the bathtub, through a pause and the list of plates, 
   touch_nothing(tab)
   expect remark(tab).starts_with("It takes up the bathtub")
   expect reading(tab) == "2 notches too far out" and is_drawn_at(tab, 0, 0)
-  bathtub = Picture(tab, :cottage).color(Point(101, -40))
+  bathtub = color_at(tab, 101, -40)
   expect bathtub.g - bathtub.r > 15
 
   tab.press("p")
@@ -38,7 +31,7 @@ test "the crane waits with the bathtub, through a pause and the list of plates, 
   tab.press("space")
   tab.press("p")
   wait(2s)
-  expect tab.attribute("Stand back", "aria-pressed") == "false" and is_drawn_at(tab, 0, 0)
+  expect not is_standing_back(tab) and is_drawn_at(tab, 0, 0)
 
   tab.press("right")
   wait(2s)
@@ -123,23 +116,9 @@ test "a held key, or the slider on the way down or up, prevents the wait" {
   }
 }
 
-// This is Plate V, with the bookcase just home.
-const bookcase_home = """
-  \{"sketches": [
-    \{"stance": \{"floor": 0, "pace": 0, "notch": 4}, "favors": 0,
-      "is_home": [false, false, false, false, false]},
-    \{"stance": \{"floor": 0, "pace": 6, "notch": 14}, "favors": 0, "cause": \{"lifted": 0},
-      "is_home": [false, false, false, false, false], "carried": 0},
-    \{"stance": \{"floor": 1, "pace": 31, "notch": 4}, "favors": 0, "cause": \{"delivered": 0},
-      "is_home": [true, false, false, false, false]}
-  ]}
-  """
-
+// On Plate V, the bookcase is home, and the cello has just been lifted.
 fn waiting_at_the_brink() -> BrowserTab {
-  tab = open_blank_tab()
-  tab.store(:local, "journal", `{"bookmark": "warehouse"}`)
-  tab.store(:local, "sketchbook/warehouse", bookcase_home)
-  tab.visit("/")
+  tab = reopen(:warehouse, [(0, 6, 14), (1, 31, 4)])
   tab.set_frame_rate(8)
   slide_to(tab, 12)
   wait_for(tab, "It teeters at the edge.")

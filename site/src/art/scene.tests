@@ -1,6 +1,6 @@
-import test_tabs { TestColor, css, open_blank_tab, wait }
+import test_tabs { TestColor, open_blank_tab, wait }
 import ../picture { Picture }
-import ../player { lower_when_told, open_game, slide_to, wait_for }
+import ../player { choose_plate, lower_when_told, open_game, slide_to, wait_for }
 import ../rules/building { Ledge, Place }
 
 with test_tabs
@@ -11,8 +11,7 @@ fn open_plate(chapter: Chapter, width: Int = 1500, height: Int = 1500) -> Pictur
   tab.resize(width, height)
   tab.visit("/")
   tab.set_frame_rate(4)
-  tab.click("Plates")
-  tab.click(css(".contents button", showing: chapter.plate().title))
+  choose_plate(tab, chapter)
   wait(1s)
   Picture(tab, chapter)
 }
@@ -115,8 +114,7 @@ test "every plate's things are painted where they wait, and its posts where the 
 test "the scaffolding outside Ms. Quill's window still shows once her lamp is lit" {
   set_time_limit(300s)
   tab = open_game()
-  tab.click("Plates")
-  tab.click(css(".contents button", showing: "Tallow Wharf"))
+  choose_plate(tab, :warehouse)
   slide_to(tab, 14)
   lower_when_told(tab, "It takes up the bookcase")
   slide_to(tab, 7)
