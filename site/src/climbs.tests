@@ -33,3 +33,8 @@ pub fn reopen(chapter: Chapter, catches: Catches, window: (Int, Int) = (1280, 80
   tab.set_frame_rate(4)
   tab
 }
+
+// On Plate II, the piano has gone in at notch 3.
+pub fn piano_home(window: (Int, Int) = (1280, 800)) -> BrowserTab {
+  reopen(:terrace, [(0, 0, 10), (1, 28, 3)], window: window)
+}

@@ -1,10 +1,25 @@
 import test_tabs { BrowserTab, css, wait }
 import ./player {
   bob_side, go_on, lift_the_bathtub, open_game, position, reading, slide_to, start_to_rise,
-  wait_for,
+  wait_for, whereabouts,
 }
 
 with test_tabs
+
+test "the plumb line hangs toward the heavier end, and says how far off the hook is" {
+  tab = open_game()
+  lift_the_bathtub(tab)
+  expect whereabouts(tab) == ["aloft", "waiting", "goes last"]
+  for (notch, words, side) in [
+    (6, "3 notches too far out", 1.0),
+    (2, "1 notch too close in", -1.0),
+    (3, "Level", 0.0),
+  ] {
+    slide_to(tab, notch)
+    wait(600ms)
+    expect reading(tab) == words and bob_side(tab) == side
+  }
+}
 
 test "the plumb line stays at its mark when the slider moves during a rise, even through a pause" {
   set_time_limit(120s)

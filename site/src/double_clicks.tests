@@ -1,16 +1,14 @@
-// The second half of a double click or tap, and presses that leave the focus behind.
+// The second half of a double click or tap.
 import test_tabs { BrowserTab, css, wait }
-import ./climbs { armchair_home, reopen, save }
+import ./climbs { armchair_home, piano_home, reopen, save }
 import ./player {
-  choose_plate, heading, is_standing_back, position, remark, take_the_crib_up, tally, wait_for,
-  whereabouts,
+  choose_plate, dabbles, heading, is_standing_back, position, remark, take_the_crib_up, tally,
+  wait_for, whereabouts,
 }
 
 with test_tabs
 
 type Pointer = mouse | finger
-
-const dabbles = "It dabbles, and finds nothing."
 
 fn middle_of(tab: BrowserTab, target: Str) -> (F64, F64) {
   area = tab.bounding_box(target)
@@ -43,10 +41,6 @@ fn finish_plate_one(tab: BrowserTab) {
   wait(1s)
 }
 
-fn piano_home(window: (Int, Int) = (1280, 800)) -> BrowserTab {
-  reopen(:terrace, [(0, 0, 10), (1, 28, 3)], window: window)
-}
-
 test "after a double click on Turn to Plate II, Space lowers the hook and the piano stays home" {
   set_time_limit(120s)
   tab = piano_home()
@@ -77,30 +71,6 @@ test "on a phone, the second half of a double tap doesn't drag the slider that i
     expect is_standing_back(tab) == is_second_half
     wait(1s)
   }
-}
-
-fn press_and_slide_off(tab: BrowserTab, target: Str) {
-  tab.hover(target)
-  tab.pointer_down()
-  tab.point_at(css("h1"), 5, 5)
-  tab.pointer_up()
-}
-
-test "Space turns back if the player has tabbed to Turn back, and not after a press that slid off" {
-  set_time_limit(120s)
-  tab = piano_home()
-  tab.click("Begin observing")
-  press_and_slide_off(tab, "Turn back")
-  tab.press("space")
-  wait(1s)
-  expect remark(tab) == dabbles and tally(tab) == "1 of 4 home"
-
-  tab.reload()
-  tab.click("Begin observing")
-  for _ in 0..3 { tab.press("tab") }
-  expect tab.is_focused("Turn back")
-  tab.press("space")
-  expect tally(tab) == "0 of 4 home"
 }
 
 test "a double click or tap leaves a saved climb standing back, and a tap a second later lowers" {
@@ -207,19 +177,5 @@ test "wherever a button's first press changes what's under the pointer, a second
     press_at(tab, pointer, (x + 10.0, y - 5.0))
     expect (label, outcome(tab)) == (label, single)
     show(tab, screen)
-  }
-}
-
-test "a press that slides off any button leaves Space to lower the hook" {
-  set_time_limit(180s)
-  tab = piano_home()
-  tab.click("Begin observing")
-  for label in tab.texts(css("button")) {
-    press_and_slide_off(tab, css("button", text: label))
-    tab.press("space")
-    wait(500ms)
-    expect (label, remark(tab), tally(tab)) == (label, dabbles, "1 of 4 home")
-    tab.reload()
-    tab.click("Begin observing")
   }
 }

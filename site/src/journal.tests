@@ -1,8 +1,9 @@
 // The records and the bookmark, as they're kept from one visit to the next.
-import test_tabs { css, open_tab, wait }
+import test_tabs { css, open_blank_tab, open_tab, wait }
 import ./climbs { save }
 import ./player {
-  choose_plate, heading, is_standing_back, lower_when_told, slide_to, tally, wait_for,
+  choose_plate, heading, is_standing_back, listing_of, lower_when_told, open_game, slide_to, tally,
+  wait_for,
 }
 
 with test_tabs
@@ -34,4 +35,47 @@ test "the last plate's button begins the book again, and a reload opens that pla
   expect is_standing_back(tab)
   tab.click("Plates")
   expect tab.texts(css(".record"))[5] == "climbed unaided"
+}
+
+test "a journal that can't be read opens the book at its first plate" {
+  tab = open_blank_tab()
+  tab.store(:local, "journal", `{"bookmark": "lighthouse"}`)
+  tab.visit("/")
+  expect heading(tab) == "Plate I · Pudding Lane"
+}
+
+test "the sound stays off once it's turned off" {
+  tab = open_game()
+  expect tab.attribute("Sound", "aria-pressed") == "true"
+  tab.click("Sound")
+  tab.reload()
+  expect tab.attribute("Sound", "aria-pressed") == "false"
+}
+
+test "the list of plates counts the favors that each one took" {
+  tab = open_blank_tab()
+  tab.store(
+    :local,
+    "journal",
+    `{"sightings": [{"chapter": "seaside", "favors": 1}, {"chapter": "terrace", "favors": 2}]}`,
+  )
+  tab.visit("/")
+  tab.click("Plates")
+  expect tab.texts(css(".record"))[..3]
+    == ["not yet climbed", "climbed with 2 favors", "climbed with 1 favor"]
+}
+
+test "two tabs keep each other's changes to the journal, and its finished plates" {
+  set_time_limit(120s)
+  (first, second) = (open_tab("/"), open_tab("/"))
+  second.store(:local, "journal", `{"sightings": [{"chapter": "terrace", "favors": 2}]}`)
+  first.click("Plates")
+  second.click("Sound")
+  first.click(listing_of(:seaside))
+  second.reload()
+  expect heading(second) == "Plate III · Marine Parade"
+  expect second.attribute("Sound", "aria-pressed") == "false"
+  second.click("Start over")
+  second.click("Plates")
+  expect second.texts(css(".record"))[..2] == ["not yet climbed", "climbed with 2 favors"]
 }

@@ -26,6 +26,8 @@ pub fn color_at(tab: BrowserTab, x: F64, y: F64) -> TestColor {
 }
 
 pub fn is_yellow(color: TestColor) -> Bool { color.g - color.b > 50 }
+pub fn is_green(color: TestColor) -> Bool { color.g - color.r > 15 }
+pub fn is_red(color: TestColor) -> Bool { color.r - color.g > 50 }
 pub fn is_yellow_at(tab: BrowserTab, x: F64, y: F64) -> Bool { is_yellow(color_at(tab, x, y)) }
 pub fn is_mr_oddie_lit(tab: BrowserTab) -> Bool { is_yellow_at(tab, 333, -104) }
 

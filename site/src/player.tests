@@ -2,6 +2,9 @@
 import test_tabs { BrowserTab, becomes_true, css, open_tab, wait }
 import ./rules/book { Chapter }
 
+pub const dabbles = "It dabbles, and finds nothing."
+pub const dent = "The armchair still has the dent of Mr. Adeyemi in it. She gives it the window."
+
 pub fn open_game() -> BrowserTab {
   tab = open_tab("/")
   tab.set_frame_rate(8)
@@ -104,4 +107,28 @@ pub fn take_the_crib_up(tab: BrowserTab) {
   wait_for(tab, "Bring the hook above the Linnets, to the left.")
   slide_to(tab, 8)
   lower_when_told(tab, "The crane lets go very slowly.")
+}
+
+// The armchair has just gone in at notch 10, from the left end of floor 2.
+pub fn lingering_at_the_brink() -> BrowserTab {
+  tab = open_game()
+  deliver_the_bathtub(tab)
+  slide_to(tab, 13)
+  lower_when_told(tab, "It takes up the armchair")
+
+  // It edges along until there's first something to grip.
+  for _ in 0..80 {
+    if reading(tab) == "Level" { break }
+    for notch in [7, 6] {
+      slide_to(tab, notch)
+      wait(250ms)
+    }
+  }
+
+  wait_for(tab, "draws itself up")
+  slide_to(tab, 10)
+  tab.press("space")
+  wait_for(tab, dent)
+  expect tab.value("Slide the hook") == "10"
+  tab
 }

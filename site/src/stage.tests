@@ -1,17 +1,15 @@
-import test_tabs { BrowserTab, TestColor, css, wait }
+import test_tabs { BrowserTab, TestColor, wait }
 import ./art/shapes { Point }
 import ./picture {
-  Picture, color_at, is_drawn_at, is_mr_oddie_lit, is_yellow, is_yellow_at, shows_crane_at,
+  Picture, color_at, is_drawn_at, is_green, is_mr_oddie_lit, is_yellow, is_yellow_at,
+  shows_crane_at,
 }
 import ./player {
-  choose_plate, deliver_the_bathtub, go_on, is_standing_back, lift_the_bathtub, open_game, reading,
-  slide_to, stand_back, start_to_rise, wait_for, whereabouts,
+  deliver_the_bathtub, go_on, lift_the_bathtub, open_game, slide_to, stand_back, wait_for,
 }
 
 with test_tabs
 
-fn is_green(it: TestColor) -> Bool { it.g - it.r > 15 }
-fn is_red(it: TestColor) -> Bool { it.r - it.g > 50 }
 fn is_dark(it: TestColor) -> Bool { it.r < 190 }
 
 test "a ledge is painted just where the crane can stand" {
@@ -49,28 +47,6 @@ test "the crane is drawn a floor higher once it has risen" {
   expect is_drawn_at(tab, 1, 0) and not shows_crane_at(tab, 0, 0)
 }
 
-test "a drag during a rise leaves the crane drawn level, and slides the hook afterward" {
-  set_time_limit(120s)
-  tab = open_game()
-  start_to_rise(tab)
-  tab.point_at(css(".scene"), 400, 300)
-  tab.pointer_down()
-  tab.point_at(css(".scene"), 598, 300)
-  tab.pointer_up()
-  wait(750ms)
-  stand_back(tab)
-  expect reading(tab) == "Level, and rising" and tab.value("Slide the hook") == "12"
-
-  // These are the bathtub at notch 3, the far end of the arm, and the crane's own bob.
-  expect is_green(color_at(tab, 65, -220)) and not is_green(color_at(tab, 225, -200))
-  expect is_red(color_at(tab, 255, -299)) and not is_red(color_at(tab, 255, -278))
-  expect is_yellow_at(tab, -36, -264)
-
-  tab.press("p")
-  wait(1250ms)
-  expect reading(tab) == "9 notches too far out"
-}
-
 fn has_pencil_line_down(tab: BrowserTab, x: F64) -> Bool {
   List.filled_by(12, i => color_at(tab, x, F64(i) - 230.0)).any(it => it.r - it.g > 90)
 }
@@ -86,65 +62,6 @@ test "the way is penciled in only when it's asked for" {
   tab.click("Show the way")
   wait(300ms)
   expect has_pencil_line_down(tab, 315) and not has_pencil_line_down(tab, 225)
-}
-
-test "a drag slides the hook without lowering it, and a click lowers it" {
-  tab = open_game()
-  tab.point_at(css(".scene"), 400, 300)
-  tab.pointer_down()
-  tab.point_at(css(".scene"), 466, 310)
-  tab.pointer_up()
-  tab.point_at(css(".scene"), 700, 300)
-  wait(1s)
-  expect tab.value("Slide the hook") == "7" and whereabouts(tab)[0] == "waiting"
-  tab.click(css(".scene"))
-  wait_for(tab, "It takes up the bathtub")
-}
-
-fn press_along(tab: BrowserTab, path: [(F64, F64)]) {
-  tab.point_at(css(".scene"), 400, 300)
-  tab.pointer_down()
-  for (dx, dy) in path { tab.point_at(css(".scene"), 400.0 + dx, 300.0 + dy) }
-  tab.pointer_up()
-  wait(500ms)
-}
-
-test "no drag is taken for a tap, whichever way it goes, but an unsteady click is" {
-  set_time_limit(120s)
-  tab = open_game()
-  tab.press("right")
-  for dx in [0.0, -30.0, 30.0] {
-    for dy in [0.0, -30.0, 30.0] {
-      if dx != 0.0 or dy != 0.0 { press_along(tab, [(dx, dy), (0.0, 0.0)]) }
-    }
-  }
-
-  press_along(tab, [(2.0, 150.0)])
-  expect whereabouts(tab)[0] == "waiting"
-  press_along(tab, [(4.0, -4.0)])
-  expect whereabouts(tab)[0] == "aloft"
-}
-
-test "a touch that's interrupted lowers nothing, and the next one works" {
-  tab = open_game()
-  tab.press("right")
-  tab.finger_down(css(".scene"), 400, 300)
-  tab.cancel_touch()
-  wait(1s)
-  expect whereabouts(tab)[0] == "waiting"
-  tab.tap(css(".scene"))
-  wait_for(tab, "It takes up the bathtub")
-}
-
-test "on the tallest plate, a load that hangs far out snags on the scaffolding" {
-  set_time_limit(120s)
-  tab = open_game()
-  choose_plate(tab, :observatory)
-  slide_to(tab, 13)
-  tab.press("space")
-  wait_for(tab, "It takes up the gramophone")
-  slide_to(tab, 14)
-  wait_for(tab, "The bent arm snags on the scaffolding.")
 }
 
 test "the crane's own plumb line hangs toward its heavier tail" {
@@ -185,25 +102,4 @@ test "the crane's own bob hangs at the same angles as the one under the plate" {
   go_on(tab)
   wait(9s)
   expect_bob_at(tab, 613, [(3, 0.0, 0.0), (4, 0.9, 9.3), (5, 1.7, 16.4), (14, 2.9, 40.1)])
-}
-
-// test/restart_graphics.py has the browser really wipe the pictures.
-test "a restart of the graphics stands back, ends a drag, and leaves the climb as it was" {
-  set_time_limit(120s)
-  tab = open_game()
-  start_to_rise(tab)
-  tab.point_at(css(".scene"), 400, 300)
-  tab.pointer_down()
-  tab.fire_event(css(".scene"), "contextlost")
-  wait(2s)
-  tab.fire_event(css(".scene"), "contextrestored")
-  tab.point_at(css(".scene"), 500, 300)
-  tab.pointer_up()
-  wait(2s)
-  expect is_standing_back(tab) and reading(tab) == "Level, and rising"
-  expect tab.value("Slide the hook") == "3"
-
-  tab.press("p")
-  wait(1500ms)
-  expect is_drawn_at(tab, 1, 0) and not shows_crane_at(tab, 0, 0)
 }

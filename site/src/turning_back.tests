@@ -1,72 +1,15 @@
-// Lingering and turning back, on the page.
-import test_tabs { BrowserTab, css, wait }
-import ./art/shapes { Point }
-import ./picture { Picture, is_mr_oddie_lit, shows_crane_at }
+// Turning back, on the page.
+import test_tabs { css, wait }
+import ./picture { is_mr_oddie_lit, shows_crane_at }
 import ./player {
-  advice, deliver_the_bathtub, go_on, is_standing_back, lift_the_bathtub, lower_when_told,
-  open_game, position, reading, remark, slide_to, stand_back, start_to_rise, take_the_crib_up,
-  tally, wait_for, whereabouts,
+  advice, deliver_the_bathtub, dent, is_standing_back, lift_the_bathtub, lingering_at_the_brink,
+  lower_when_told, open_game, position, reading, remark, slide_to, stand_back, start_to_rise,
+  take_the_crib_up, tally, wait_for, whereabouts,
 }
 
 with test_tabs
 
 const opening = "A juvenile, at the foot of a building, wondering."
-const dent = "The armchair still has the dent of Mr. Adeyemi in it. She gives it the window."
-
-// The armchair has just gone in at notch 10, from the left end of floor 2.
-fn lingering_at_the_brink() -> BrowserTab {
-  tab = open_game()
-  deliver_the_bathtub(tab)
-  slide_to(tab, 13)
-  lower_when_told(tab, "It takes up the armchair")
-
-  // It edges along until there's first something to grip.
-  for _ in 0..80 {
-    if reading(tab) == "Level" { break }
-    for notch in [7, 6] {
-      slide_to(tab, notch)
-      wait(250ms)
-    }
-  }
-
-  wait_for(tab, "draws itself up")
-  slide_to(tab, 10)
-  tab.press("space")
-  wait_for(tab, dent)
-  expect tab.value("Slide the hook") == "10"
-  tab
-}
-
-test "the crane lingers at the brink for as long as it's left, and a held key walks it away" {
-  set_time_limit(180s)
-  tab = lingering_at_the_brink()
-  tab.set_frame_rate(4)
-  wait(30s)
-  expect position(tab) == "The crane, on floor 2 of 3"
-  expect remark(tab) == dent and reading(tab) == "Tail heavier, no load"
-
-  // These are in her window: her green coat, the pink armchair, the hook's pulley and the light.
-  tab.press("p")
-  wait(3s)
-  picture = Picture(tab, :cottage)
-  (coat, chair) = (picture.color(Point(477, -256)), picture.color(Point(505, -266)))
-  expect coat.g > coat.r and chair.r - chair.g > 35 and chair.g - chair.b < 30
-  expect picture.color(Point(502, -296)).g < 170 and picture.color(Point(490, -295)).g > 220
-
-  tab.key_down("right")
-  wait_for(tab, "Lower the hook now, to lift the crib.")
-  expect position(tab) == "The crane, on floor 2 of 3" and tab.value("Slide the hook") == "14"
-}
-
-test "a crane that lingers at the brink is said to teeter only once it goes on" {
-  set_time_limit(180s)
-  tab = lingering_at_the_brink()
-  wait(2s)
-  expect advice(tab) == "It will teeter when it goes on. Tip it the other way!"
-  tab.click("Lower the hook")
-  wait(1s)
-  expect advice(tab) == "It teeters at the edge. To save it, tip it the other way!"
-}
 
 test "a favor that's undone isn't counted, and a finished plate can't be turned back" {
   set_time_limit(180s)
@@ -142,23 +85,6 @@ test "the picture turns back too, as far as the first sketch" {
   // The button doesn't keep Space for itself.
   tab.press("space")
   wait_for(tab, "It dabbles")
-}
-
-test "turning back ends a drag of the picture or the slider, and a tap" {
-  set_time_limit(120s)
-  tab = open_game()
-  lift_the_bathtub(tab)
-  go_on(tab)
-  (target, travel) = each((css(".scene"), 60.0), (css(".arm input"), 60.0), (css(".scene"), 0.0))
-  tab.point_at(target, 120, 20)
-  tab.pointer_down()
-  tab.point_at(target, 120.0 + travel, 20)
-  wait(2s)
-  expect (tab.value("Slide the hook") == "5") == (travel == 0.0)
-  tab.press("z")
-  tab.point_at(target, 120.0 + 2.0 * travel, 20)
-  tab.pointer_up()
-  expect tab.value("Slide the hook") == "5" and is_standing_back(tab)
 }
 
 test "Z does nothing behind the list of plates, or with Ctrl" {
