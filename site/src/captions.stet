@@ -4,7 +4,7 @@ import ./rules/crane { Stance }
 import ./rules/game { Catch, Game }
 import ./rules/plate { Errand }
 import ./rules/play { Activity, Happening }
-import ./rules/ways
+import ./rules/ways { Exit }
 
 pub const opening = "A juvenile, at the foot of a building, wondering."
 
@@ -96,33 +96,43 @@ pub fn reading(game: Game, activity: Activity) -> Text {
   if quarters > 0 { "{notches} too far out" } else { "{notches} too close in" }
 }
 
-// What to do next. `route` is the game's own, which is passed in since it's slow to find.
+// What the crane should do next, danger aside. Errands are named by their positions in the list.
+// There's `no_way_home` only on a building that can't be finished, which none of the book's is.
+type Plan = fetch(Int) | ask_for_favor | deliver(Int) | detour(Exit) | no_way_home
+
+// What to do next. `route` is the game's own, which the page already has for its pencil.
 pub fn advice(game: Game, activity: Activity, route: List<Stance>?) -> Text {
   if game.is_finished() { return game.plate.ending }
-  if game.carried is some(errand) and not has_straight_way(game, game.plate.errands[errand]) {
-    return detour_advice(game, activity, route else [])
+  plan = plan_for(game, route)
+
+  // A warning wins, unless it's of the very snag that the plan is to tug at.
+  is_tugging_as_told = plan == :detour(:slip(:snag)) and game.next_step() == :slip(:snag)
+  if not is_tugging_as_told and warning(game, activity) is some(words) { return words }
+
+  match plan {
+    :fetch(i) => fetching_advice(game.plate.errands[i], game.stance)
+    :ask_for_favor =>
+      "Nothing is within reach. Turn back, or lower the hook and the neighbors will help."
+    :deliver(i) => delivery_advice(game.plate.errands[i], game.stance)
+    :detour(exit) => "There's no straight way from here. {exit_advice(exit)}"
+    :no_way_home => "There's no straight way from here."
+  }
+}
+
+fn plan_for(game: Game, route: List<Stance>?) -> Plan {
+  errand = game.carried else {
+    goal = route?.last()?.under_hook()
+    return :fetch(game.plate.errands.find_where(it => goal == it.start) else return :ask_for_favor)
   }
 
-  if warning(game, activity) is some(words) { return words }
-  if game.carried is some(errand) {
-    return delivery_advice(game.plate.errands[errand], game.stance)
+  // The route may take a shortcut where there's a straight way too, so this searches the floor.
+  (building, load) = (game.plate.building, game.load())
+  if ways.is_straight(game.stance, game.plate.errands[errand].home, building, load) {
+    return :deliver(errand)
   }
 
-  goal = route?.last()?.under_hook()
-  errand = game.plate.errands.first_where(it => goal == it.start)
-    else return "Nothing is within reach. Turn back, or lower the hook and the neighbors will help."
-  if goal == game.stance.under_hook() {
-    return "Lower the hook now, to lift the {errand.thing.label}."
-  }
-
-  // A bare hook can't climb, so a thing that it can reach is never above it.
-  floors_down = game.stance.floor - errand.start.floor
-  if floors_down > 0 {
-    distance = floors_down.with_noun("floor", "floors")
-    return "The {errand.thing.label} waits {distance} down. To descend, walk off an edge."
-  }
-
-  "Slide the hook over the {errand.thing.label}. Near the tip, it walks the crane to the right."
+  detour = route else return :no_way_home
+  :detour(ways.first_exit(detour, building, load) else panic("a route along one floor is straight"))
 }
 
 fn warning(game: Game, activity: Activity) -> Text? {
@@ -138,22 +148,19 @@ fn warning(game: Game, activity: Activity) -> Text? {
   }
 }
 
-fn has_straight_way(game: Game, errand: Errand) -> Bool {
-  ways.is_straight(game.stance, errand.home, game.plate.building, errand.thing)
-}
-
-fn detour_advice(game: Game, activity: Activity, route: [Stance]) -> Text {
-  step = ways.step_off_floor(route, game.plate.building, game.load())
-  is_tugging_as_told = step == :slip(:snag) and game.next_step() == :slip(:snag)
-  if not is_tugging_as_told and warning(game, activity) is some(words) { return words }
-
-  "There's no straight way from here." + match step {
-    some(:rise) => " Climb a floor first."
-    some(:slip(:edge)) => " Walk off an edge."
-    some(:slip(:awning)) => " Step onto an awning, and let it give way."
-    some(:slip(:snag)) => " Tug at the scaffolding until it slips."
-    else => ""
+fn fetching_advice(errand: Errand, stance: Stance) -> Text {
+  if errand.start == stance.under_hook() {
+    return "Lower the hook now, to lift the {errand.thing.label}."
   }
+
+  // A bare hook can't climb, so a thing that it can reach is never above it.
+  floors_down = stance.floor - errand.start.floor
+  if floors_down > 0 {
+    distance = floors_down.with_noun("floor", "floors")
+    return "The {errand.thing.label} waits {distance} down. To descend, walk off an edge."
+  }
+
+  "Slide the hook over the {errand.thing.label}. Near the tip, it walks the crane to the right."
 }
 
 fn delivery_advice(errand: Errand, stance: Stance) -> Text {
@@ -173,4 +180,11 @@ fn delivery_advice(errand: Errand, stance: Stance) -> Text {
 
   side = if errand.home.bay > stance.under_hook().bay { "right" } else { "left" }
   "Bring the hook above {errand.owner}, to the {side}."
+}
+
+table exit_advice(exit: Exit) -> Str {
+  :rise          => "Climb a floor first."
+  :slip(:edge)   => "Walk off an edge."
+  :slip(:awning) => "Step onto an awning, and let it give way."
+  :slip(:snag)   => "Tug at the scaffolding until it slips."
 }

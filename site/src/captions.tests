@@ -161,6 +161,14 @@ test "with no stone to reach, or a gap before the owner, the advice is how to le
   expect advice_for(game) == "{no_straight_way} {words}"
 }
 
+test "where a load can't get home at all, the advice names no way" {
+  var plate = balcony(:crib, Floor("....="))
+  plate.building.floors[0].scaffolds = [3]
+  var game = Game(plate)
+  game.lower()
+  expect game.route() is none and advice_for(game) == "There's no straight way from here."
+}
+
 // Tries every slide and step from here, and says whether that comes about before the floor is left.
 fn can_get_to(game: Game, is_there: fn(Game) -> Bool) -> Bool {
   var trial = copy game, tried = Set<Stance>(), untried: List<Stance> = [game.stance]

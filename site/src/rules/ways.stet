@@ -1,6 +1,6 @@
 // What a crane can do without leaving its floor, and how a route leaves it.
 import ./building { Building, Place }
-import ./crane { Stance, Step }
+import ./crane { Mishap, Stance }
 import ./routes { is_move, next_stances }
 import ./things { Thing }
 
@@ -45,10 +45,13 @@ fn along_floor(start: Stance, building: Building, load: Thing?) -> List<Stance> 
   found
 }
 
-// The step by which a route first changes floor.
-pub fn step_off_floor(route: [Stance], building: Building, load: Thing?) -> Step? {
+// No other step changes the crane's floor.
+pub type Exit = rise | slip(Mishap)
+
+// How a route first leaves its floor, if it ever does.
+pub fn first_exit(route: [Stance], building: Building, load: Thing?) -> Exit? {
   landing = try route.find_where(stance => stance.floor != route[0].floor)
-  route[landing - 1].next_step(building, load)
+  if route[landing - 1].next_step(building, load) is :slip(mishap) { :slip(mishap) } else { :rise }
 }
 
 // The rest of this file is what the claims mean.
