@@ -3,6 +3,7 @@
 import ./art/pose { scale_angle, scale_ticks }
 import ./captions
 import ./double_clicks
+import ./focus
 import ./rules/balance { Notch, last_notch, plumb_line }
 import ./session
 
@@ -52,20 +53,9 @@ view Hook() {
   <button class="primary large" aria-label="Lower the hook" on.click={session.lower()}>
     "Lower" <span class="keys"><kbd>"Space"</kbd></span>
   </button>
-
-  // This keeps Space for itself while it has the focus, so only Tab may give it that.
-  <button
-    class="turn-back large"
-    aria-label="Turn back"
-    on.mousedown={event.prevent_default()}
-    on.keydown.space={event.stop_propagation()}
-    on.click={
-      session.turn_back()
-      Window.focus("stage")
-    }
-  >
+  <focus.Button class="turn-back large" aria-label="Turn back" on.use={session.turn_back()}>
     "Turn back" <span class="keys"><kbd>"Z"</kbd></span>
-  </button>
+  </focus.Button>
 }
 
 view PlumbLine() {

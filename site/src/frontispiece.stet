@@ -1,6 +1,7 @@
 // The first thing that a visitor sees. It lies over the plate until it's turned.
 import browser
 import ./art/portrait { portrait_area }
+import ./focus
 import ./graphics
 import ./session
 
@@ -16,16 +17,8 @@ pub view Frontispiece() {
       aria-label="A young tower crane on a bird's legs. A bathtub balances close in, and a crib far out."
       on.mount={if element.get_context("2d") is some(pen) { portrait.paint(pen, sharpness) }}
     ></canvas>
-    <button
-      class="primary"
-      autofocus
-      on.keydown.space={event.stop_propagation()}
-      on.click={
-        session.turn_frontispiece()
-        Window.focus("stage")
-      }
-    >
+    <focus.Button class="primary" autofocus on.use={session.turn_frontispiece()}>
       "Begin observing"
-    </button>
+    </focus.Button>
   </div>
 }

@@ -6,6 +6,7 @@ import ./art/pencil
 import ./art/pose { Pose }
 import ./art/scene { Scene }
 import ./dragging
+import ./focus
 import ./frontispiece { Frontispiece }
 import ./graphics
 import ./session
@@ -14,7 +15,7 @@ import ./session
 const longest_frame = 0.25
 
 pub view Stage() {
-  <div id="stage" tabindex="-1">
+  <div id={focus.stage_id} tabindex="-1">
     <canvas
       class="scene"
       key={(session.attempt, graphics.restarts)}

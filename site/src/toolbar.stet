@@ -1,5 +1,6 @@
 // The buttons that are about the book, and not the hook.
 import ./contents { Contents }
+import ./focus { Button }
 import ./session
 
 pub view Toolbar() {
@@ -12,36 +13,20 @@ pub view Toolbar() {
 
   fn close_contents() {
     @shows_contents = false
-    Window.focus("stage")
+    focus.return_to_stage()
   }
 
-  // These keep Space for themselves while they have the focus, so only Tab may give them that.
-  <div
-    class="toolbar"
-    on.mousedown={event.prevent_default()}
-    on.keydown.space={event.stop_propagation()}
-  >
-    <Tool is_on={session.shows_way} on.use={session.toggle_way()}>"Show the way"</Tool>
-    <Tool is_on={session.is_standing_back} on.use={session.toggle_standing_back()}>
+  // A press that misses between two buttons doesn't move the focus either.
+  <div class="toolbar" on.mousedown={focus.leave_alone(event)}>
+    <Button aria-pressed={session.shows_way} on.use={session.toggle_way()}>"Show the way"</Button>
+    <Button aria-pressed={session.is_standing_back} on.use={session.toggle_standing_back()}>
       "Stand back"
-    </Tool>
-    <Tool is_on={not session.journal.is_muted} on.use={session.toggle_sound()}>"Sound"</Tool>
-    <Tool on.use={session.start_over()}>"Start over"</Tool>
-    <button on.click={open_contents()}>"Plates"</button>
+    </Button>
+    <Button aria-pressed={not session.journal.is_muted} on.use={session.toggle_sound()}>
+      "Sound"
+    </Button>
+    <Button on.use={session.start_over()}>"Start over"</Button>
+    <Button opens_dialog on.use={open_contents()}>"Plates"</Button>
   </div>
   if @shows_contents { <Contents on.close={close_contents()}/> }
-}
-
-// Once it's been used, this hands the focus back to the plate.
-view Tool(is_on: Bool? = none, children: view(), on.use) {
-  <button
-    type="button"
-    aria-pressed={is_on}
-    on.click={
-      on.use()
-      Window.focus("stage")
-    }
-  >
-    children()
-  </button>
 }
