@@ -37,8 +37,7 @@ view Hook() {
     <span>
       "Slide the hook" <span class="keys" aria-hidden="true"><kbd>"←"</kbd><kbd>"→"</kbd></span>
     </span>
-    // Turning back replaces the slider, which is the only way to end a drag of it. The browser
-    // slides it for a finger even if nothing hears the press.
+    // Turning back replaces the slider, which is the only way to end a drag of it.
     <input
       type="range"
       key={session.turns_back}
@@ -46,7 +45,7 @@ view Hook() {
       min="1"
       max={last_notch}
       value={@aim}
-      on.touchstart={if double_clicks.is_stray { event.prevent_default() }}
+      on.touchstart={double_clicks.ignore_stray_touch(event)}
       on.input={if Notch.of(value) is some(notch) { session.aim_at(notch) }}
     />
   </label>

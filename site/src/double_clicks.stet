@@ -1,5 +1,6 @@
 // If a click changes what's under the pointer, the second half of a double click or tap would land
-// on something that the player never aimed at. This keeps it from the whole page.
+// on something that the player never aimed at. This keeps its presses and clicks from the whole
+// page. A slider also has to pass its touches to `ignore_stray_touch`.
 import browser
 
 const longest_gap = 500ms
@@ -13,12 +14,18 @@ type Click { control: Element, x: F64, y: F64, time: MonotonicTime }
 var last_click: Click? = none
 
 // Whether the latest press is such a second half.
-pub var is_stray = false
+var is_stray = false
 
 pub fn ignore_stray_presses() {
   window.on_pointerdown(event => note_press(event), capture: true)
   window.on_mousedown(event => if @is_stray { ignore(event) }, capture: true)
   window.on_click(event => note_click(event), capture: true)
+}
+
+// The browser drags a slider for a finger even if nothing hears the press, unless the touchstart
+// is prevented. To do that from the window would make every scroll wait for the page's code.
+pub fn ignore_stray_touch(event: BasicEvent) {
+  if @is_stray { event.prevent_default() }
 }
 
 fn note_press(event: browser.PointerEvent) {
