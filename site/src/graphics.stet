@@ -1,4 +1,9 @@
 // When the browser restarts its graphics, it wipes canvases, both on the screen and off it.
+//
+// The game mustn't go on unseen, and it takes both functions here to see to that. `watch` stands
+// back at the moment of the loss, even one that's over before the next frame. But any key would set
+// the game going again, so `stand_back_while_lost` holds it on each frame until the browser can
+// draw.
 import browser
 import ./session
 
@@ -11,7 +16,8 @@ pub fn watch() {
   document.on_contextrestored(_ => @restarts += 1, capture: true)
 }
 
-// Some browsers have no way to tell.
-pub fn is_lost(pen: CanvasRenderingContext2D) -> Bool {
-  pen.is_context_lost() catch _ { false }
+pub fn stand_back_while_lost(pen: CanvasRenderingContext2D) {
+  // Some browsers have no way to tell.
+  is_lost = pen.is_context_lost() catch _ { false }
+  if is_lost { session.stand_back() }
 }

@@ -41,7 +41,7 @@ fn animate(canvas: HTMLCanvasElement) {
     now = await Window.next_frame()
     seconds = ((now - last_frame) / 1000.0).clamp(0.0, longest_frame)
     last_frame = now
-    if graphics.is_lost(pen) { session.stand_back() }
+    graphics.stand_back_while_lost(pen)
     session.advance(seconds)
 
     screen = fit(canvas)
