@@ -49,15 +49,19 @@ pub fn climb_on(wanted: Chapter) -> Game {
 
 // Turning to the plate that's being climbed leaves the climb as it is.
 pub fn turn_to(opened: Chapter) {
-  turn_frontispiece()
   if opened != @chapter or @game.is_finished() { open(opened) }
-  @saved.change(it => it.bookmark = opened)
+  show_and_bookmark(opened)
 }
 
 pub fn start_over() {
   shelf.keep(@chapter, Game(@chapter.plate()))
   open(@chapter)
-  turn_to(@chapter)
+  show_and_bookmark(@chapter)
+}
+
+fn show_and_bookmark(opened: Chapter) {
+  turn_frontispiece()
+  @saved.change(it => it.bookmark = opened)
 }
 
 pub fn turn_back() {

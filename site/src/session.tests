@@ -1,4 +1,4 @@
-import test_tabs { BrowserTab, css, wait }
+import test_tabs { BrowserTab, css, open_tab, wait }
 import ./player {
   choose_plate, deliver_the_armchair, deliver_the_bathtub, deliver_the_crib, heading,
   lift_the_bathtub, lower_when_told, open_game, position, slide_to, take_the_crib_up, tally,
@@ -115,4 +115,13 @@ test "Show the way stays on through Start over and another plate, but not a relo
   expect tab.attribute("Show the way", "aria-pressed") == "true"
   tab.reload()
   expect tab.attribute("Show the way", "aria-pressed") == "false"
+}
+
+test "Start over turns the frontispiece, and takes back a bookmark that another tab has moved" {
+  tab = open_tab("/")
+  tab.store(:local, "journal", `{"bookmark": "seaside"}`)
+  tab.click("Start over")
+  expect not tab.is_visible("Begin observing")
+  tab.reload()
+  expect tab.is_visible("Begin observing") and heading(tab) == "Plate I · Pudding Lane"
 }
