@@ -27,7 +27,7 @@ pub view FieldNotes() {
             width="132"
             height="108"
             aria-hidden="true"
-            on.mount={sketch(element, errand.thing)}
+            on.mount={paint_thumbnail(element, errand.thing)}
           ></canvas>
           <div>
             "The {errand.thing.label}, {errand.thing.kilograms} kg"
@@ -48,7 +48,7 @@ fn whereabouts(game: Game, errand: Int) -> Text {
   if game.is_sheeted(errand) { "goes last" } else { "waiting" }
 }
 
-fn sketch(canvas: HTMLCanvasElement, thing: Thing) {
+fn paint_thumbnail(canvas: HTMLCanvasElement, thing: Thing) {
   pen = canvas.get_context("2d") else return
   pen.set_transform(1.5, 0, 0, 1.5, 66, 102)
   var brush = Brush(pen)

@@ -92,7 +92,7 @@ fn expect_bob_at(tab: BrowserTab, mast_x: F64, poses: [(Int, F64, F64)]) {
   }
 }
 
-// The railing at each end of the street holds the crane still while it's measured.
+// The post at each end of the street holds the crane still while it's measured.
 test "the crane's own bob hangs at the same angles as the one under the plate" {
   set_time_limit(180s)
   tab = open_game()

@@ -15,7 +15,7 @@ pub fn paint(pen: CanvasRenderingContext2D, sharpness: F64) {
   var brush = Brush(pen)
   paint_ground(edit brush)
 
-  // Both loads hang just where they balance. The crib is only sketched in.
+  // Both loads hang just where they balance. The crib is drawn faintly.
   pose = Pose { feet: Point(0, 0), reach: 3 }
   Specimen(sharpness).draw(pen, pose, raised_hook(pose))
   brush.lines("M 38 -58 L 54 -88 70 -58", pigment: :umber)

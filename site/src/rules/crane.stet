@@ -13,7 +13,7 @@ Stance is Json
 
 pub type Mishap = edge | awning | snag
 
-// `rest` is level with nothing to grip, and `lean` is against the railing at a floor's end. `tug`
+// `rest` is level with nothing to grip, and `lean` is against the post at a floor's end. `tug`
 // is a snag in the street, where there's no floor below to slip to.
 pub type Step = rise | rest | shuffle(End) | lean | tug | slip(Mishap)
 

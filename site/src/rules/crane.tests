@@ -11,7 +11,7 @@ test "it shuffles toward its heavier end" {
   expect at(0, 2, 4).stepped(house, :crib) == at(0, 1, 4)
 }
 
-test "railings stop it at each end" {
+test "posts stop it at each end" {
   expect at(1, 0, 1).next_step(house, none) == :lean
   expect at(1, 24, 14).next_step(house, none) == :lean
 }

@@ -76,7 +76,7 @@ fn each_teeter() -> Teeter? {
   play.aim_at(if saving == :arm { 1 } else { 14 })
   _ = pass_until(edit play, it => it.pending.step is :slip(_) | :lean)
 
-  // A light load crosses the awning on the left, and comes to the railing.
+  // A light load crosses the awning on the left, and comes to the post.
   if play.pending.step == :lean { none } else { Teeter { play, level, saving } }
 }
 

@@ -49,19 +49,19 @@ fn fewest_moves(from: Stance, goal: Place, building: Building, load: Thing?) -> 
 type Bay = Int where 0 <= it < 4
 type Story = Int where 0 <= it < 3
 type Pace = Int where 0 <= it < 20
-data Sketch { ledges: [Ledge; 4], stone: Bay, scaffold: Bay? }
+data FloorPlan { ledges: [Ledge; 4], stone: Bay, scaffold: Bay? }
 
-fn Sketch.floor(self) -> Floor {
+fn FloorPlan.floor(self) -> Floor {
   ledges = List.filled_by(4, bay => if bay == @stone { Ledge.stone } else { @ledges[bay] })
   Floor { ledges, scaffolds: if @scaffold is some(bay) { [bay] } else { [] } }
 }
 
 test "on any small building, the search ends, and no route is shorter than its own" (
-  sketches: [Sketch; 3],
+  plans: [FloorPlan; 3],
   from: (Story, Pace, Notch),
   load: Thing?,
 ) {
-  building = Building(sketches.map(it => it.floor()))
+  building = Building(plans.map(it => it.floor()))
   stance = Stance { floor: from.0, pace: from.1, notch: from.2 }
   for floor in 0..3 {
     for bay in 0..4 {
