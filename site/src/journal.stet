@@ -30,9 +30,15 @@ pub fn Journal.record(edit self, chapter: Chapter, favors: Size) {
     other == chapter or @fewest_favors(other) == (old self).fewest_favors(other)
   }
 
+  claim @bookmark == old @bookmark
+
   fewest = min(favors, @fewest_favors(chapter) else favors)
   @sightings.retain(it => it.chapter != chapter)
   @sightings.push(Sighting { chapter, favors: fewest })
+}
+
+// The last plate has none after it, and keeps the bookmark.
+pub fn Journal.move_bookmark_past(edit self, chapter: Chapter) {
   @bookmark = chapter.next() else chapter
 }
 

@@ -1,9 +1,9 @@
 // The records and the bookmark, as they're kept from one visit to the next.
 import test_tabs { css, open_blank_tab, open_tab, wait }
-import ./climbs { save }
+import ./climbs { armchair_home, reopen, save }
 import ./player {
-  choose_plate, heading, is_standing_back, listing_of, lower_when_told, open_game, slide_to, tally,
-  wait_for,
+  choose_plate, heading, is_standing_back, listing_of, lower_when_told, open_game, slide_to,
+  take_the_crib_up, tally, wait_for,
 }
 
 with test_tabs
@@ -35,6 +35,15 @@ test "the last plate's button begins the book again, and a reload opens that pla
   expect is_standing_back(tab)
   tab.click("Plates")
   expect tab.texts(css(".record"))[5] == "climbed unaided"
+}
+
+test "finishing a plate moves the bookmark on to the next" {
+  set_time_limit(120s)
+  tab = reopen(:cottage, armchair_home + [(2, 20, 10)])
+  tab.press("p")
+  take_the_crib_up(tab)
+  tab.reload()
+  expect heading(tab) == "Plate II · Bellwether Terrace"
 }
 
 test "a journal that can't be read opens the book at its first plate" {

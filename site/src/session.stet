@@ -130,7 +130,10 @@ fn record_finish(finished: Chapter, climb: Game) {
   proved require climb.is_finished()
 
   favors = climb.favors
-  @saved.change(it => it.record(finished, favors))
+  @saved.change(it => {
+    it.record(finished, favors)
+    it.move_bookmark_past(finished)
+  })
 }
 
 // The crane never stands still by itself, so it mustn't wander off while the player is elsewhere.
