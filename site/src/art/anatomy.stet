@@ -2,8 +2,10 @@
 // top of the mast.
 import ../rules/balance { last_notch }
 import ../rules/crane { first_sagging_notch }
-import ./brush { Brush, Pigment }
+import ./brush { Brush }
 import ./layout { pace_width, story_height }
+import ./pigments { Pigment }
+import ./quick { fill }
 import ./shapes { Point, box, line, mix, oval, parse_path }
 
 // The part of the arm that's beyond here sags under a load, and is painted red as a warning.
@@ -13,7 +15,7 @@ const arm_length = (F64(last_notch) + 0.5) * pace_width
 // The mast is long enough to stretch up a story. What isn't needed is clipped.
 pub fn paint_mast(edit brush: Brush) {
   height = story_height + 90.0
-  brush.flat(box(-8, 0, 16, height), :paper, opacity: 0.7)
+  fill(brush.pen, box(-8, 0, 16, height), :paper, opacity: 0.7)
   brush.wash(box(-8, 0, 16, height), :ochre)
   for i in 0..17 {
     brush.at(

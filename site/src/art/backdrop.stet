@@ -1,8 +1,10 @@
 // Paints the sky and the street, which fade into bare paper as a vignette does.
 import math { tau }
 import ../rules/building { Building }
-import ./brush { Brush, Pigment, letter }
+import ./brush { Brush, letter }
 import ./layout { plate_area, wall_area }
+import ./pigments { Pigment }
+import ./quick { fill }
 import ./shapes { Point, Rect, box, line, oval }
 
 pub fn paint_day(edit brush: Brush, building: Building) {
@@ -25,7 +27,7 @@ pub fn paint_evening(edit brush: Brush, building: Building) {
     (across, down, size) =
       (brush.between(0.08, 0.92), brush.between(0.06, 0.7), brush.between(0.6, 1.7))
     star = area.at(across, down)
-    brush.flat(oval(star.x, star.y, size, size), :paper, opacity: 0.85)
+    fill(brush.pen, oval(star.x, star.y, size, size), :paper, opacity: 0.85)
   }
 
   brush.at(area.x + area.width - 220.0, area.y + 160.0, (edit it) => {
@@ -91,7 +93,7 @@ fn paint_skyline(edit brush: Brush, area: Rect) {
     brush.wash(house, :violet, strength: 0.2, bleed: 2.5)
     for y in [14.0, 36.0] {
       for across in [0.25, 0.6] {
-        brush.flat(box(x + width * across, y - height, 5, 9), :paper, opacity: 0.6)
+        fill(brush.pen, box(x + width * across, y - height, 5, 9), :paper, opacity: 0.6)
       }
     }
 
@@ -102,7 +104,7 @@ fn paint_skyline(edit brush: Brush, area: Rect) {
 pub fn paint_street(edit brush: Brush, building: Building) {
   width = wall_area(building).width
   brush.wash(oval(width / 2.0 + 20.0, 22, width / 2.0 + 270.0, 26), :sand, strength: 0.5, bleed: 8)
-  brush.flat(box(-235, 0, width + 510.0, 13), :paper)
+  fill(brush.pen, box(-235, 0, width + 510.0, 13), :paper)
   brush.wash(box(-240, 0, width + 520.0, 13), :stone, strength: 0.8, bleed: 3)
   brush.ink(line(-250, 0, width + 290.0, 0), width: 1.8)
   brush.ink(line(-220, 13, width + 260.0, 13), width: 0.7)

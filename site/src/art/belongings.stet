@@ -1,7 +1,8 @@
 // Paints each thing, standing on the origin. None is more than 64 high, so that it clears the
 // floor when it's carried.
 import ../rules/things { Thing }
-import ./brush { Brush, Pigment }
+import ./brush { Brush }
+import ./pigments { Pigment }
 import ./shapes { box, line, oval }
 
 pub fn paint(edit brush: Brush, thing: Thing) {

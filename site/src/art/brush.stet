@@ -1,28 +1,9 @@
 // Ink and watercolor. These strokes are slow, so they're painted once, on sheets.
 import browser
 import random { Rng }
+import ./pigments { Pigment }
+import ./quick { fill, follow }
 import ./shapes { Point, Rect, bounds, by_hand, line, mix, oval, parse_path }
-
-pub table Pigment | rgb: Str {
-  paper           | "250 244 229"
-  ink             | "52 40 36"
-  ochre           | "232 168 38"
-  lamplight       | "255 205 84"
-  sand            | "216 190 138"
-  sienna          | "176 98 52"
-  umber           | "112 76 52"
-  madder          | "192 56 48"
-  rose            | "224 146 132"
-  violet          | "132 108 156"
-  indigo          | "48 60 112"
-  cerulean        | "106 162 196"
-  verdigris       | "84 158 146"
-  sap             | "106 140 70"
-  slate           | "104 116 132"
-  stone           | "164 154 138"
-}
-
-pub fn Pigment.css(self, opacity: F64 = 1.0) -> Text { "rgb({@rgb} / {opacity.to_fixed(3)})" }
 
 pub type Brush { pub readonly pen: CanvasRenderingContext2D, rng: Rng }
 
@@ -32,23 +13,12 @@ pub fn Brush.new(pen: CanvasRenderingContext2D) -> Brush { Brush { pen, rng: ran
 pub fn Brush.between(edit self, low: F64, high: F64) -> F64 { mix(low, high, @rng.float()) }
 pub fn Brush.chance(edit self, probability: F64) -> Bool { @rng.chance(probability) }
 
-pub fn follow(pen: CanvasRenderingContext2D, shape: [Point]) {
-  pen.begin_path()
-  for point in shape { pen.line_to(point.x, point.y) }
-}
-
 // Paints something with its origin moved to x and y.
 pub fn Brush.at(edit self, x: F64, y: F64, paint: fn(edit Brush)) {
   @pen.save()
   @pen.translate(x, y)
   paint(edit self)
   @pen.restore()
-}
-
-pub fn Brush.flat(self, shape: [Point], pigment: Pigment, opacity: F64 = 1.0) {
-  follow(@pen, shape)
-  @pen.fill_style = pigment.css(opacity: opacity)
-  @pen.fill()
 }
 
 // A nib's line swells and thins, so it's filled as a ribbon and not stroked.
@@ -70,7 +40,7 @@ pub fn Brush.ink(
     right.push(point.moved(-dx, -dy))
   }
 
-  @flat(left + right.reversed(), pigment, opacity: opacity)
+  fill(@pen, left + right.reversed(), pigment, opacity: opacity)
 }
 
 // A wash is three thin glazes that don't quite agree. Each dries darker at its edge.
@@ -83,7 +53,7 @@ pub fn Brush.wash(
 ) {
   for _ in 0..3 {
     glaze = by_hand(shape, 4.0 + bleed, bleed, edit @rng)
-    @flat(glaze, pigment, opacity: strength * 0.3)
+    fill(@pen, glaze, pigment, opacity: strength * 0.3)
     @pen.stroke_style = pigment.css(opacity: strength * 0.25)
     @pen.line_width = 0.9
     @pen.stroke()
@@ -139,7 +109,7 @@ pub fn Brush.solid(
   strength: F64 = 0.85,
   outline: F64 = 1.0,
 ) {
-  @flat(shape, :paper)
+  fill(@pen, shape, :paper)
   @wash(shape, pigment, strength: strength)
   @ink(shape, width: outline)
 }

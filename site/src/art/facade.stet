@@ -2,9 +2,11 @@
 import ../rules/book { Chapter }
 import ../rules/building { Building, Place }
 import ../rules/plate { Plate }
-import ./brush { Brush, Pigment }
+import ./brush { Brush }
 import ./layout { bay_width, sill_point, wall_area }
 import ./ledges
+import ./pigments { Pigment }
+import ./quick { fill }
 import ./shapes { Point, Rect, box, line, oval, parse_path }
 
 pub const window_path = "M -25 0 L -25 -54 Q -24 -72 0 -72 Q 24 -72 25 -54 L 25 0 Z"
@@ -43,7 +45,7 @@ pub fn paint(edit brush: Brush, chapter: Chapter) {
 
 fn paint_wall(edit brush: Brush, wall: Rect, pigment: Pigment) {
   outline = box(wall.x, wall.y, wall.width, wall.height)
-  brush.flat(outline, :paper)
+  fill(brush.pen, outline, :paper)
   brush.wash(outline, :sand, strength: 0.12, bleed: 4)
   brush.wash(
     outline,
@@ -68,7 +70,7 @@ fn paint_bricks(edit brush: Brush, corner: Point, pigment: Pigment) {
     if brush.chance(0.3) { continue }
     brick = box(corner.x + dx, corner.y + dy, 15, 6)
     opacity = brush.between(0.08, 0.26)
-    brush.flat(brick, pigment, opacity: opacity)
+    fill(brush.pen, brick, pigment, opacity: opacity)
     brush.ink(brick[1..4], width: 0.5, opacity: 0.3)
   }
 }
@@ -80,7 +82,7 @@ fn paint_ivy(edit brush: Brush, root: Point, height: F64) {
     x = root.x + 9.0 * (share * 11.0).sin() + brush.between(-spread, spread)
     leaf = oval(x, root.y - share * height, 3.8, 2.8)
     pigment: Pigment = if brush.chance(0.7) { :sap } else { :verdigris }
-    brush.flat(leaf, pigment, opacity: 0.5)
+    fill(brush.pen, leaf, pigment, opacity: 0.5)
     brush.ink(leaf[..12], width: 0.5, opacity: 0.5)
   }
 }
@@ -113,7 +115,7 @@ fn paint_door(edit brush: Brush) {
 
 fn paint_window(edit brush: Brush) {
   glass = parse_path(window_path)[0]
-  brush.flat(glass, :paper, opacity: 0.8)
+  fill(brush.pen, glass, :paper, opacity: 0.8)
   brush.wash(glass, :slate, strength: 0.3)
   brush.washes(
     "M -25 0 L -25 -54 Q -24 -72 0 -72 Q 24 -72 25 -54 Q -16 -76 -18 -44 L -18 0 Z",
@@ -126,7 +128,7 @@ fn paint_window(edit brush: Brush) {
 
   brush.ink(glass, width: 0.8, opacity: 0.55)
   for stone in [box(-29, 0, 58, 4), parse_path("M -4 -71 L -6 -80 6 -80 4 -71 Z")[0]] {
-    brush.flat(stone, :paper, opacity: 0.8)
+    fill(brush.pen, stone, :paper, opacity: 0.8)
     brush.ink(stone, width: 0.6, opacity: 0.55)
   }
 

@@ -3,11 +3,12 @@ import browser
 import ../rules/building { Place }
 import ../rules/game { Game }
 import ../rules/plate { Likeness, Plate }
-import ./brush { Brush, Pigment }
+import ./brush { Brush }
 import ./cargo { indoor_size, indoor_x }
 import ./facade { front_door, window_path }
 import ./lamps { Lamps }
 import ./layout { sill_point }
+import ./pigments { Pigment }
 import ./quick { fill, stroke }
 import ./shapes { Point, Rect, ease, oval }
 import ./sheet { Sheet }

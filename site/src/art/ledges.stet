@@ -1,7 +1,8 @@
 // Paints what the crane can stand on, and what it can lean on.
 import ../rules/building { Building, Floor }
-import ./brush { Brush, Pigment }
+import ./brush { Brush }
 import ./layout { bay_width, floor_y }
+import ./pigments { Pigment }
 import ./scaffolding { paint_netting }
 import ./shapes { box, line, oval }
 

@@ -2,9 +2,10 @@
 import browser
 import ../rules/building { Place }
 import ../rules/game { Game }
-import ./brush { Pigment, font, letter }
+import ./brush { font, letter }
 import ./camera { Camera, Screen, close_zoom, overview }
 import ./layout { ledge_point, pace_width, sill_point }
+import ./pigments { Pigment }
 import ./pose { Pose, standing_height }
 import ./quick { fill, stroke }
 import ./shapes { Point, Rect, box, ease }

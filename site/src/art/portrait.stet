@@ -3,6 +3,7 @@ import browser
 import ./belongings
 import ./brush { Brush, letter }
 import ./pose { Pose }
+import ./quick { fill }
 import ./shapes { Point, Rect, line, oval }
 import ./specimen { Specimen, raised_hook }
 
@@ -42,7 +43,7 @@ fn paint_ground(edit brush: Brush) {
     y = brush.between(-2, 5)
     brush.at(x, y, (edit it) => {
       it.lines("M 0 0 Q -1 -7 -6 -10 M 1 0 Q 0 -10 3 -16 M 2 0 Q 4 -6 9 -8", pigment: :sap)
-      it.flat(oval(3, -16, 1.8, 1.8), :ochre)
+      fill(it.pen, oval(3, -16, 1.8, 1.8), :ochre)
     })
   }
 }

@@ -1,6 +1,6 @@
 // Plain strokes that are quick enough for each frame, and don't tremble from one to the next.
 import browser
-import ./brush { Pigment, follow }
+import ./pigments { Pigment }
 import ./shapes { Point }
 
 pub fn stroke(
@@ -19,4 +19,9 @@ pub fn fill(pen: CanvasRenderingContext2D, shape: [Point], pigment: Pigment, opa
   follow(pen, shape)
   pen.fill_style = pigment.css(opacity: opacity)
   pen.fill()
+}
+
+pub fn follow(pen: CanvasRenderingContext2D, shape: [Point]) {
+  pen.begin_path()
+  for point in shape { pen.line_to(point.x, point.y) }
 }
