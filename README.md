@@ -112,7 +112,7 @@ The crane's moves, what the hook catches, turning back and the plumb line's word
 ### Clicks and touches
 
 - A press is the second half of a double click or tap if it begins within half a second and 40 pixels of a click on a button. It's ignored if that button is no longer under the spot that was clicked, because it has gone, moved or been covered. On a button that stays put, such as Turn back, every click counts. A click outside the list of plates counts as one on a button.
-- Space presses Turn back, or a button in the toolbar, only if you've tabbed to it. The mouse never leaves the focus there.
+- Space presses Turn back only if you've tabbed to it. The mouse never leaves the focus there, or on a button in the toolbar.
 - A swipe that scrolls the page asks nothing of the game. So a finger or a pen on the picture slides the hook only once it has gone over 16 pixels, and more sideways than up or down, or else when it lifts without having scrolled.
 
 ### The picture
@@ -126,6 +126,7 @@ The crane's moves, what the hook catches, turning back and the plumb line's word
 ## Known limits
 
 - Lower, like any button, ignores a second thumb while the first is on the slider or the picture. With a thumb on the slider, a tap on the picture does lower the hook.
+- Space lowers the hook even if you've tabbed to a button in the toolbar. Enter presses that button.
 - A, D, S and P go by their places on a US keyboard, so P on a Dvorak one doesn't pause, and A on a French one doesn't slide. Z goes by its letter and by its place, so Y on a German keyboard and W on a French one turn back too.
 - The warning at a snag looks only at the load's weight. It may say to find a way round by another floor when the owner is behind the crane on this one. Sliding the hook in puts the advice right.
 - A slide that's asked for just before Lower doesn't prevent the wait with a new load. The hook stops at the thing, and the rest of that slide is dropped.

@@ -1,9 +1,8 @@
 // Who gets Space, and the focus.
 //
-// Space lowers the hook, wherever the focus is. The exception is this file's Button, which keeps
-// Space for itself while it has the focus, so that it can be pressed from the keyboard. A player
-// who means Lower mustn't press one by mistake. So the mouse doesn't give it the focus, and once
-// it's been used, it hands the focus back to the stage.
+// Space lowers the hook, wherever the focus is, except on a Button that `keeps_space`. A player who
+// means Lower mustn't press one of those by mistake. So the mouse doesn't give a Button the focus,
+// and once it's been used, it hands the focus back to the stage.
 //
 // The other buttons need none of this. Lower does just what Space does, no key leaves a dialog,
 // and a finished plate has no hook to lower.
@@ -18,6 +17,7 @@ pub fn leave_alone(event: PointerEvent) { event.prevent_default() }
 // One with `autofocus` is meant to have Space, so the mouse may give it the focus too. One that
 // `opens_dialog` leaves the focus to that, and its caller returns it when the dialog closes.
 pub view Button(
+  keeps_space: Bool = false,
   autofocus: Bool = false,
   opens_dialog: Bool = false,
   children: view(),
@@ -28,7 +28,7 @@ pub view Button(
     type="button"
     autofocus={autofocus}
     on.mousedown={if not autofocus { leave_alone(event) }}
-    on.keydown.space={event.stop_propagation()}
+    on.keydown.space={if keeps_space { event.stop_propagation() }}
     on.click={
       on.use()
       if not opens_dialog { return_to_stage() }

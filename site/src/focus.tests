@@ -61,6 +61,19 @@ test "Space turns back if the player has tabbed to Turn back, and not after a pr
   expect tally(tab) == "0 of 4 home"
 }
 
+// README.md lists this as a known limit.
+test "on a toolbar button that's been tabbed to, Space lowers the hook, and only Enter presses it" {
+  set_time_limit(120s)
+  tab = piano_home()
+  tab.click("Begin observing")
+  for _ in 0..7 { tab.press("tab") }
+  tab.press("space")
+  wait(1s)
+  expect tab.is_focused("Start over") and remark(tab) == dabbles and tally(tab) == "1 of 4 home"
+  tab.press("enter")
+  expect not tab.is_focused("Start over") and tally(tab) == "0 of 4 home"
+}
+
 test "a press that slides off any button leaves Space to lower the hook" {
   set_time_limit(180s)
   tab = piano_home()

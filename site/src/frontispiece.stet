@@ -17,7 +17,7 @@ pub view Frontispiece() {
       aria-label="A young tower crane on a bird's legs. A bathtub balances close in, and a crib far out."
       on.mount={if element.get_context("2d") is some(pen) { portrait.paint(pen, sharpness) }}
     ></canvas>
-    <focus.Button class="primary" autofocus on.use={session.turn_frontispiece()}>
+    <focus.Button class="primary" keeps_space autofocus on.use={session.turn_frontispiece()}>
       "Begin observing"
     </focus.Button>
   </div>
