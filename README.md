@@ -144,9 +144,9 @@ These hold for any building. They're about the rules, and not the page, unless t
 
 **Searching.** The search finds a route exactly when there is one, and its routes are made of real moves. The search behind the advice finds exactly the paces and notches that can be reached without leaving the floor.
 
-**Time.** A control only asks for something, and nothing moves until time passes. The crane takes no step but the one that the rules give it, and is level for the whole of every rise. It rises or slips only after a whole sigh or teeter, and lowering for nothing gives back none of that. A level crane beneath stone that's left alone with its hook up goes up once it has sighed, and every frame of up to ten seconds counts toward that, but for one tick and some rounding. A crane whose ledge bears it never slips while its hook is on its way toward the point of balance, and nothing else makes a sigh or a teeter run over.
+**Time.** A control only asks for something, and nothing moves until time passes. The crane takes no step but the one that the rules give it, and is level for the whole of every rise. It rises or slips only after a whole sigh or teeter with its hook up, and lowering for nothing gives back none of that if the same step is still due. A level crane beneath stone that's left alone with its hook up goes up once it has sighed, and every frame of up to ten seconds counts toward that, but for one tick and some rounding. A crane whose ledge bears it never slips while its hook is on its way, unblocked, toward the point of balance, and nothing else makes a standing crane's sigh or teeter run over.
 
-**The hook.** No key repeats but the latest that's still down, and letting go asks for no notch. If Lower is pressed over something that the hook can catch, it stays over that until it has caught it. It makes just the catch that the rules give it. Each catch, rise, shuffle and slip is announced to the page as what it is, and none is made up.
+**The hook.** No key is chosen to repeat but the latest that's still down, and letting go asks for no notch. If Lower is pressed over something that the hook can catch, it stays over that until it has caught it. It makes just the catch that the rules give it. Each catch, rise, shuffle and slip is announced to the page as what it is, and none is made up.
 
 **Lingering and waiting.** The crane lingers or waits exactly when the rules say, and meanwhile nothing moves or is announced. A slide or Lower ends that, and Lower asks to go down only if there's something to catch. Letting go of keys ends neither. A waiting crane has begun no sigh or teeter, and one turn back undoes its lift or favor.
 
@@ -166,7 +166,7 @@ These hold for any building. They're about the rules, and not the page, unless t
 - **A slip between two equally near footings goes left.**
 - **The advice can be followed.** A plain search has to be able to do what it says, from every bay of every ledge with each of that plate's loads, and after generated moves.
 - **The painting follows the plan.** Pixels are read back for every ledge, awning, gap, scaffold, post, owner's window and waiting thing, and for Plate I's crane, lights and penciled route. The bobs' angles, the owners' names and keeping the crane in view are tested too. The rest, such as whether a cello looks like one, was only looked at.
-- **The page does as the rules say.** That covers what it shows and saves, and how it hands keys, touches and time to the game. So it's only tested that one press turns back once, that standing back doesn't end a wait, and that the right plate and favors are recorded and nothing else touches a record. The tests include double clicks, swipes by an emulated finger, two tabs, damaged saves and a browser that won't save.
+- **The page does as the rules say.** That covers the example above, what it shows and saves, and how it hands keys, touches and time to the game. So it's only tested that one press turns back once, that standing back doesn't end a wait, and that the right plate and favors are recorded and nothing else touches a record. The tests include double clicks, swipes by an emulated finger, two tabs, damaged saves and a browser that won't save.
 - **Every canvas comes back after a restart of the graphics.** test/restart_graphics.py crashes Chromium's GPU process to see that. A key pressed before the browser can draw again was only tried by hand.
 
 The page tests run the sound, but nobody has listened to it. When a plate is built, it's checked that its plan has only known marks, that its floors are equally wide and each have some stone, and that its last errand goes to the roof.
@@ -177,9 +177,11 @@ The page tests run the sound, but nobody has listened to it. When a plate is bui
     stet test       # the page tests need Chromium, and --scripts needs Python 3 too
     stet release    # writes the site to site/dist
 
-- site/src/rules has the game, with no vars or views. book.stet there has the buildings and their people, sketches.stet has turning back and reopening, and proofs/ there has the lemmas about the search and about time.
-- site/src/art paints it. There are no image files in the picture: each wash is painted once, off the screen, when a plate opens or the browser's graphics restart.
-- The rest of site/src is the page, whose state is in session.stet. It saves the records by journal.stet, and the sketches by shelf.stet.
+- site/src/rules has the game, with no vars or views. book.stet there has the buildings and their people, sketches.stet has turning back and reopening, and proofs/ has the lemmas about the search and about time.
+- rules/play.stet sets the game in time. Its parts in rules/play have the player's controls, the hook, the crane's clock and what the claims mean. In that code a sigh or a teeter is a *hesitation*, and a crane that lingers or waits is *halted*.
+- site/src/art paints the game. There are no image files in the picture: each wash is painted once, off the screen, when a plate opens or the browser's graphics restart.
+- The rest of site/src is the page, whose state is in session.stet. It saves the records by journal.stet, and the sketches by shelf.stet. focus.stet says who gets Space and the focus.
+- The tests are filed by subject. Those of the rules share rules/playing.tests and rules/samples.tests, and those of the page share player.tests, picture.tests and climbs.tests.
 - proofs/found is written by `stet prove`, and saves it the longest searches.
 
 The page uses Stet's look and its dialog. It leaves out widgets/shortcuts, which doesn't hear a key being let go, and widgets/toasts, since captions belong in a fixed place under the plate. Its two lists are short illustrated ones with nothing to sort, so they don't use extra/data_table.
