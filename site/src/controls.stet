@@ -52,7 +52,12 @@ view Hook() {
   <button class="primary large" aria-label="Lower the hook" on.click={session.lower()}>
     "Lower" <span class="keys"><kbd>"Space"</kbd></span>
   </button>
-  <focus.Button class="turn-back large" aria-label="Turn back" keeps_space on.use={session.turn_back()}>
+  <focus.Button
+    class="turn-back large"
+    aria-label="Turn back"
+    keeps_space
+    on.use={session.turn_back()}
+  >
     "Turn back" <span class="keys"><kbd>"Z"</kbd></span>
   </focus.Button>
 }
